@@ -1,0 +1,17 @@
+# Notes
+
+## Open questions
+- **May a performance go uncast so that a guarantee is met?** SPEC.md says "guarantees first", so it
+  may, when no other casting meets as much. The cast sheet then says that nobody is cast.
+- **Whose guarantee gives way when they can't all be met?** No contract outranks another. The fewest
+  appearances go missing in total, and the rotation settles who misses them.
+- **Does one appearance count toward several promises?** It does: an opening night counts toward
+  both "one premiere" and "ten appearances".
+
+## Rules that must always hold
+1. I only appear with a partner I've rehearsed that ballet with, each of us in the role we rehearsed.
+2. I never appear inside a required rest period.
+3. I never understudy a performance that I already dance in.
+4. My guarantee is met, or it's reported with the exact number of appearances missing.
+5. My guarantee is never given up to make someone's share fairer.
+6. If I'm called on as an understudy, I can go on without breaking rule 1 or rule 2.
