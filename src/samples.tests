@@ -1,0 +1,35 @@
+// Short ways for tests to build seasons.
+import time { Date }
+import ./season { Ballet, Dancer, Name, Occasion, Pairing, Performance, Role, Season }
+
+// Day 1 is 1 March 2027.
+pub fn day(number: Int) -> Date {
+  Date { year: 2027, month: 3, day: 1 }.plus_days(number - 1) else panic("tests use nearby days")
+}
+
+pub fn giselle(number: Int, take occasions: List<Occasion> = []) -> Performance {
+  Performance { date: day(number), ballet: "Giselle", occasions }
+}
+
+pub fn pairing(take first: Name, take second: Name) -> Pairing {
+  Pairing { ballet: "Giselle", dancers: [first, second] }
+}
+
+// Ana has rehearsed Giselle with Ben, and Cora with Dev. Nobody has rehearsed Manon.
+pub fn two_pairs(take performances: List<Performance>) -> Season {
+  Season {
+    name: "Spring",
+    dancers: [
+      Dancer { name: "Ana" },
+      Dancer { name: "Ben" },
+      Dancer { name: "Cora" },
+      Dancer { name: "Dev" },
+    ],
+    ballets: [
+      Ballet { name: "Giselle", roles: [Role { name: "Giselle" }, Role { name: "Albrecht" }] },
+      Ballet { name: "Manon", roles: [Role { name: "Manon" }, Role { name: "Des Grieux" }] },
+    ],
+    pairings: [pairing("Ana", "Ben"), pairing("Cora", "Dev")],
+    performances,
+  }
+}

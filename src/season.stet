@@ -1,0 +1,87 @@
+// What the artistic office enters. A program can build a Season itself, or read one from JSON.
+import json { Json }
+import time { Date }
+
+pub type Name = Text where not it.is_blank(), "can't be blank"
+pub type Count = Int where it >= 0
+
+// Two dancers, in the order of their ballet's roles.
+pub type Pair = [Name; 2]
+
+pub data Season {
+  name: Name,
+  prestige: Prestige = Prestige {},
+  dancers: List<Dancer>,
+  ballets: List<Ballet>,
+  pairings: List<Pairing>,
+  performances: List<Performance>,
+  promises: List<Promise> = [],
+  past: List<PastPerformance> = [],
+  former_dancers: List<Name> = [],  // People who are named in `past`, and have left the company.
+}
+
+pub Season is Json
+
+pub data Dancer {
+  name: Name,
+  rest_days: Count = 0,  // Whole days off after any appearance.
+  rest_periods: List<Period> = [],
+}
+
+// Both ends are included.
+pub data Period { from: Date, to: Date } where from <= to, "ends before it begins"
+
+pub data Ballet { name: Name, roles: [Role; 2] }
+
+pub data Role {
+  name: Name,
+  rest_days: Count = 0,  // Whole days off after dancing this role.
+}
+
+// Two dancers who have rehearsed a ballet together.
+pub data Pairing { ballet: Name, dancers: Pair }
+
+pub type Occasion = premiere | broadcast | matinee
+
+// The points that each occasion is worth. A performance with no occasion is ordinary.
+pub data Prestige { premiere: u32 = 10, broadcast: u32 = 6, matinee: u32 = 1, ordinary: u32 = 2 }
+
+pub data Performance {
+  date: Date,
+  ballet: Name,
+  occasions: List<Occasion> = [],
+  prestige: u32? = none,  // Replaces the points of its occasions.
+}
+
+// A contractual guarantee. If it names a ballet or an occasion, only those performances count.
+pub data Promise {
+  dancer: Name,
+  appearances: Count,
+  ballet: Name? = none,
+  occasion: Occasion? = none,
+}
+
+// A performance of an earlier season. Its ballet only matters for the rest that its roles require.
+pub data PastPerformance {
+  date: Date,
+  dancers: Pair,
+  ballet: Name? = none,
+  occasions: List<Occasion> = [],
+}
+
+// An unknown field is refused, since a misspelled "rest_days" would otherwise drop someone's rest.
+pub fn Season.from_json(source: [u8]) -> Season { json.decode_strict<Season>(source) }
+
+pub fn Prestige.of_occasion(self, occasion: Occasion) -> u32 {
+  match occasion {
+    :premiere => @premiere
+    :broadcast => @broadcast
+    :matinee => @matinee
+  }
+}
+
+pub fn Prestige.of_performance(self, performance: Performance) -> Int {
+  if performance.prestige is some(points) { return points }
+  if performance.occasions.is_empty() { return @ordinary }
+  performance.occasions.sum(occasion => Int(@of_occasion(occasion)))
+}

@@ -1,0 +1,50 @@
+import ./samples { day, giselle }
+
+const full_sample = """
+  \{
+    "name": "Spring",
+    "prestige": \{"premiere": 20},
+    "dancers": [
+      \{"name": "Ana", "rest_days": 2, "rest_periods": [\{"from": "2027-03-04", "to": "2027-03-06"}]}
+    ],
+    "ballets": [\{"name": "Giselle", "roles": [\{"name": "Giselle"}, \{"name": "Albrecht"}]}],
+    "pairings": [\{"ballet": "Giselle", "dancers": ["Ana", "Ben"]}],
+    "performances": [\{"date": "2027-03-01", "ballet": "Giselle", "occasions": ["premiere"]}],
+    "promises": [\{"dancer": "Ana", "appearances": 1, "occasion": "premiere"}],
+    "past": [\{"date": "2026-03-01", "dancers": ["Ana", "Zed"]}],
+    "former_dancers": ["Zed"]
+  }
+  """
+
+test "a season is read from JSON" {
+  season = Season.from_json(full_sample)
+  expect season.prestige == Prestige { premiere: 20 }
+  expect season.dancers[0].rest_periods == [Period { from: day(4), to: day(6) }]
+  expect season.pairings[0].dancers == ["Ana", "Ben"]
+  expect season.performances == [giselle(1, [:premiere])]
+  expect season.promises == [Promise { dancer: "Ana", appearances: 1, occasion: :premiere }]
+}
+
+test "a value that makes no sense is refused" {
+  (good, bad) = each(
+    (`"rest_days"`, `"restdays"`),
+    (`"rest_days": 2`, `"rest_days": -1`),
+    (`"appearances": 1`, `"appearances": -1`),
+    (`"premiere": 20`, `"premiere": -20`),
+    ("2027-03-06", "2027-03-03"),
+    ("2027-03-01", "2027-02-30"),
+    (`["Ana", "Ben"]`, `["Ana"]`),
+    (`["premiere"]`, `["gala"]`),
+    ("Spring", " "),
+  )
+
+  expect Season.from_json(full_sample.replace(good, bad)) fails json.Error { .. }
+}
+
+test "a performance is worth its own prestige, or else that of its occasions" {
+  prestige = Prestige {}
+  expect prestige.of_performance(giselle(1)) == 2
+  expect prestige.of_performance(giselle(1, [:matinee])) == 1
+  expect prestige.of_performance(giselle(1, [:premiere, :broadcast])) == 16
+  expect prestige.of_performance(Performance { ..giselle(1, [:premiere]), prestige: 0 }) == 0
+}
