@@ -15,3 +15,8 @@
 4. My guarantee is met, or it's reported with the exact number of appearances missing.
 5. My guarantee is never given up to make someone's share fairer.
 6. If I'm called on as an understudy, I can go on without breaking rule 1 or rule 2.
+
+## Other rules
+- Names have to match exactly. Two dancers or two ballets whose names differ only in case or in
+  surrounding spaces are refused, as is a pairing or a promise that's entered twice.
+- A past performance has to be dated before the season's first.

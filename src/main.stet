@@ -2,6 +2,7 @@
 import cli
 import io
 import system
+import ./mistakes { find_mistakes }
 import ./season { Season }
 
 // Shares out a ballet season's leading performances.
@@ -19,6 +20,11 @@ fn run(options: Options) {
   }
 
   season = Season.from_json(source) catch e { fail Failure.invalid(["{e}"]) }
+  mistakes = find_mistakes(season)
+  if not mistakes.is_empty() {
+    fail Failure.invalid(mistakes.map(mistake => mistake.message()))
+  }
+
   io.write_stdout("{season.name}\n") catch e { fail Failure.output_lost("{e}") }
 }
 

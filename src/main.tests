@@ -24,3 +24,11 @@ test "input that can't be used is explained, and nothing is printed" with scenar
       == CommandResult { exit_code: 1, stderr: "leading-roles: \"dancers\": is needed\n" }
   })
 }
+
+test "each mistake in a season gets a line" with scenarios {
+  with_season(Season { ..two_pairs([]), former_dancers: ["Ana", "Ben"] }, () => {
+    stderr = "leading-roles: former_dancers[0]: repeats an earlier entry\n"
+      + "leading-roles: former_dancers[1]: repeats an earlier entry\n"
+    expect run_command("season.json") == CommandResult { exit_code: 1, stderr }
+  })
+}
