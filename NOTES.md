@@ -20,3 +20,6 @@
 - Names have to match exactly. Two dancers or two ballets whose names differ only in case or in
   surrounding spaces are refused, as is a pairing or a promise that's entered twice.
 - A past performance has to be dated before the season's first.
+- Nobody dances two leading performances on one day, even with no rest days.
+- Rest follows an appearance, and is the longer of the dancer's own and the role's. It carries over
+  from past performances.

@@ -1,6 +1,7 @@
 // Short ways for tests to build seasons.
 import time { Date }
 import ./season { Ballet, Dancer, Name, Occasion, Pairing, Performance, Role, Season }
+import ./sheet { CastSheet }
 
 // Day 1 is 1 March 2027.
 pub fn day(number: Int) -> Date {
@@ -32,4 +33,8 @@ pub fn two_pairs(take performances: List<Performance>) -> Season {
     pairings: [pairing("Ana", "Ben"), pairing("Cora", "Dev")],
     performances,
   }
+}
+
+pub fn danced_by(take performance: Performance, take first: Name, take second: Name) -> CastSheet {
+  CastSheet { performance, leads: [first, second] }
 }

@@ -1,0 +1,194 @@
+// The rules on partners and rest. They're stated on the season just as the office entered it, and
+// share nothing with the search, so that a slip in the search can't hide itself.
+import time { Date }
+import ./season { Pair, Performance, Season }
+import ./sheet { CastSheet }
+
+// A position in a ballet's roles, and so in a Pair.
+pub type RoleIndex = Int where 0 <= it < 2
+
+pub spec fn have_rehearsed(season: Season, ballet: Str, pair: Pair) -> Bool {
+  any pairing in season.pairings { pairing.ballet == ballet and pairing.dancers == pair }
+}
+
+// Whether the dancer's own rest after an appearance lasts until `days` later. It always covers the
+// remainder of the same day.
+spec fn dancer_rests(season: Season, name: Str, days: Int) -> Bool {
+  days == 0 or any dancer in season.dancers { dancer.name == name and 0 < days <= dancer.rest_days }
+}
+
+// Whether the rest after a role lasts until `days` later.
+spec fn role_rests(season: Season, name: Str, role: RoleIndex, days: Int) -> Bool {
+  any ballet in season.ballets {
+    ballet.name == name and 0 < days <= ballet.roles[role].rest_days
+  }
+}
+
+spec fn days_from(start: Date, end: Date) -> Int { end.day_number() - start.day_number() }
+
+// Whether a dancer who dances a role in `danced` is still resting from it on `date`.
+pub spec fn rests_after(
+  season: Season,
+  name: Str,
+  danced: Performance,
+  role: RoleIndex,
+  date: Date,
+) -> Bool {
+  days = days_from(danced.date, date)
+  dancer_rests(season, name, days) or role_rests(season, danced.ballet, role, days)
+}
+
+pub spec fn in_rest_period(season: Season, name: Str, date: Date) -> Bool {
+  any dancer in season.dancers {
+    dancer.name == name and any period in dancer.rest_periods { period.from <= date <= period.to }
+  }
+}
+
+pub spec fn rests_after_past(season: Season, name: Str, date: Date) -> Bool {
+  any past in season.past {
+    any role in 0..2 {
+      days = days_from(past.date, date)
+      past.dancers[role] == name
+        and (dancer_rests(season, name, days)
+          or (past.ballet is some(ballet) and role_rests(season, ballet, role, days)))
+    }
+  }
+}
+
+// Whether dancing a role in `performance` would fall in the dancer's rest after `other`, or the
+// other way around.
+pub spec fn clashes_with(
+  season: Season,
+  name: Str,
+  performance: Performance,
+  role: RoleIndex,
+  other: CastSheet,
+) -> Bool {
+  other.leads is some(leads) and any other_role in 0..2 {
+    leads[other_role] == name
+      and (rests_after(season, name, other.performance, other_role, performance.date)
+        or rests_after(season, name, performance, role, other.performance.date))
+  }
+}
+
+// Whether a dancer can take a role in the performance at `at` without losing any rest.
+pub spec fn is_free(
+  season: Season,
+  sheets: [CastSheet],
+  at: Int,
+  name: Str,
+  role: RoleIndex,
+) -> Bool {
+  0 <= at < sheets.size
+    and not in_rest_period(season, name, sheets[at].performance.date)
+    and not rests_after_past(season, name, sheets[at].performance.date)
+    and every index, other in sheets {
+      index == at or not clashes_with(season, name, sheets[at].performance, role, other)
+    }
+}
+
+// Whether the leads at `at` have rehearsed that ballet together, and neither should be resting.
+pub spec fn leads_may_dance(season: Season, sheets: [CastSheet], at: Int) -> Bool {
+  0 <= at < sheets.size
+    and if sheets[at].leads is some(leads) {
+      have_rehearsed(season, sheets[at].performance.ballet, leads)
+        and is_free(season, sheets, at, leads[0], 0)
+        and is_free(season, sheets, at, leads[1], 1)
+    } else {
+      true
+    }
+}
+
+// Checks the leads of a whole season, whether the search chose them or a person did.
+pub fn keeps_the_rules(season: Season, sheets: [CastSheet]) -> Bool {
+  claim result == every at in 0..sheets.size { leads_may_dance(season, sheets, at) }
+
+  for at, sheet in sheets {
+    leads = sheet.leads else continue
+    is_allowed = is_rehearsed(season, sheet.performance.ballet, leads)
+      and can_dance(season, sheets, at, leads[0], 0)
+      and can_dance(season, sheets, at, leads[1], 1)
+    if not is_allowed { return false }
+  }
+
+  true
+}
+
+pub fn is_rehearsed(season: Season, ballet: Str, pair: Pair) -> Bool {
+  claim result == have_rehearsed(season, ballet, pair)
+
+  season.pairings.any(pairing => pairing.ballet == ballet and pairing.dancers == pair)
+}
+
+pub fn can_dance(season: Season, sheets: [CastSheet], at: Int, name: Str, role: RoleIndex) -> Bool {
+  require 0 <= at < sheets.size
+  claim result == is_free(season, sheets, at, name, role)
+
+  performance = sheets[at].performance
+  if has_rest_period(season, name, performance.date) { return false }
+  if is_recovering(season, name, performance.date) { return false }
+  for index, other in sheets {
+    if index != at and is_too_close(season, name, performance, role, other) { return false }
+  }
+
+  true
+}
+
+fn has_rest_period(season: Season, name: Str, date: Date) -> Bool {
+  claim result == in_rest_period(season, name, date)
+
+  season.dancers.any(dancer => {
+    dancer.name == name and dancer.rest_periods.any(period => period.from <= date <= period.to)
+  })
+}
+
+fn is_recovering(season: Season, name: Str, date: Date) -> Bool {
+  claim result == rests_after_past(season, name, date)
+
+  for past in season.past {
+    days = time.days_between(past.date, date)
+    for role in 0..2 {
+      if past.dancers[role] != name { continue }
+      if needs_own_rest(season, name, days) { return true }
+      if past.ballet is some(ballet) and needs_role_rest(season, ballet, role, days) { return true }
+    }
+  }
+
+  false
+}
+
+fn is_too_close(
+  season: Season,
+  name: Str,
+  performance: Performance,
+  role: RoleIndex,
+  other: CastSheet,
+) -> Bool {
+  claim result == clashes_with(season, name, performance, role, other)
+
+  leads = other.leads else return false
+  for other_role in 0..2 {
+    if leads[other_role] != name { continue }
+    days = time.days_between(other.performance.date, performance.date)
+    is_resting = needs_own_rest(season, name, days.abs())
+      or needs_role_rest(season, other.performance.ballet, other_role, days)
+      or needs_role_rest(season, performance.ballet, role, -days)
+    if is_resting { return true }
+  }
+
+  false
+}
+
+fn needs_own_rest(season: Season, name: Str, days: Int) -> Bool {
+  claim result == dancer_rests(season, name, days)
+
+  if days <= 0 { return days == 0 }
+  season.dancers.any(dancer => days <= dancer.rest_days and dancer.name == name)
+}
+
+fn needs_role_rest(season: Season, name: Str, role: RoleIndex, days: Int) -> Bool {
+  claim result == role_rests(season, name, role, days)
+
+  days > 0
+    and season.ballets.any(ballet => days <= ballet.roles[role].rest_days and ballet.name == name)
+}
