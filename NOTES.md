@@ -23,3 +23,4 @@
 - Nobody dances two leading performances on one day, even with no rest days.
 - Rest follows an appearance, and is the longer of the dancer's own and the role's. It carries over
   from past performances.
+- Standing by as an understudy doesn't count toward a promise.

@@ -8,3 +8,7 @@ pub data CastSheet {
 }
 
 pub CastSheet is Json { writes_null = true }
+
+pub fn CastSheet.is_danced_by(self, name: Str) -> Bool {
+  @leads is some(leads) and (leads[0] == name or leads[1] == name)
+}
