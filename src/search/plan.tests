@@ -1,0 +1,35 @@
+import ../samples { day, giselle, two_pairs }
+import ../season { PastPerformance, Period, Promise }
+
+fn pairings_by_night(season: Season) -> List<List<Int>> {
+  Plan(season).nights.map(night => night.choices.map(choice => choice.pairing))
+}
+
+test "nights are in order of date, and offer the pairs that rehearsed their ballet" {
+  season = two_pairs([giselle(9), Performance { date: day(2), ballet: "Manon" }, giselle(5)])
+  expect Plan(season).nights.map(night => night.performance) == [1, 2, 0]
+  expect pairings_by_night(season) == [[], [0, 1], [0, 1]]
+}
+
+test "a pair isn't offered in a rest period, or while it rests from the last season" {
+  var season = two_pairs([giselle(2), giselle(3), giselle(4)])
+  season.dancers[3].rest_periods = [Period { from: day(4), to: day(4) }]
+  season.ballets[1].roles[1].rest_days = 2
+  season.former_dancers = ["Zed"]
+  season.past = [PastPerformance { date: day(0), dancers: ["Zed", "Ben"], ballet: "Manon" }]
+  expect pairings_by_night(season) == [[1], [0, 1], [0]]
+}
+
+test "a promise wants no more appearances than there are nights for" {
+  var season = two_pairs([giselle(1, [:premiere]), giselle(2), giselle(3)])
+  season.promises = [
+    Promise { dancer: "Ana", appearances: 2 },
+    Promise { dancer: "Ben", appearances: Int.max_value() },
+    Promise { dancer: "Dev", appearances: 2, occasion: :premiere },
+  ]
+
+  plan = Plan(season)
+  expect plan.wanted == [2, 3, 1]
+  expect plan.nights[0].choices.map(choice => choice.promises) == [[0, 1], [2]]
+  expect plan.nights[1].choices.map(choice => choice.promises) == [[0, 1], []]
+}
