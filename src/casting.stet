@@ -1,0 +1,69 @@
+// The library's entry point: `cast` turns a Season into a Casting. It uses no files or clocks, so
+// the same season always gets the same casting.
+import json { Json }
+import ./mistakes { Mistake, find_mistakes }
+import ./promises { Outcome, accounts_for, settle }
+import ./rules { keeps_the_rules, leads_may_dance }
+import ./search/board { Board }
+import ./search/exhaustive { search_all }
+import ./search/plan { Plan }
+import ./search/score { Picks }
+import ./season { Season }
+import ./sheet { CastSheet }
+
+pub data Casting {
+  sheets: List<CastSheet>,  // One for each performance, in the season's order.
+  promises: List<Outcome>,  // One for each promise, in the season's order.
+  is_best: Bool,            // Whether the search ruled out every better casting.
+}
+
+pub Casting is Json
+
+pub data InvalidSeason { mistakes: List<Mistake> }
+
+// How long to search. The time is roughly in proportion.
+pub type Effort = u32 where it >= 1
+
+pub const default_effort: Effort = 1000
+
+const exhaustive_steps_per_effort = 2000
+
+pub fn cast(season: Season, effort: Effort = default_effort) -> Casting {
+  claim fails == not find_mistakes(season).is_empty()
+  claim if succeeds { lists_each_performance(season, result.sheets) }
+  claim if succeeds {
+    every at in 0..result.sheets.size { leads_may_dance(season, result.sheets, at) }
+  }
+
+  claim if succeeds {
+    accounts_for(season.promises, result.sheets, result.promises)
+  }
+
+  mistakes = find_mistakes(season)
+  if not mistakes.is_empty() { fail InvalidSeason { mistakes } }
+
+  plan = Plan(season)
+  var best = Board(plan).solution()
+  is_best = search_all(plan, edit best, Int(effort) * exhaustive_steps_per_effort)
+
+  sheets = sheets_for(season, plan, best.picks)
+  if not keeps_the_rules(season, sheets) { panic("the search broke a rule on partners or rest") }
+  Casting { sheets, promises: settle(season.promises, sheets), is_best }
+}
+
+spec fn lists_each_performance(season: Season, sheets: [CastSheet]) -> Bool {
+  sheets.size == season.performances.size
+    and every at, sheet in sheets { sheet.performance == season.performances[at] }
+}
+
+fn sheets_for(season: Season, plan: Plan, picks: Picks) -> List<CastSheet> {
+  claim lists_each_performance(season, result)
+
+  var sheets = season.performances.map(performance => CastSheet { performance, leads: none })
+  for index, night in plan.nights {
+    choice = picks[index] else continue
+    sheets[night.performance].leads = season.pairings[night.choices[choice].pairing].dancers
+  }
+
+  sheets
+}

@@ -1,0 +1,151 @@
+// A slow, plain version of the library, and random seasons that are small enough for it. It calls
+// none of the library's functions.
+import random { Rng }
+import time { Date }
+import ./samples { day }
+import ./season {
+  Ballet, Dancer, Name, Occasion, Pair, Pairing, PastPerformance, Performance, Period, Promise,
+  Role, Season,
+}
+
+// The leads of each performance, in the season's order.
+pub type Leads = List<Pair?>
+
+const dancer_names: List<Name> = ["Ana", "Ben", "Cora", "Dev", "Eve"]
+const ballet_names: List<Name> = ["Giselle", "Manon"]
+
+// The dates are unsorted and often the same, and anyone may have rehearsed either role.
+pub fn small_season(seed: u64) -> Season {
+  var rng = random.new(seed)
+  var season = Season { name: "Small", dancers: [], ballets: [], pairings: [], performances: [] }
+  for name in dancer_names {
+    from = rng.between(1, 20)
+    rest_periods = [Period { from: day(from), to: day(from + rng.below(3)) }]
+    season.dancers.push(Dancer { name, rest_days: rng.below(2), rest_periods })
+  }
+
+  for name in ballet_names {
+    roles = [
+      Role { name: "A", rest_days: rng.below(4) },
+      Role { name: "B", rest_days: rng.below(2) },
+    ]
+    season.ballets.push(Ballet { name, roles })
+    for _ in 0..rng.between(1, 4) {
+      season.pairings.push_unique(Pairing { ballet: name, dancers: any_pair(edit rng) })
+    }
+  }
+
+  for _ in 0..rng.between(2, 5) {
+    season.performances.push(Performance {
+      date: day(rng.between(1, 9)),
+      ballet: ballet_names[rng.below(2)],
+      occasions: any_occasions(edit rng),
+      prestige: if rng.chance(0.2) { u32(rng.below(20)) } else { none },
+    })
+  }
+
+  for dancer in dancer_names {
+    promise = Promise { dancer, appearances: rng.below(4) }
+    if rng.chance(0.3) { season.promises.push(promise) }
+    if rng.chance(0.1) { season.promises.push(Promise { ..promise, ballet: "Manon" }) }
+    if rng.chance(0.1) {
+      season.promises.push(Promise { ..promise, occasion: :premiere })
+    }
+  }
+
+  for _ in 0..rng.below(5) {
+    season.past.push(PastPerformance {
+      date: day(-rng.below(6)),
+      dancers: any_pair(edit rng),
+      ballet: ballet_names.get(rng.below(3)),
+      occasions: any_occasions(edit rng),
+    })
+  }
+
+  season
+}
+
+fn any_pair(edit rng: Rng) -> Pair {
+  names = rng.sample(dancer_names, 2)
+  [names[0], names[1]]
+}
+
+fn any_occasions(edit rng: Rng) -> List<Occasion> { rng.sample(Occasion.all, rng.below(3)) }
+
+// The dates that an appearance takes up: its own, and the days off after it.
+fn dates_taken(season: Season, name: Str, date: Date, ballet: Str?, role: Int) -> List<Date> {
+  var days = season.dancers.filter(dancer => dancer.name == name).sum(dancer => dancer.rest_days)
+  for each_ballet in season.ballets {
+    if ballet == some(each_ballet.name[..]) { days = max(days, each_ballet.roles[role].rest_days) }
+  }
+
+  date.through(date.plus_days(days) else panic("rests are short here"))
+}
+
+pub fn is_allowed(season: Season, leads: Leads) -> Bool {
+  for at, performance in season.performances {
+    pair = leads[at] else continue
+    if not season.pairings.has(Pairing { ballet: performance.ballet, dancers: pair }) {
+      return false
+    }
+  }
+
+  season.dancers.all(dancer => is_rested(season, leads, dancer))
+}
+
+// Marks every date that's taken up. A date that's danced has to be marked by that appearance alone.
+fn is_rested(season: Season, leads: Leads, dancer: Dancer) -> Bool {
+  var marked = dancer.rest_periods.flat_map(period => period.from.through(period.to))
+  for past in season.past {
+    role = past.dancers.find(dancer.name) else continue
+    marked += dates_taken(season, dancer.name, past.date, past.ballet, role)
+  }
+
+  var danced = List<Date>()
+  for at, performance in season.performances {
+    pair = leads[at] else continue
+    role = pair.find(dancer.name) else continue
+    marked += dates_taken(season, dancer.name, performance.date, performance.ballet, role)
+    danced.push(performance.date)
+  }
+
+  danced.all(date => marked.count(mark => mark == date) == 1)
+}
+
+pub fn allowed_castings(season: Season) -> List<Leads> {
+  var castings: List<Leads> = [[]]
+  for performance in season.performances {
+    var options: Leads = [none]
+    for pairing in season.pairings {
+      if pairing.ballet == performance.ballet { options.push(pairing.dancers) }
+    }
+
+    castings = castings.flat_map(start => options.map(option => start + [option]))
+  }
+
+  castings.filter(leads => is_allowed(season, leads))
+}
+
+pub fn performances_of(season: Season, leads: Leads, name: Name) -> List<Performance> {
+  var danced = List<Performance>()
+  for at, pair in leads {
+    if pair is some(names) and names.has(name) { danced.push(season.performances[at]) }
+  }
+
+  danced
+}
+
+pub fn missing_from(season: Season, leads: Leads, promise: Promise) -> Int {
+  var danced = performances_of(season, leads, promise.dancer)
+  if promise.ballet is some(ballet) { danced.retain(one => one.ballet == ballet) }
+  if promise.occasion is some(occasion) { danced.retain(one => one.occasions.has(occasion)) }
+  max(promise.appearances - danced.size, 0)
+}
+
+// What's wrong with a casting, in the order that it matters.
+pub fn faults(season: Season, leads: Leads) -> List<Int> {
+  [
+    season.promises.sum(promise => missing_from(season, leads, promise)),
+    leads.count(pair => pair is none),
+  ]
+}
