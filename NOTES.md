@@ -7,6 +7,8 @@
   appearances go missing in total, and the rotation settles who misses them.
 - **Does one appearance count toward several promises?** It does: an opening night counts toward
   both "one premiere" and "ten appearances".
+- **What does "rotating" mean?** It's read as taking turns: past seasons set the order of a queue,
+  and aren't a debt of points. Otherwise a newcomer would get every good night for years.
 
 ## Rules that must always hold
 1. I only appear with a partner I've rehearsed that ballet with, each of us in the role we rehearsed.
@@ -24,3 +26,4 @@
 - Rest follows an appearance, and is the longer of the dancer's own and the role's. It carries over
   from past performances.
 - Standing by as an understudy doesn't count toward a promise.
+- Occasions of equal prestige are rotated in the order premiere, broadcast, matinee.

@@ -1,6 +1,6 @@
 import ./model
-import ./samples { giselle, pairing, two_pairs }
-import ./season { Promise }
+import ./samples { day, giselle, pairing, two_pairs }
+import ./season { PastPerformance, Performance, Prestige, Promise }
 
 // The dancer in the first role of each performance, or - if it's uncast.
 fn ballerinas(season: Season) -> Text {
@@ -55,4 +55,54 @@ test "a guarantee comes before filling every performance" {
   ]
 
   expect ballerinas(season) == "- Ana"
+}
+
+fn past_premiere(number: Int, first: Str, second: Str) -> PastPerformance {
+  PastPerformance { date: day(number), dancers: [first, second], occasions: [:premiere] }
+}
+
+test "opening night goes to those who have waited longest" {
+  var season = two_pairs([giselle(1, [:premiere]), giselle(2)])
+  season.past = [past_premiere(-300, "Ana", "Ben")]
+  expect ballerinas(season) == "Cora Ana"
+  season.past += [past_premiere(-100, "Cora", "Dev"), past_premiere(-900, "Cora", "Dev")]
+  expect ballerinas(season) == "Ana Cora"
+}
+
+test "a guarantee outranks the rotation" {
+  var season = two_pairs([giselle(1, [:premiere]), giselle(2)])
+  season.past = [past_premiere(-300, "Ana", "Ben")]
+  season.promises = [Promise { dancer: "Ben", appearances: 2 }]
+  expect ballerinas(season) == "Ana Ana"
+}
+
+test "a newcomer gets the better premiere, but not both" {
+  grand = Performance { ..giselle(9, [:premiere]), prestige: 30 }
+  var season = two_pairs([giselle(1, [:premiere]), grand])
+  season.past = [-100, -200, -300, -400].map(number => past_premiere(number, "Ana", "Ben"))
+  expect ballerinas(season) == "Ana Cora"
+}
+
+test "the occasion with more prestige is rotated first" {
+  var season = two_pairs([giselle(1, [:premiere]), giselle(1, [:broadcast])])
+  season.past = [
+    PastPerformance { ..past_premiere(-300, "Ana", "Ben"), occasions: [:premiere, :broadcast] },
+  ]
+
+  expect ballerinas(season) == "Cora Ana"
+  season.prestige.broadcast = 11
+  expect ballerinas(season) == "Ana Cora"
+}
+
+test "ordinary evenings make up for a premiere" {
+  var season = two_pairs([giselle(1, [:premiere]), giselle(2), giselle(3), giselle(4)])
+  season.past = [past_premiere(-300, "Ana", "Ben")]
+  expect ballerinas(season) == "Cora Ana Ana Ana"
+}
+
+test "the largest prestige doesn't overflow" {
+  most = u32.max_value()
+  var season = two_pairs([1, 2, 3, 4].map(number => giselle(number, [:premiere, :broadcast])))
+  season.prestige = Prestige { premiere: most, broadcast: most }
+  expect ballerinas(season).count("Ana") == 2
 }

@@ -18,6 +18,8 @@ const ballet_names: List<Name> = ["Giselle", "Manon"]
 pub fn small_season(seed: u64) -> Season {
   var rng = random.new(seed)
   var season = Season { name: "Small", dancers: [], ballets: [], pairings: [], performances: [] }
+  season.prestige.broadcast = u32(rng.below(15))
+  season.prestige.matinee = u32(rng.below(15))
   for name in dancer_names {
     from = rng.between(1, 20)
     rest_periods = [Period { from: day(from), to: day(from + rng.below(3)) }]
@@ -142,10 +144,45 @@ pub fn missing_from(season: Season, leads: Leads, promise: Promise) -> Int {
   max(promise.appearances - danced.size, 0)
 }
 
+fn prestige_of(season: Season, performance: Performance) -> Int {
+  if performance.prestige is some(own) { return own }
+  points = performance.occasions.map(occasion => points_for(season, occasion))
+  if points.is_empty() { season.prestige.ordinary } else { points.sum() }
+}
+
+fn points_for(season: Season, occasion: Occasion) -> Int {
+  [season.prestige.premiere, season.prestige.broadcast, season.prestige.matinee][Int(occasion)]
+}
+
+fn last_turn(season: Season, name: Name, occasion: Occasion) -> Date {
+  turns = season.past.filter(past => past.dancers.has(name) and past.occasions.has(occasion))
+  turns.map(past => past.date).max() else day(-100_000)
+}
+
+fn rotation_faults(season: Season, leads: Leads, occasion: Occasion) -> List<Int> {
+  var repeats = 0, queue_jumps = 0
+  for dancer in season.dancers {
+    since = last_turn(season, dancer.name, occasion)
+    ahead = season.dancers.count(other => last_turn(season, other.name, occasion) < since)
+    turns = performances_of(season, leads, dancer.name).filter(one => one.occasions.has(occasion))
+    for earlier_turns, turn in turns {
+      repeats += earlier_turns
+      queue_jumps += ahead * prestige_of(season, turn)
+    }
+  }
+
+  [repeats, queue_jumps]
+}
+
 // What's wrong with a casting, in the order that it matters.
 pub fn faults(season: Season, leads: Leads) -> List<Int> {
-  [
-    season.promises.sum(promise => missing_from(season, leads, promise)),
-    leads.count(pair => pair is none),
-  ]
+  missing = season.promises.sum(promise => missing_from(season, leads, promise))
+  rotations = Occasion.all
+    .sorted_by(occasion => -points_for(season, occasion))
+    .flat_map(occasion => rotation_faults(season, leads, occasion))
+  unevenness = season.dancers.sum(dancer => {
+    performances_of(season, leads, dancer.name).sum(one => prestige_of(season, one)).pow(2)
+  })
+
+  [missing, leads.count(pair => pair is none)] + rotations + [unevenness]
 }

@@ -1,5 +1,5 @@
 // A casting in progress. It keeps running totals, so that a change is quick to try and to undo.
-import ./plan { Plan }
+import ./plan { Night, Plan }
 import ./score { Picks, Score, Solution }
 
 pub type Board {
@@ -8,8 +8,10 @@ pub type Board {
   pub readonly score: Score,
   diaries: List<List<Booking>>,  // For each dancer, in order of day.
   awarded: List<Int>,            // For each promise.
+  totals: List<Totals>,          // For each dancer.
 }
 
+data Totals { prestige: Int = 0, turns: [Int; 3] = [0; 3] }
 data Booking { night: Int, day: Int, rest_days: Int }
 
 // Every night starts uncast.
@@ -20,6 +22,7 @@ pub fn Board.new(plan: Plan) -> Board {
     score: Score { missing: plan.wanted.sum(), uncast: plan.nights.size },
     diaries: List.filled(plan.dancer_count, List<Booking>()),
     awarded: List.filled(plan.wanted.size, 0),
+    totals: List.filled(plan.dancer_count, Totals {}),
   }
 }
 
@@ -45,15 +48,27 @@ pub fn Board.obstacle(self, night: Int, choice: Int) -> Int? {
 // What this choice for an uncast night would add to the score. No part of it ever falls as other
 // nights are cast, which the exhaustive search relies on.
 pub fn Board.cost(self, night: Int, choice: Int) -> Score {
-  promises = @plan.nights[night].choices[choice].promises
-  Score { missing: -promises.count(id => @awarded[id] < @plan.wanted[id]), uncast: -1 }
+  Night { prestige, occasions, choices, .. } = @plan.nights[night]
+  kept = choices[choice].promises.count(id => @awarded[id] < @plan.wanted[id])
+  var cost = Score { missing: -kept, uncast: -1 }
+  for lead in choices[choice].leads {
+    totals = @totals[lead.dancer]
+    for rank in occasions {
+      cost.rotations[rank].repeats += totals.turns[rank]
+      cost.rotations[rank].queue_jumps += i128(prestige) * @plan.queues[rank][lead.dancer]
+    }
+
+    cost.unevenness += i128(prestige) * (2 * totals.prestige + prestige)
+  }
+
+  cost
 }
 
 // The night has to be uncast, and the choice must have no obstacle.
 pub fn Board.award(edit self, night: Int, choice: Int) {
   require @picks[night] is none
 
-  @score = @score.plus(@cost(night, choice))
+  @score.add(@cost(night, choice))
   @picks[night] = choice
   @tally(night, choice, 1)
   day = @plan.nights[night].day
@@ -74,9 +89,15 @@ pub fn Board.clear(edit self, night: Int) {
 
   @tally(night, choice, -1)
   @picks[night] = none
-  @score = @score.minus(@cost(night, choice))
+  @score.subtract(@cost(night, choice))
 }
 
 fn Board.tally(edit self, night: Int, choice: Int, change: Int) {
-  for id in @plan.nights[night].choices[choice].promises { @awarded[id] += change }
+  Night { prestige, occasions, choices, .. } = @plan.nights[night]
+  for id in choices[choice].promises { @awarded[id] += change }
+  for lead in choices[choice].leads {
+    edit totals = @totals[lead.dancer]
+    totals.prestige += change * prestige
+    for rank in occasions { totals.turns[rank] += change }
+  }
 }

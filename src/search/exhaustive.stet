@@ -43,7 +43,7 @@ fn lower_bound(board: Board, first: Int) -> Score {
       others = min(others, Score { ..cost, missing: 0 })
     }
 
-    bound = bound.plus(Score { ..others, missing })
+    bound.add(Score { ..others, missing })
   }
 
   Score { ..bound, missing: max(bound.missing, 0) }

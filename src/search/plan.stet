@@ -1,7 +1,7 @@
 // A season as the search sees it: nights in order of date, each with the pairs that could dance it.
 // Dancers and promises are known by their positions in the season.
 import ../promises { applies_to }
-import ../season { Pair, Performance, Season }
+import ../season { Occasion, Pair, Performance, Season }
 
 pub data Plan {
   nights: List<Night>,
@@ -9,11 +9,15 @@ pub data Plan {
   // For each promise, how many of its appearances there are nights for. No casting gives the
   // others.
   wanted: List<Int>,
+  // For each occasion by rank, and each dancer, how many dancers have waited longer for a turn.
+  queues: List<List<Int>>,
 }
 
 pub data Night {
   performance: Int,  // Its position in the season.
   day: Int,
+  prestige: Int,
+  occasions: List<Int>,  // By rank, where 0 is the most prestigious occasion.
   choices: List<Choice>,
 }
 
@@ -29,10 +33,16 @@ pub data Lead { dancer: Int, rest_days: Int }
 // The season must have no mistakes.
 pub fn Plan.new(season: Season) -> Plan {
   company = Company(season)
+  ranked = Occasion.all.sorted_by(occasion => -Int(season.prestige.of_occasion(occasion)))
   var nights = List<Night>()
   for index, performance in season.performances {
-    choices = company.choices_for(performance)
-    nights.push(Night { performance: index, day: performance.date.day_number(), choices })
+    nights.push(Night {
+      performance: index,
+      day: performance.date.day_number(),
+      prestige: season.prestige.of_performance(performance),
+      occasions: performance.occasions.filter_map(occasion => ranked.find(occasion)),
+      choices: company.choices_for(performance),
+    })
   }
 
   nights.sort_by(night => night.day)
@@ -45,7 +55,8 @@ pub fn Plan.new(season: Season) -> Plan {
   }
 
   wanted = List.filled_by(chances.size, at => min(season.promises[at].appearances, chances[at]))
-  Plan { nights, dancer_count: season.dancers.size, wanted }
+  queues = ranked.map(occasion => company.queue_for(occasion))
+  Plan { nights, dancer_count: season.dancers.size, wanted, queues }
 }
 
 // What the season says about each dancer, gathered by dancer.
@@ -113,6 +124,21 @@ fn Company.is_away(self, dancer: Int, performance: Performance) -> Bool {
   date = performance.date
   @season.dancers[dancer].rest_periods.any(period => period.from <= date <= period.to)
     or @past[dancer].any(past => date.day_number() - past.day <= past.rest_days)
+}
+
+// Those who have never had a turn are at the front, and those who had it last are at the back.
+fn Company.queue_for(self, occasion: Occasion) -> List<Int> {
+  var last_turns = List.filled(@season.dancers.size, Int.min_value())
+  for past in @season.past {
+    if not past.occasions.has(occasion) { continue }
+    for name in past.dancers {
+      dancer = @dancer_ids.get(name) else continue
+      last_turns[dancer] = max(last_turns[dancer], past.date.day_number())
+    }
+  }
+
+  in_order = last_turns.sorted()
+  last_turns.map(day => in_order.partition_point(other => other < day))
 }
 
 fn Company.choices_for(self, performance: Performance) -> List<Choice> {

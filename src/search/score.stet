@@ -1,18 +1,42 @@
 // How poor a casting is, or how much a change adds to that. Lower is better, and an earlier field
 // outweighs all that come after it.
 pub data Score {
-  missing: Int = 0,  // Promised appearances that weren't awarded.
-  uncast: Int = 0,   // Performances with no leads.
+  missing: Int = 0,                             // Promised appearances that weren't awarded.
+  uncast: Int = 0,                              // Performances with no leads.
+  rotations: [Rotation; 3] = [Rotation {}; 3],  // The most prestigious occasion comes first.
+  // The sum of the squares of the dancers' prestige, which is least when they all have the same.
+  unevenness: i128 = 0,
+}
+
+// How poorly one occasion is rotated.
+pub data Rotation {
+  repeats: Int = 0,  // A dancer's second turn of the season adds 1, the third adds 2, and so on.
+  queue_jumps: i128 = 0,  // Each turn adds its prestige for every dancer who has waited longer.
 }
 
 pub Score is Ordered
+pub Rotation is Ordered
 
-pub fn Score.plus(self, other: Score) -> Score {
-  Score { missing: @missing + other.missing, uncast: @uncast + other.uncast }
+pub fn Score.add(edit self, other: Score) {
+  @missing += other.missing
+  @uncast += other.uncast
+  for rank, rotation in other.rotations {
+    @rotations[rank].repeats += rotation.repeats
+    @rotations[rank].queue_jumps += rotation.queue_jumps
+  }
+
+  @unevenness += other.unevenness
 }
 
-pub fn Score.minus(self, other: Score) -> Score {
-  Score { missing: @missing - other.missing, uncast: @uncast - other.uncast }
+pub fn Score.subtract(edit self, other: Score) {
+  @missing -= other.missing
+  @uncast -= other.uncast
+  for rank, rotation in other.rotations {
+    @rotations[rank].repeats -= rotation.repeats
+    @rotations[rank].queue_jumps -= rotation.queue_jumps
+  }
+
+  @unevenness -= other.unevenness
 }
 
 // For each night of a Plan, a position in its choices, or none if it's uncast.
