@@ -27,3 +27,7 @@
   from past performances.
 - Standing by as an understudy doesn't count toward a promise.
 - Occasions of equal prestige are rotated in the order premiere, broadcast, matinee.
+- Each understudy is judged against the leads as printed. Standing by needs no rest, so one dancer
+  may cover two nearby performances, and can't be counted on for the second after dancing the first.
+- An understudy who can partner the other lead is preferred, and then whoever has stood by least.
+  The leads are never changed to make room for an understudy, so a role may have none.

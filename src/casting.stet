@@ -10,6 +10,7 @@ import ./search/plan { Plan }
 import ./search/score { Picks }
 import ./season { Season }
 import ./sheet { CastSheet }
+import ./understudies { has_sound_understudies, with_understudies }
 
 pub data Casting {
   sheets: List<CastSheet>,  // One for each performance, in the season's order.
@@ -30,13 +31,12 @@ const exhaustive_steps_per_effort = 2000
 
 pub fn cast(season: Season, effort: Effort = default_effort) -> Casting {
   claim fails == not find_mistakes(season).is_empty()
-  claim if succeeds { lists_each_performance(season, result.sheets) }
   claim if succeeds {
-    every at in 0..result.sheets.size { leads_may_dance(season, result.sheets, at) }
-  }
-
-  claim if succeeds {
-    accounts_for(season.promises, result.sheets, result.promises)
+    sheets = result.sheets
+    lists_each_performance(season, sheets)
+      and every at in 0..sheets.size { leads_may_dance(season, sheets, at) }
+      and every at in 0..sheets.size { has_sound_understudies(season, sheets, at) }
+      and accounts_for(season.promises, sheets, result.promises)
   }
 
   mistakes = find_mistakes(season)
@@ -46,7 +46,7 @@ pub fn cast(season: Season, effort: Effort = default_effort) -> Casting {
   var best = Board(plan).solution()
   is_best = search_all(plan, edit best, Int(effort) * exhaustive_steps_per_effort)
 
-  sheets = sheets_for(season, plan, best.picks)
+  sheets = with_understudies(season, sheets_for(season, plan, best.picks))
   if not keeps_the_rules(season, sheets) { panic("the search broke a rule on partners or rest") }
   Casting { sheets, promises: settle(season.promises, sheets), is_best }
 }

@@ -1,4 +1,5 @@
 import ./model
+import ./sheet { Understudy }
 import ./samples { day, giselle, pairing, two_pairs }
 import ./season { PastPerformance, Performance, Prestige, Promise }
 
@@ -105,4 +106,18 @@ test "the largest prestige doesn't overflow" {
   var season = two_pairs([1, 2, 3, 4].map(number => giselle(number, [:premiere, :broadcast])))
   season.prestige = Prestige { premiere: most, broadcast: most }
   expect ballerinas(season).count("Ana") == 2
+}
+
+test "calling on any understudy gives a casting that the model allows" (seed: u64) {
+  season = model.small_season(seed)
+  sheets = cast(season, effort: 10).sheets
+  for at, sheet in sheets {
+    for role, understudy in sheet.understudies {
+      Understudy { dancer, partner } = understudy else continue
+      expect sheet.leads is some(pair) and not pair.has(dancer)
+      var leads = sheets.map(one => one.leads)
+      leads[at] = if role == 0 { [dancer, partner] } else { [partner, dancer] }
+      expect model.is_allowed(season, leads)
+    }
+  }
 }

@@ -1,11 +1,15 @@
 import json { Json }
-import ./season { Pair, Performance }
+import ./season { Name, Pair, Performance }
 
 // Who dances one performance.
 pub data CastSheet {
   performance: Performance,
-  leads: Pair?,  // This is none if nobody was cast.
+  leads: Pair?,                                   // This is none if nobody was cast.
+  understudies: [Understudy?; 2] = [none, none],  // In the order of the roles.
 }
+
+// Who goes on if a lead can't. The partner is the other lead, or else replaces the other lead.
+pub data Understudy { dancer: Name, partner: Name }
 
 pub CastSheet is Json { writes_null = true }
 
