@@ -9,11 +9,13 @@ import ./search/exhaustive { search_all }
 import ./search/plan { Plan }
 import ./search/score { Picks }
 import ./season { Season }
+import ./shares { Share, shares_of }
 import ./sheet { CastSheet }
 import ./understudies { has_sound_understudies, with_understudies }
 
 pub data Casting {
   sheets: List<CastSheet>,  // One for each performance, in the season's order.
+  shares: List<Share>,      // One for each dancer, in the season's order.
   promises: List<Outcome>,  // One for each promise, in the season's order.
   is_best: Bool,            // Whether the search ruled out every better casting.
 }
@@ -48,7 +50,8 @@ pub fn cast(season: Season, effort: Effort = default_effort) -> Casting {
 
   sheets = with_understudies(season, sheets_for(season, plan, best.picks))
   if not keeps_the_rules(season, sheets) { panic("the search broke a rule on partners or rest") }
-  Casting { sheets, promises: settle(season.promises, sheets), is_best }
+  shares = shares_of(season, sheets)
+  Casting { sheets, shares, promises: settle(season.promises, sheets), is_best }
 }
 
 spec fn lists_each_performance(season: Season, sheets: [CastSheet]) -> Bool {

@@ -28,7 +28,7 @@ test "a season with mistakes is refused" {
 
 test "a season may be empty" {
   expect cast(Season { name: "Dark", dancers: [], ballets: [], pairings: [], performances: [] })
-    == Casting { sheets: [], promises: [], is_best: true }
+    == Casting { sheets: [], shares: [], promises: [], is_best: true }
 }
 
 test "a performance is left uncast sooner than break a rest" {

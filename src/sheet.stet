@@ -16,3 +16,7 @@ pub CastSheet is Json { writes_null = true }
 pub fn CastSheet.is_danced_by(self, name: Str) -> Bool {
   @leads is some(leads) and (leads[0] == name or leads[1] == name)
 }
+
+pub fn CastSheet.is_understudied_by(self, name: Str) -> Bool {
+  @understudies.any(understudy => understudy is some(named) and named.dancer == name)
+}
