@@ -1,13 +1,17 @@
 // The command that drives the library. It's the only module that uses files or streams.
 import cli
 import io
+import json
 import system
-import ./mistakes { find_mistakes }
+import ./casting { Effort, cast, default_effort }
+import ./report { describe }
 import ./season { Season }
 
 // Shares out a ballet season's leading performances.
 data Options {
-  file: cli.FileOrDash,  // the season as JSON, or - for standard input
+  file: cli.FileOrDash,             // the season as JSON, or - for standard input
+  json: Bool,                       // print the casting as JSON
+  effort: Effort = default_effort,  // how long to search
 }
 
 Options is cli.Cli { file as "SEASON" }
@@ -20,12 +24,17 @@ fn run(options: Options) {
   }
 
   season = Season.from_json(source) catch e { fail Failure.invalid(["{e}"]) }
-  mistakes = find_mistakes(season)
-  if not mistakes.is_empty() {
-    fail Failure.invalid(mistakes.map(mistake => mistake.message()))
+  casting = cast(season, options.effort) catch e {
+    fail Failure.invalid(e.mistakes.map(mistake => mistake.message()))
   }
 
-  io.write_stdout("{season.name}\n") catch e { fail Failure.output_lost("{e}") }
+  output = if options.json {
+    json.pretty(json.encode(casting)) + "\n"
+  } else {
+    describe(season, casting)
+  }
+
+  io.write_stdout(output) catch e { fail Failure.output_lost("{e}") }
 }
 
 fn complain(exit_code: u8, messages: [Text]) -> u8 {

@@ -1,6 +1,7 @@
 // These tests run the real main on a simulated machine.
 import json
 import server/scenarios { CommandResult, run_command }
+import ./casting { Casting }
 import ./samples { giselle, two_pairs }
 
 fn with_season(season: Season, scene: fn()) {
@@ -30,5 +31,24 @@ test "each mistake in a season gets a line" with scenarios {
     stderr = "leading-roles: former_dancers[0]: repeats an earlier entry\n"
       + "leading-roles: former_dancers[1]: repeats an earlier entry\n"
     expect run_command("season.json") == CommandResult { exit_code: 1, stderr }
+  })
+}
+
+const spring: [u8] = embed "../examples/spring.json"
+const spring_report: [u8] = embed "../examples/spring.txt"
+
+test "the example prints its cast sheets, shares and unmet promise" with scenarios {
+  with_season(two_pairs([]), () => {
+    expect run_command("-", input: spring.utf8_lossy())
+      == CommandResult { stdout: spring_report.utf8_lossy() }
+  })
+}
+
+test "--json prints what the library returns" with scenarios {
+  season = two_pairs([giselle(1, [:premiere]), giselle(1), giselle(1)])
+  with_season(season, () => {
+    printed = run_command("season.json --json --effort 5").stdout
+    expect json.decode<Casting>(printed) == cast(season, effort: 5)
+    expect run_command("season.json --effort 0").exit_code == 2
   })
 }

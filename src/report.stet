@@ -1,0 +1,106 @@
+// Lays out a casting as text, for people to read.
+import printf { replace_control_chars }
+import unicode { format_table }
+import ./casting { Casting }
+import ./promises { Outcome }
+import ./season { Performance, Season }
+import ./shares { Share }
+import ./sheet { CastSheet, Understudy }
+
+const weekdays: List<Text> = ["Mon", "Tue", "Wed", "Thu", "Fri", "Sat", "Sun"]
+
+// The casting has to be this season's.
+pub fn describe(season: Season, casting: Casting) -> Text {
+  var sections: List<Text> = ["{replace_control_chars(season.name)}\n"]
+  for sheet in casting.sheets.sorted_by(sheet => running_order(sheet.performance)) {
+    sections.push(cast_sheet(season, sheet))
+  }
+
+  sections.push(share_table(casting.shares))
+  sections.push(promise_table(casting.promises))
+
+  uncast = casting.sheets.count(sheet => sheet.leads is none)
+  if uncast > 0 {
+    sections.push("{uncast.with_noun("performance")} not cast.\n")
+  }
+
+  if not casting.is_best and (uncast > 0 or casting.promises.any(one => one.missing > 0)) {
+    sections.push("This is the best casting found. A search with more effort might do better.\n")
+  }
+
+  sections.join("\n")
+}
+
+fn running_order(performance: Performance) -> (Int, Bool) {
+  (performance.date.day_number(), not performance.occasions.has(:matinee))
+}
+
+fn cast_sheet(season: Season, sheet: CastSheet) -> Text {
+  Performance { date, ballet, occasions, .. } = sheet.performance
+  var details: List<Text> = occasions.map(occasion => "{occasion}")
+  details.push("prestige {season.prestige.of_performance(sheet.performance)}")
+  title = replace_control_chars(ballet)
+  heading = "{weekdays[date.weekday() - 1]} {date}  {title} ({details.join(", ")})\n"
+
+  leads = sheet.leads else return "{heading}  NOT CAST\n"
+  roles = season.ballets.first_where(one => one.name == ballet)?.roles
+    else panic("the casting is for another season")
+  var rows = List<List<Text>>()
+  for at, role in roles {
+    rows.push(["  {role.name}", leads[at], cover(sheet.understudies[at])])
+  }
+
+  heading + format_table(rows, [])
+}
+
+fn cover(understudy: Understudy?) -> Text {
+  named = understudy else return "no understudy"
+  "understudy {named.dancer}, with {named.partner}"
+}
+
+fn share_table(shares: [Share]) -> Text {
+  var rows: List<List<Text>> = [
+    [
+      "Dancer", "Dances", "Premieres", "Broadcasts", "Matinees", "Understudies", "Prestige",
+      "Share",
+    ],
+  ]
+
+  total = shares.sum(share => share.prestige)
+  for share in shares {
+    rows.push([
+      share.dancer,
+      "{share.appearances}",
+      "{share.premieres}",
+      "{share.broadcasts}",
+      "{share.matinees}",
+      "{share.understudies}",
+      "{share.prestige}",
+      if total == 0 { "-" } else { "{(100.0 * F64(share.prestige) / F64(total)).to_fixed(1)}%" },
+    ])
+  }
+
+  format_table(rows, [:left, :right, :right, :right, :right, :right, :right, :right])
+}
+
+fn promise_table(outcomes: [Outcome]) -> Text {
+  unmet = outcomes.filter(outcome => outcome.missing > 0)
+  if unmet.is_empty() { return "Every promise is met.\n" }
+
+  var rows: List<List<Text>> = [
+    ["Unmet promise", "Ballet", "Occasion", "Promised", "Awarded", "Missing"],
+  ]
+  for outcome in unmet {
+    promise = outcome.promise
+    rows.push([
+      promise.dancer,
+      promise.ballet else "any",
+      promise.occasion?.name else "any",
+      "{promise.appearances}",
+      "{outcome.awarded}",
+      "{outcome.missing}",
+    ])
+  }
+
+  format_table(rows, [:left, :left, :left, :right, :right, :right])
+}
