@@ -26,6 +26,18 @@ pub fn Board.new(plan: Plan) -> Board {
   }
 }
 
+pub fn Board.of(plan: Plan, picks: Picks) -> Board {
+  var board = Board(plan)
+  for night, pick in picks {
+    if pick is some(choice) { board.award(night, choice) }
+  }
+
+  board
+}
+
+pub fn Board.appearances(self, dancer: Int) -> Int { @diaries[dancer].size }
+pub fn Board.night_of(self, dancer: Int, nth: Int) -> Int { @diaries[dancer][nth].night }
+
 pub fn Board.solution(self) -> Solution { Solution { picks: @picks, score: @score } }
 
 // Returns a night that would have to be cleared before this choice could be made.

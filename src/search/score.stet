@@ -43,3 +43,18 @@ pub fn Score.subtract(edit self, other: Score) {
 pub type Picks = List<Int?>
 
 pub data Solution { picks: Picks, score: Score }
+
+// The local search heeds one more part of the score in each stage. While the later parts are
+// ignored, it can move freely among castings that are equally good on the earlier ones.
+pub type Stage = guarantees | rotation(rank: Int) | evenness
+
+pub fn Stage.view(self, score: Score) -> Score {
+  var heeded = Score { missing: score.missing, uncast: score.uncast }
+  match self {
+    :guarantees => {}
+    :rotation(last) => for rank in 0..=last { heeded.rotations[rank] = score.rotations[rank] }
+    :evenness => return score
+  }
+
+  heeded
+}

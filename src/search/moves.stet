@@ -1,0 +1,115 @@
+// Random changes to a casting. Each recasts a few related nights, and the latest can be undone.
+import random { Rng }
+import ./board { Board }
+import ./score { Score, Stage }
+
+// These were chosen by trials on large seasons with no room to spare.
+const longest_chain = 4
+const longest_reach = 8
+
+pub type Mover {
+  pub readonly board: Board,
+  stage: Stage,
+  rng: Rng,
+  changed: List<Change> = [],  // The nights that the latest move touched.
+  open: List<Int> = [],        // Those of them that it has yet to recast.
+}
+
+data Change { night: Int, previous: Int? }
+
+pub fn Mover.new(take board: Board, stage: Stage, seed: u64) -> Mover {
+  Mover { board, stage, rng: random.new(seed) }
+}
+
+pub fn Mover.score(self) -> Score { @stage.view(@board.score) }
+
+// Half of the moves start from a night in `focus`, which can't be empty.
+pub fn Mover.shake(edit self, focus: [Int]) {
+  @changed.clear()
+  is_focused = @rng.below(2) == 0
+  night = if is_focused { focus[@rng.below(focus.size)] } else { @rng.below(@board.picks.size) }
+  if @stage is :guarantees and @rng.below(4) == 0 { @repack(night) } else { @displace(night) }
+}
+
+pub fn Mover.undo(edit self) {
+  for change in @changed { @board.clear(change.night) }
+  for change in @changed {
+    if change.previous is some(choice) { @board.award(change.night, choice) }
+  }
+}
+
+// Recasts a stretch of nights from one end to the other. In a crowded run, the pairs' rests
+// interlock, so that no night can change unless its neighbors all do.
+fn Mover.repack(edit self, middle: Int) {
+  first = max(middle - @rng.between(0, longest_reach), 0)
+  last = min(middle + @rng.between(0, longest_reach), @board.picks.size - 1)
+  for night in first..=last { @clear(night) }
+
+  is_backward = @rng.below(2) == 0
+  for step in 0..=last - first {
+    @fill(if is_backward { last - step } else { first + step })
+  }
+}
+
+// Forces a random pair into a night, and recasts the nights that this displaces. The first few of
+// those may displace others in turn.
+fn Mover.displace(edit self, first: Int) {
+  choice_count = @board.plan.nights[first].choices.size
+  if choice_count == 0 { return }
+  @clear(first)
+  @force(first, @rng.below(choice_count))
+
+  var chain = @rng.below(longest_chain)
+  while not @open.is_empty() {
+    night = @open.swap_remove(@rng.below(@open.size))
+    if chain > 0 and @cheapest(night, may_displace: true) is some(choice) {
+      @force(night, choice)
+      chain -= 1
+    } else {
+      @fill(night)
+    }
+  }
+}
+
+// Awards a night, whatever is in the way. Each lead may also give up another night in exchange.
+fn Mover.force(edit self, night: Int, choice: Int) {
+  while @board.obstacle(night, choice) is some(other) { @reopen(other) }
+  for lead in @board.plan.nights[night].choices[choice].leads {
+    count = @board.appearances(lead.dancer)
+    if count > 0 and @rng.below(2) == 0 { @reopen(@board.night_of(lead.dancer, @rng.below(count))) }
+  }
+
+  @board.award(night, choice)
+}
+
+fn Mover.fill(edit self, night: Int) {
+  if @cheapest(night, may_displace: false) is some(choice) { @board.award(night, choice) }
+}
+
+fn Mover.reopen(edit self, night: Int) {
+  @clear(night)
+  @open.push(night)
+}
+
+fn Mover.clear(edit self, night: Int) {
+  if not @changed.any(change => change.night == night) {
+    @changed.push(Change { night, previous: @board.picks[night] })
+  }
+
+  @board.clear(night)
+}
+
+// Breaks ties at random.
+fn Mover.cheapest(edit self, night: Int, may_displace: Bool) -> Int? {
+  var cheapest: Int? = none, least = Score {}, ties = 0
+  for choice in 0..@board.plan.nights[night].choices.size {
+    if not may_displace and @board.obstacle(night, choice) is not none { continue }
+    cost = @stage.view(@board.cost(night, choice))
+    if cost > least { continue }
+    ties = if cost < least { 1 } else { ties + 1 }
+    least = cost
+    if @rng.below(ties) == 0 { cheapest = choice }
+  }
+
+  cheapest
+}

@@ -1,0 +1,25 @@
+import ../model
+import ./plan { Plan }
+
+test "a move keeps the rules and the score, and can be undone" (seed: u64, is_first_stage: Bool) {
+  season = model.small_season(seed)
+  plan = Plan(season)
+  var mover = Mover(Board(plan), if is_first_stage { :guarantees } else { :evenness }, seed)
+  for round in 0..20 {
+    before = mover.board.solution()
+    mover.shake([0])
+    if round % 2 == 0 {
+      mover.undo()
+      expect mover.board.solution() == before
+    }
+
+    var leads: model.Leads = season.performances.map(_ => none)
+    for at, night in plan.nights {
+      choice = mover.board.picks[at] else continue
+      leads[night.performance] = season.pairings[night.choices[choice].pairing].dancers
+    }
+
+    expect model.is_allowed(season, leads)
+    expect mover.board.score == Board.of(plan, mover.board.picks).score
+  }
+}
