@@ -4,8 +4,8 @@ import json { Json }
 import ./mistakes { Mistake, find_mistakes }
 import ./promises { Outcome, accounts_for, settle }
 import ./rules { keeps_the_rules, leads_may_dance }
-import ./search/board { Board }
 import ./search/exhaustive { search_all }
+import ./search/local { search_nearby }
 import ./search/plan { Plan }
 import ./search/score { Picks }
 import ./season { Season }
@@ -27,9 +27,9 @@ pub data InvalidSeason { mistakes: List<Mistake> }
 // How long to search. The time is roughly in proportion.
 pub type Effort = u32 where it >= 1
 
-pub const default_effort: Effort = 1000
+pub const default_effort: Effort = 50
 
-const exhaustive_steps_per_effort = 2000
+const exhaustive_steps_per_effort = 40_000
 
 pub fn cast(season: Season, effort: Effort = default_effort) -> Casting {
   claim fails == not find_mistakes(season).is_empty()
@@ -45,7 +45,7 @@ pub fn cast(season: Season, effort: Effort = default_effort) -> Casting {
   if not mistakes.is_empty() { fail InvalidSeason { mistakes } }
 
   plan = Plan(season)
-  var best = Board(plan).solution()
+  var best = search_nearby(plan, effort)
   is_best = search_all(plan, edit best, Int(effort) * exhaustive_steps_per_effort)
 
   sheets = with_understudies(season, sheets_for(season, plan, best.picks))

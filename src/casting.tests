@@ -12,7 +12,7 @@ fn ballerinas(season: Season) -> Text {
 
 test "no casting of a small season is better" (seed: u64) {
   season = model.small_season(seed)
-  casting = cast(season, effort: 10)
+  casting = cast(season, effort: 1)
   leads = casting.sheets.map(sheet => sheet.leads)
   expect model.is_allowed(season, leads)
   expect casting.is_best
@@ -110,7 +110,7 @@ test "the largest prestige doesn't overflow" {
 
 test "calling on any understudy gives a casting that the model allows" (seed: u64) {
   season = model.small_season(seed)
-  sheets = cast(season, effort: 10).sheets
+  sheets = cast(season, effort: 1).sheets
   for at, sheet in sheets {
     for role, understudy in sheet.understudies {
       Understudy { dancer, partner } = understudy else continue

@@ -1,0 +1,120 @@
+#!/usr/bin/env python3
+"""Casts large seasons with the built program, $PROGRAM, and checks the result by itself.
+
+Each season is made around a hidden casting that fills every night, and its promises are what that
+casting gives. So the fewest appearances that can go missing are known.
+"""
+import datetime
+import json
+import os
+import random
+import subprocess
+
+
+def date_of(day):
+    return str(datetime.date(2027, 9, 1) + datetime.timedelta(day))
+
+
+def make_season(seed, couples, ballet_count, run_length, slack):
+    """Each dancer is promised `slack` fewer appearances than the hidden casting gives."""
+    rng = random.Random(seed)
+    women = [f"Ballerina {n}" for n in range(couples)]
+    men = [f"Danseur {n}" for n in range(couples)]
+    dancers = {name: {"name": name, "rest_days": rng.randint(0, 2)} for name in women + men}
+    ballets, pairings, performances = [], [], []
+    danced = {name: [] for name in dancers}
+    free_from = {name: 0 for name in dancers}
+    day = 0
+    for number in range(ballet_count):
+        ballet = f"Ballet {number}"
+        roles = [{"name": name, "rest_days": rng.randint(1, 3)} for name in ("Hers", "His")]
+        ballets.append({"name": ballet, "roles": roles})
+        pairs = list(zip(rng.sample(women, 5), rng.sample(men, 5)))
+        pairs = sorted({*pairs, *((rng.choice(women), rng.choice(men)) for _ in range(3))})
+        pairings += [{"ballet": ballet, "dancers": pair} for pair in pairs]
+        for count in range(run_length):
+            is_matinee = count > 0 and rng.random() < 0.2
+            day += 0 if is_matinee else rng.choice([1, 1, 1, 2])
+            while not (free := [pair for pair in pairs if all(free_from[n] <= day for n in pair)]):
+                day += 1
+            occasions = ["premiere"] * (count == 0) + ["matinee"] * is_matinee
+            occasions += ["broadcast"] * (rng.random() < 0.05)
+            performances.append({"date": date_of(day), "ballet": ballet, "occasions": occasions})
+            for name, role in zip(rng.choice(free), roles):
+                free_from[name] = day + 1 + max(role["rest_days"], dancers[name]["rest_days"])
+                danced[name].append(performances[-1])
+
+    promises = []
+    for name, nights in danced.items():
+        promises.append({"dancer": name, "appearances": max(len(nights) - slack, 0)})
+        if any("premiere" in night["occasions"] for night in nights) and rng.random() < 0.5:
+            promises.append({"dancer": name, "appearances": 1, "occasion": "premiere"})
+        if nights and rng.random() < 0.5:
+            ballet = rng.choice(nights)["ballet"]
+            count = sum(night["ballet"] == ballet for night in nights)
+            promises.append({"dancer": name, "appearances": count, "ballet": ballet})
+        start = rng.randrange(day)
+        period = {"from": date_of(start), "to": date_of(start + 6)}
+        if not any(period["from"] <= night["date"] <= period["to"] for night in nights):
+            dancers[name]["rest_periods"] = [period]
+
+    past = [
+        {
+            "date": date_of(-rng.randint(30, 1500)),
+            "dancers": [rng.choice(women), rng.choice(men)],
+            "occasions": rng.choices([[], ["matinee"], ["premiere"], ["broadcast"]], [14, 4, 1, 1])[0],
+        }
+        for _ in range(3 * len(performances))
+    ]
+    rng.shuffle(performances)
+    return {
+        "name": "Large",
+        "dancers": list(dancers.values()),
+        "ballets": ballets,
+        "pairings": pairings,
+        "performances": performances,
+        "promises": promises,
+        "past": past,
+    }
+
+
+def cast(season, *options):
+    command = [os.environ["PROGRAM"], "-", "--json", *options]
+    run = subprocess.run(command, input=json.dumps(season), stdout=subprocess.PIPE, text=True, check=True)
+    return json.loads(run.stdout)
+
+
+def check_rules(season, casting):
+    dancers = {dancer["name"]: dancer for dancer in season["dancers"]}
+    roles = {ballet["name"]: ballet["roles"] for ballet in season["ballets"]}
+    rehearsed = {(pairing["ballet"], *pairing["dancers"]) for pairing in season["pairings"]}
+    rested_by = {name: datetime.date.min for name in dancers}
+    for sheet in sorted(casting["sheets"], key=lambda sheet: sheet["performance"]["date"]):
+        ballet, date = sheet["performance"]["ballet"], sheet["performance"]["date"]
+        assert sheet["leads"], f"{date} isn't cast"
+        assert (ballet, *sheet["leads"]) in rehearsed, sheet
+        assert not any(one and one["dancer"] in sheet["leads"] for one in sheet["understudies"])
+        for name, role in zip(sheet["leads"], roles[ballet]):
+            periods = dancers[name].get("rest_periods", [])
+            assert not any(period["from"] <= date <= period["to"] for period in periods), sheet
+            day = datetime.date.fromisoformat(date)
+            assert day > rested_by[name], sheet
+            rest_days = max(role["rest_days"], dancers[name]["rest_days"])
+            rested_by[name] = day + datetime.timedelta(rest_days)
+
+
+def expect_missing(expected, season, *options):
+    casting = cast(season, *options)
+    check_rules(season, casting)
+    missing = sum(outcome["missing"] for outcome in casting["promises"])
+    assert missing == expected, f"{missing} appearances are missing, and not {expected}"
+
+
+if __name__ == "__main__":
+    # A national company: 20 principals and 144 performances, with every appearance promised.
+    expect_missing(0, make_season(1, couples=10, ballet_count=12, run_length=12, slack=0))
+    # The same, with each dancer promised one appearance more than there is to give.
+    expect_missing(20, make_season(2, couples=10, ballet_count=12, run_length=12, slack=-1))
+    # Far more than any company dances: 60 principals and 1,020 performances.
+    huge = make_season(3, couples=30, ballet_count=60, run_length=17, slack=1)
+    expect_missing(0, huge, "--effort", "10")
