@@ -1,7 +1,7 @@
 // The rules on partners and rest. They're stated on the season just as the office entered it, and
 // share nothing with the search, so that a slip in the search can't hide itself.
 import time { Date }
-import ./season { Pair, Performance, Season }
+import ./season { Dancer, Pair, Performance, Season }
 import ./sheet { CastSheet }
 
 // A position in a ballet's roles, and so in a Pair.
@@ -97,6 +97,25 @@ pub spec fn leads_may_dance(season: Season, sheets: [CastSheet], at: Int) -> Boo
     } else {
       true
     }
+}
+
+// The harm that the rules on rest have to prevent, from the side of one dancer with two dates.
+pub proof fn nobody_is_overworked(
+  season: Season,
+  sheets: [CastSheet],
+  dancer: Dancer,
+  first: Int,
+  second: Int,
+) {
+  require every at in 0..sheets.size { leads_may_dance(season, sheets, at) }
+  require season.dancers.has(dancer)
+  require 0 <= first < sheets.size, 0 <= second < sheets.size, first != second
+  require sheets[first].is_danced_by(dancer.name), sheets[second].is_danced_by(dancer.name)
+
+  // I'm never due on stage twice in a day, and I get all my days off in between.
+  claim sheets[first].performance.date != sheets[second].performance.date
+  claim time.days_between(sheets[first].performance.date, sheets[second].performance.date).abs()
+    > dancer.rest_days
 }
 
 // Checks the leads of a whole season, whether the search chose them or a person did.
