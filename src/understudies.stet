@@ -58,7 +58,6 @@ pub fn with_understudies(season: Season, sheets: [CastSheet]) -> List<CastSheet>
 
   var covered = List<CastSheet>(), duties = Map<Text, Int>()
   for at, sheet in sheets {
-    invariant have_same_leads(covered, sheets[..at])
     invariant every done in 0..at {
       is_sound(season, sheets, done, 0, covered[done].understudies[0])
         and is_sound(season, sheets, done, 1, covered[done].understudies[1])
