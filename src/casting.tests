@@ -1,7 +1,8 @@
+import time { Date }
 import ./model
 import ./sheet { Understudy }
 import ./samples { day, giselle, pairing, two_pairs }
-import ./season { PastPerformance, Performance, Prestige, Promise }
+import ./season { Occasion, PastPerformance, Performance, Prestige, Promise }
 
 // The dancer in the first role of each performance, or - if it's uncast.
 fn ballerinas(season: Season) -> Text {
@@ -119,5 +120,76 @@ test "calling on any understudy gives a casting that the model allows" (seed: u6
       leads[at] = if role == 0 { [dancer, partner] } else { [partner, dancer] }
       expect model.is_allowed(season, leads)
     }
+  }
+}
+
+// Giselle on a day that's counted from the start of October 2027.
+fn october(number: Int, take occasions: List<Occasion> = []) -> Performance {
+  date = Date { year: 2027, month: 10, day: 1 }.plus_days(number - 1) else panic("it's nearby")
+  Performance { date, ballet: "Giselle", occasions }
+}
+
+// Ana and Ben are the only pair, and the role of Giselle needs one rest day.
+fn one_pair(take performances: List<Performance>) -> Season {
+  var season = two_pairs(performances)
+  season.pairings = [pairing("Ana", "Ben")]
+  season.ballets[0].roles[0].rest_days = 1
+  season
+}
+
+test "opening night isn't left uncast so that a matinee can go on" {
+  season = one_pair([october(1, [:premiere]), october(2, [:matinee])])
+  expect ballerinas(season) == "Ana -"
+  expect cast(season).shares.map(share => share.prestige) == [10, 10, 0, 0]
+}
+
+test "a matinee gives way to an ordinary evening" {
+  expect ballerinas(one_pair([october(1, [:matinee]), october(2)])) == "- Ana"
+}
+
+test "a performance's own prestige decides whether it gives way" {
+  season = one_pair([october(1, [:broadcast]), Performance { ..october(2), prestige: 7 }])
+  expect ballerinas(season) == "- Ana"
+}
+
+test "opening night gives way to a promise" {
+  var season = one_pair([october(1, [:premiere]), october(2, [:matinee])])
+  season.promises = [Promise { dancer: "Ana", appearances: 1, occasion: :matinee }]
+  expect ballerinas(season) == "- Ana"
+  expect cast(season).promises.map(outcome => outcome.missing) == [0]
+}
+
+test "opening night gives way to two other performances" {
+  expect ballerinas(one_pair([october(1), october(2, [:premiere]), october(3)])) == "Ana - Ana"
+}
+
+// Each week has a premiere, and on the next day a matinee and an evening. Two pairs can dance only
+// two of those, and Ana and Ben had last season's premiere.
+fn crowded_weeks(count: Int) -> Season {
+  var season = one_pair([])
+  season.pairings.push(pairing("Cora", "Dev"))
+  date = Date { year: 2026, month: 10, day: 1 }
+  season.past = [PastPerformance { date, dancers: ["Ana", "Ben"], occasions: [:premiere] }]
+  for week in 0..count {
+    first = 1 + 7 * week
+    season.performances.append([
+      october(first, [:premiere]),
+      october(first + 1, [:matinee]),
+      october(first + 1),
+    ])
+  }
+
+  season
+}
+
+test "the performances that are cast are still rotated" {
+  expect ballerinas(crowded_weeks(1)) == "Cora - Ana"
+}
+
+test "in a long season, only the matinees give way" {
+  casting = cast(crowded_weeks(30), each(1, default_effort))
+  expect casting.sheets.size == 90
+  for sheet in casting.sheets {
+    expect (sheet.leads is none) == sheet.performance.occasions.has(:matinee)
   }
 }
