@@ -23,6 +23,13 @@ test "no casting of a small season is better" (seed: u64) {
     == season.promises.map(promise => model.missing_from(season, leads, promise))
 }
 
+test "no performance of a long season is needlessly uncast, even at the least effort" (seed: u64) {
+  season = model.crowded_season(seed)
+  leads = cast(season, effort: 1).sheets.map(sheet => sheet.leads)
+  expect model.is_allowed(season, leads)
+  expect model.needlessly_uncast(season, leads) is none
+}
+
 test "a season with mistakes is refused" {
   expect cast(Season { ..two_pairs([]), former_dancers: ["Ana"] }) fails InvalidSeason { .. }
 }

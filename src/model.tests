@@ -1,4 +1,4 @@
-// A slow, plain version of the library, and random seasons that are small enough for it. It calls
+// A slow, plain version of the library, and random seasons to compare the two on. It calls
 // none of the library's functions.
 import random { Rng }
 import time { Date }
@@ -37,14 +37,7 @@ pub fn small_season(seed: u64) -> Season {
     }
   }
 
-  for _ in 0..rng.between(2, 5) {
-    season.performances.push(Performance {
-      date: day(rng.between(1, 9)),
-      ballet: ballet_names[rng.below(2)],
-      occasions: any_occasions(edit rng),
-      prestige: if rng.chance(0.2) { u32(rng.below(20)) } else { none },
-    })
-  }
+  for _ in 0..rng.between(2, 5) { season.performances.push(any_performance(edit rng, 9)) }
 
   for dancer in dancer_names {
     promise = Promise { dancer, appearances: rng.below(4) }
@@ -65,6 +58,29 @@ pub fn small_season(seed: u64) -> Season {
   }
 
   season
+}
+
+// Too long to search in full, and too crowded to cast in full. Some promises are easy to keep, and
+// some are out of reach.
+pub fn crowded_season(seed: u64) -> Season {
+  var season = small_season(seed), rng = random.new(~seed)
+  count = rng.between(20, 80)
+  last_day = rng.between(count / 2, 2 * count)
+  for _ in 0..count {
+    season.performances.push(any_performance(edit rng, last_day))
+  }
+
+  for edit promise in season.promises { promise.appearances = rng.below(count / 3) }
+  season
+}
+
+fn any_performance(edit rng: Rng, last_day: Int) -> Performance {
+  Performance {
+    date: day(rng.between(1, last_day)),
+    ballet: ballet_names[rng.below(2)],
+    occasions: any_occasions(edit rng),
+    prestige: if rng.chance(0.2) { u32(rng.below(20)) } else { none },
+  }
 }
 
 fn any_pair(edit rng: Rng) -> Pair {
@@ -144,6 +160,10 @@ pub fn missing_from(season: Season, leads: Leads, promise: Promise) -> Int {
   max(promise.appearances - danced.size, 0)
 }
 
+fn total_missing(season: Season, leads: Leads) -> Int {
+  season.promises.sum(promise => missing_from(season, leads, promise))
+}
+
 fn prestige_of(season: Season, performance: Performance) -> Int {
   if performance.prestige is some(own) { return own }
   points = performance.occasions.map(occasion => points_for(season, occasion))
@@ -176,7 +196,11 @@ fn rotation_faults(season: Season, leads: Leads, occasion: Occasion) -> List<Int
 
 // What's wrong with a casting, in the order that it matters.
 pub fn faults(season: Season, leads: Leads) -> List<Int> {
-  missing = season.promises.sum(promise => missing_from(season, leads, promise))
+  var uncast = List<Int>()
+  for at, performance in season.performances {
+    if leads[at] is none { uncast.push(prestige_of(season, performance)) }
+  }
+
   rotations = Occasion.all
     .sorted_by(occasion => -points_for(season, occasion))
     .flat_map(occasion => rotation_faults(season, leads, occasion))
@@ -184,5 +208,33 @@ pub fn faults(season: Season, leads: Leads) -> List<Int> {
     performances_of(season, leads, dancer.name).sum(one => prestige_of(season, one)).pow(2)
   })
 
-  [missing, leads.count(pair => pair is none)] + rotations + [unevenness]
+  [total_missing(season, leads), uncast.size, uncast.sum()] + rotations + [unevenness]
+}
+
+// Finds an uncast performance that a rehearsed pair could dance, with no more promised appearances
+// missing, by giving up nothing or only one performance of less prestige.
+pub fn needlessly_uncast(season: Season, leads: Leads) -> Performance? {
+  missing = total_missing(season, leads)
+  for at, performance in season.performances {
+    if leads[at] is not none { continue }
+    var starts: List<Leads> = [leads]
+    for other, lesser in season.performances {
+      if leads[other] is none { continue }
+      if prestige_of(season, lesser) >= prestige_of(season, performance) { continue }
+      var without = leads
+      without[other] = none
+      starts.push(without)
+    }
+
+    for edit changed in starts {
+      for pairing in season.pairings.filter(one => one.ballet == performance.ballet) {
+        changed[at] = pairing.dancers
+        if is_allowed(season, changed) and total_missing(season, changed) <= missing {
+          return performance
+        }
+      }
+    }
+  }
+
+  none
 }

@@ -2,8 +2,10 @@
 """Casts large seasons with the built program, $PROGRAM, and checks the result by itself.
 
 Each season is made around a hidden casting that fills every night, and its promises are what that
-casting gives. So the fewest appearances that can go missing are known.
+casting gives. So the fewest appearances that can go missing are known. A crowded season has more
+performances added to that, so that some have to go uncast.
 """
+import collections
 import datetime
 import json
 import os
@@ -78,6 +80,15 @@ def make_season(seed, couples, ballet_count, run_length, slack):
     }
 
 
+def crowd(seed, season):
+    """Adds half as many performances again, on the days of the others."""
+    rng = random.Random(seed)
+    for night in rng.sample(season["performances"], len(season["performances"]) // 2):
+        occasions = rng.choice([[], ["matinee"], ["premiere"], ["broadcast"]])
+        season["performances"].append({**night, "occasions": occasions})
+    return season
+
+
 def cast(season, *options):
     command = [os.environ["PROGRAM"], "-", "--json", *options]
     run = subprocess.run(command, input=json.dumps(season), stdout=subprocess.PIPE, text=True, check=True)
@@ -91,7 +102,8 @@ def check_rules(season, casting):
     rested_by = {name: datetime.date.min for name in dancers}
     for sheet in sorted(casting["sheets"], key=lambda sheet: sheet["performance"]["date"]):
         ballet, date = sheet["performance"]["ballet"], sheet["performance"]["date"]
-        assert sheet["leads"], f"{date} isn't cast"
+        if not sheet["leads"]:
+            continue
         assert (ballet, *sheet["leads"]) in rehearsed, sheet
         assert not any(one and one["dancer"] in sheet["leads"] for one in sheet["understudies"])
         for name, role in zip(sheet["leads"], roles[ballet]):
@@ -106,8 +118,71 @@ def check_rules(season, casting):
 def expect_missing(expected, season, *options):
     casting = cast(season, *options)
     check_rules(season, casting)
+    assert all(sheet["leads"] for sheet in casting["sheets"]), "a performance isn't cast"
     missing = sum(outcome["missing"] for outcome in casting["promises"])
     assert missing == expected, f"{missing} appearances are missing, and not {expected}"
+
+
+def prestige_of(night):
+    points = {"premiere": 10, "broadcast": 6, "matinee": 1}
+    return sum(points[occasion] for occasion in night["occasions"]) or 2
+
+
+def missing_from(promise, nights):
+    awarded = sum(
+        promise.get("ballet") in (None, night["ballet"]) and promise.get("occasion") in (None, *night["occasions"])
+        for night in nights
+    )
+    return max(promise["appearances"] - awarded, 0)
+
+
+def expect_none_needlessly_uncast(season, *options):
+    """No pair could take an uncast night by giving up at most a lesser one, at no cost in promises."""
+    casting = cast(season, *options)
+    check_rules(season, casting)
+    dancers = {dancer["name"]: dancer for dancer in season["dancers"]}
+    roles = {ballet["name"]: ballet["roles"] for ballet in season["ballets"]}
+
+    def days_taken(night, name, role):
+        day = datetime.date.fromisoformat(night["date"]).toordinal()
+        rest_days = max(roles[night["ballet"]][role]["rest_days"], dancers[name]["rest_days"])
+        return set(range(day, day + rest_days + 1))
+
+    def is_away(name, date):
+        return any(period["from"] <= date <= period["to"] for period in dancers[name].get("rest_periods", []))
+
+    nights = season["performances"]
+    leads = [sheet["leads"] for sheet in casting["sheets"]]
+    assert None in leads, "the season isn't crowded"
+
+    def total_missing(leads):
+        danced = collections.defaultdict(list)
+        for night, pair in zip(nights, leads):
+            for name in pair or []:
+                danced[name].append(night)
+        return sum(missing_from(promise, danced[promise["dancer"]]) for promise in season["promises"])
+
+    diaries = collections.defaultdict(dict)
+    for at, pair in enumerate(leads):
+        for role, name in enumerate(pair or []):
+            diaries[name][at] = days_taken(nights[at], name, role)
+
+    missing = total_missing(leads)
+    for at, night in enumerate(nights):
+        pairs = [one["dancers"] for one in season["pairings"] if one["ballet"] == night["ballet"]]
+        for pair in [] if leads[at] else pairs:
+            if any(is_away(name, night["date"]) for name in pair):
+                continue
+            in_the_way = {
+                other
+                for role, name in enumerate(pair)
+                for other, days in diaries[name].items()
+                if days & days_taken(night, name, role)
+            }
+            if len(in_the_way) <= 1 and all(prestige_of(nights[one]) < prestige_of(night) for one in in_the_way):
+                traded = [None if other in in_the_way else one for other, one in enumerate(leads)]
+                traded[at] = pair
+                assert total_missing(traded) > missing, f"{pair} could dance {night}"
 
 
 if __name__ == "__main__":
@@ -118,3 +193,5 @@ if __name__ == "__main__":
     # Far more than any company dances: 60 principals and 1,020 performances.
     huge = make_season(3, couples=30, ballet_count=60, run_length=17, slack=1)
     expect_missing(0, huge, "--effort", "10")
+    # The same company with 1,530 performances, and too little effort to get near the best casting.
+    expect_none_needlessly_uncast(crowd(3, huge), "--effort", "1")
