@@ -1,14 +1,12 @@
 # Notes
 
 ## Open questions
-- **May a performance go uncast so that a guarantee is met?** SPEC.md says "guarantees first", so it
-  may, when no other casting meets as much. The cast sheet then says that nobody is cast.
-- **Whose guarantee gives way when they can't all be met?** No contract outranks another. The fewest
-  appearances go missing in total, and the rotation settles who misses them.
-- **Does one appearance count toward several promises?** It does: an opening night counts toward
-  both "one premiere" and "ten appearances".
-- **What does "rotating" mean?** It's read as taking turns: past seasons set the order of a queue,
-  and aren't a debt of points. Otherwise a newcomer would get every good night for years.
+- **Does "giving up nothing or only one performance" allow other performances to change hands?** In
+  rule 7 it's read as leaving all the others as they're cast. The search looks for longer
+  rearrangements too, but in a large season it may miss one.
+- **Which performance goes uncast when the first three aims are tied?** The rotation and then the
+  shares decide, as the aims say, so a premiere may give way to an evening of the same prestige.
+  That isn't read as breaking rule 8, since as many performances and as much prestige are cast.
 
 ## Rules that must always hold
 1. I only appear with a partner I've rehearsed that ballet with, each of us in the role we rehearsed.
@@ -17,8 +15,19 @@
 4. My guarantee is met, or it's reported with the exact number of appearances missing.
 5. My guarantee is never given up to make someone's share fairer.
 6. If I'm called on as an understudy, I can go on without breaking rule 1 or rule 2.
+7. A performance is never left uncast if a rehearsed pair could dance it, with no more promised
+   appearances missing, by giving up nothing or only one performance of less prestige.
+8. No performance is left uncast to make the rotation or the shares look fairer.
+9. Nobody loses rest, or dances with an unrehearsed partner, to save a performance.
 
 ## Other rules
+- A performance may go uncast, even a premiere, where that leaves fewer promised appearances missing.
+  Its cast sheet then says that nobody is cast.
+- When guarantees can't all be met, no contract outranks another. The fewest appearances go missing
+  in total, and the later aims settle who misses them.
+- One appearance counts toward every promise that it fits: an opening night counts toward both "one
+  premiere" and "ten appearances".
+- Rotating means taking turns. Past seasons set the order of a queue, and aren't a debt of points.
 - Names have to match exactly. Two dancers or two ballets whose names differ only in case or in
   surrounding spaces are refused, as is a pairing or a promise that's entered twice.
 - A past performance has to be dated before the season's first.

@@ -55,15 +55,20 @@ Each aim outweighs all those below it.
 
 1. Leave as few promised appearances missing as possible.
 2. Leave as few performances uncast as possible.
-3. Rotate each occasion, starting with the most prestigious. Turns are spread over as many dancers
+3. Leave the least total prestige uncast, by the figures on the cast sheets.
+4. Rotate each occasion, starting with the most prestigious. Turns are spread over as many dancers
    as possible, and the best go to those who have waited longest since their last one.
-4. Even out the season's total prestige.
+5. Even out the season's total prestige.
 
-A season of up to about 15 performances is usually searched in full, and `is_best` says when it was.
-A larger one gets the best casting that a local search finds, which takes about 4 seconds for 150
-performances and 45 for 2,000. **That may miss an appearance that another casting would give,**
-mostly when rests leave no room at all. The report warns of this beside any shortfall, and
-`--effort` (50 by default) searches for longer. The same input always gives the same casting.
+A season of up to about 15 performances is usually searched in full, and `is_best` says when no
+casting is better by the five aims. A larger one gets the best casting that a local search finds,
+which takes about 4 seconds for 150 performances and 45 for 2,000. **That may miss an appearance that
+another casting would give,** mostly when rests leave no room at all, or leave more prestige uncast.
+The report warns of this beside any shortfall, and `--effort` (50 by default) searches for longer.
+The same input always gives the same casting.
+
+At any size and effort, a performance is never left uncast if a rehearsed pair could dance it, with
+no more promised appearances missing, by giving up nothing or only one performance of less prestige.
 
 ## What's proved, checked and tested
 
@@ -78,7 +83,8 @@ mostly when rests leave no room at all. The report warns of this beside any shor
 is in a rest period or resting after another appearance. The check is proved to match those rules.
 The search isn't proved, and if it ever broke one, `cast` would panic and return nothing.
 
-**Only tested:** that the casting is a good one by the four aims, that `is_best` is right, the shares,
-finding mistakes in a season, reading JSON and printing. Small seasons are compared with a plain model
-that tries every casting, and test/large.py casts seasons of up to 1,020 performances whose least
-shortfall is known.
+**Only tested:** that the casting is a good one by the five aims, the rule above on when a performance
+is never left uncast, that `is_best` is right, the shares, finding mistakes in a season, reading JSON
+and printing. Small seasons are compared with a plain model that tries every casting. In long, crowded
+ones, it tries every way to save an uncast performance by giving up at most one other. test/large.py
+does that for 1,530 performances, and casts seasons of up to 1,020 whose least shortfall is known.

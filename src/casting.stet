@@ -7,6 +7,7 @@ import ./rules { keeps_the_rules, leads_may_dance }
 import ./search/exhaustive { search_all }
 import ./search/local { search_nearby }
 import ./search/plan { Plan }
+import ./search/rescue { rescue_nights }
 import ./search/score { Picks }
 import ./season { Season }
 import ./shares { Share, shares_of }
@@ -47,6 +48,7 @@ pub fn cast(season: Season, effort: Effort = default_effort) -> Casting {
   plan = Plan(season)
   var best = search_nearby(plan, effort)
   is_best = search_all(plan, edit best, Int(effort) * exhaustive_steps_per_effort)
+  rescue_nights(plan, edit best)  // This comes last, since either search may have stopped short.
 
   sheets = with_understudies(season, sheets_for(season, plan, best.picks))
   if not keeps_the_rules(season, sheets) { panic("the search broke a rule on partners or rest") }

@@ -1,6 +1,8 @@
-// Short ways for tests to build seasons.
+// Short ways for tests to build seasons and castings.
 import time { Date }
-import ./season { Ballet, Dancer, Name, Occasion, Pairing, Performance, Role, Season }
+import ./search/plan { Plan }
+import ./search/score { Picks }
+import ./season { Ballet, Dancer, Name, Occasion, Pair, Pairing, Performance, Role, Season }
 import ./sheet { CastSheet }
 
 // Day 1 is 1 March 2027.
@@ -37,4 +39,15 @@ pub fn two_pairs(take performances: List<Performance>) -> Season {
 
 pub fn danced_by(take performance: Performance, take first: Name, take second: Name) -> CastSheet {
   CastSheet { performance, leads: [first, second] }
+}
+
+// The leads of each performance, in the season's order.
+pub fn leads_of(season: Season, plan: Plan, picks: Picks) -> List<Pair?> {
+  var leads: List<Pair?> = season.performances.map(_ => none)
+  for at, night in plan.nights {
+    choice = picks[at] else continue
+    leads[night.performance] = season.pairings[night.choices[choice].pairing].dancers
+  }
+
+  leads
 }

@@ -19,7 +19,11 @@ pub fn Board.new(plan: Plan) -> Board {
   Board {
     plan,
     picks: List<Int?>.filled(plan.nights.size, none),
-    score: Score { missing: plan.wanted.sum(), uncast: plan.nights.size },
+    score: Score {
+      missing: plan.wanted.sum(),
+      uncast: plan.nights.size,
+      uncast_prestige: plan.nights.sum(night => night.prestige),
+    },
     diaries: List.filled(plan.dancer_count, List<Booking>()),
     awarded: List.filled(plan.wanted.size, 0),
     totals: List.filled(plan.dancer_count, Totals {}),
@@ -37,6 +41,13 @@ pub fn Board.of(plan: Plan, picks: Picks) -> Board {
 
 pub fn Board.appearances(self, dancer: Int) -> Int { @diaries[dancer].size }
 pub fn Board.night_of(self, dancer: Int, nth: Int) -> Int { @diaries[dancer][nth].night }
+
+// The uncast nights that some pair could dance, if no other night were in the way.
+pub fn Board.vacancies(self) -> List<Int> {
+  List
+    .filled_by(@picks.size, night => night)
+    .filter(night => @picks[night] is none and not @plan.nights[night].choices.is_empty())
+}
 
 pub fn Board.solution(self) -> Solution { Solution { picks: @picks, score: @score } }
 
@@ -62,7 +73,7 @@ pub fn Board.obstacle(self, night: Int, choice: Int) -> Int? {
 pub fn Board.cost(self, night: Int, choice: Int) -> Score {
   Night { prestige, occasions, choices, .. } = @plan.nights[night]
   kept = choices[choice].promises.count(id => @awarded[id] < @plan.wanted[id])
-  var cost = Score { missing: -kept, uncast: -1 }
+  var cost = Score { missing: -kept, uncast: -1, uncast_prestige: -prestige }
   for lead in choices[choice].leads {
     totals = @totals[lead.dancer]
     for rank in occasions {

@@ -3,6 +3,7 @@
 import ./board { Board }
 import ./moves { Mover }
 import ./plan { Plan }
+import ./rescue { rescue_nights }
 import ./score { Score, Solution, Stage }
 
 // These were chosen by trials on seasons like those in test/large.py.
@@ -27,6 +28,8 @@ pub fn search_nearby(plan: Plan, attempts: Int) -> Solution {
       if not attempt(edit mover, stage, edit best) { break }
       if mover.score() <= stage.view(start.score) { start = mover.board.solution() }
     }
+
+    rescue_nights(plan, edit best)  // The next stage then rotates the nights that will be danced.
   }
 
   best
@@ -57,8 +60,7 @@ fn nights_to_work_on(board: Board, stage: Stage) -> List<Int> {
   all = List.filled_by(nights.size, night => night)
   match stage {
     :guarantees => {
-      uncast =
-        all.filter(night => board.picks[night] is none and not nights[night].choices.is_empty())
+      uncast = board.vacancies()
       if uncast.is_empty() { all.filter(night => could_keep_promise(board, night)) } else { uncast }
     }
     :rotation(rank) => all.filter(night => nights[night].occasions.has(rank))

@@ -1,4 +1,5 @@
 import ../model
+import ../samples { leads_of }
 import ./plan { Plan }
 
 test "a move keeps the rules and the score, and can be undone" (seed: u64, is_first_stage: Bool) {
@@ -13,13 +14,7 @@ test "a move keeps the rules and the score, and can be undone" (seed: u64, is_fi
       expect mover.board.solution() == before
     }
 
-    var leads: model.Leads = season.performances.map(_ => none)
-    for at, night in plan.nights {
-      choice = mover.board.picks[at] else continue
-      leads[night.performance] = season.pairings[night.choices[choice].pairing].dancers
-    }
-
-    expect model.is_allowed(season, leads)
+    expect model.is_allowed(season, leads_of(season, plan, mover.board.picks))
     expect mover.board.score == Board.of(plan, mover.board.picks).score
   }
 }

@@ -3,6 +3,7 @@
 pub data Score {
   missing: Int = 0,                             // Promised appearances that weren't awarded.
   uncast: Int = 0,                              // Performances with no leads.
+  uncast_prestige: Int = 0,                     // The total prestige of those performances.
   rotations: [Rotation; 3] = [Rotation {}; 3],  // The most prestigious occasion comes first.
   // The sum of the squares of the dancers' prestige, which is least when they all have the same.
   unevenness: i128 = 0,
@@ -20,6 +21,7 @@ pub Rotation is Ordered
 pub fn Score.add(edit self, other: Score) {
   @missing += other.missing
   @uncast += other.uncast
+  @uncast_prestige += other.uncast_prestige
   for rank, rotation in other.rotations {
     @rotations[rank].repeats += rotation.repeats
     @rotations[rank].queue_jumps += rotation.queue_jumps
@@ -31,6 +33,7 @@ pub fn Score.add(edit self, other: Score) {
 pub fn Score.subtract(edit self, other: Score) {
   @missing -= other.missing
   @uncast -= other.uncast
+  @uncast_prestige -= other.uncast_prestige
   for rank, rotation in other.rotations {
     @rotations[rank].repeats -= rotation.repeats
     @rotations[rank].queue_jumps -= rotation.queue_jumps
@@ -44,15 +47,18 @@ pub type Picks = List<Int?>
 
 pub data Solution { picks: Picks, score: Score }
 
-// The local search heeds one more part of the score in each stage. While the later parts are
-// ignored, it can move freely among castings that are equally good on the earlier ones.
+// The local search heeds more of the score in each stage. While the later parts are ignored, it can
+// move freely among castings that are equally good on the earlier ones.
 pub type Stage = guarantees | rotation(rank: Int) | evenness
 
 pub fn Stage.view(self, score: Score) -> Score {
   var heeded = Score { missing: score.missing, uncast: score.uncast }
   match self {
     :guarantees => {}
-    :rotation(last) => for rank in 0..=last { heeded.rotations[rank] = score.rotations[rank] }
+    :rotation(last) => {
+      heeded.uncast_prestige = score.uncast_prestige
+      for rank in 0..=last { heeded.rotations[rank] = score.rotations[rank] }
+    }
     :evenness => return score
   }
 

@@ -1,0 +1,47 @@
+import random
+import ../model
+import ../samples { day, giselle, leads_of, pairing, two_pairs }
+import ../season { Period, Promise, Season }
+import ./score { Picks }
+
+fn rescued(season: Season, picks: Picks) -> Picks {
+  plan = Plan(season)
+  var best = Board.of(plan, picks).solution()
+  rescue_nights(plan, edit best)
+  best.picks
+}
+
+test "whatever casting it starts from, it leaves no night needlessly uncast" (seed: u64) {
+  season = model.crowded_season(seed)
+  plan = Plan(season)
+  var board = Board(plan), rng = random.new(seed)
+  for at, night in plan.nights {
+    choice = rng.below(night.choices.size + 1)
+    if choice < night.choices.size and board.obstacle(at, choice) is none {
+      board.award(at, choice)
+    }
+  }
+
+  before = leads_of(season, plan, board.picks)
+  after = leads_of(season, plan, rescued(season, board.picks))
+  expect model.is_allowed(season, after)
+  expect model.faults(season, after) <= model.faults(season, before)
+  expect model.needlessly_uncast(season, after) is none
+}
+
+test "a night that's given up is rescued in its turn" {
+  var season = two_pairs([giselle(1, [:premiere]), giselle(2), giselle(2, [:matinee])])
+  season.ballets[0].roles[0].rest_days = 1
+  season.dancers[2].rest_periods = [Period { from: day(1), to: day(1) }]
+  expect rescued(season, [none, 0, 1]) == [0, 1, none]
+}
+
+test "a promised night is given up only once another keeps the promise" {
+  var season = two_pairs([giselle(1, [:premiere]), giselle(2, [:matinee])])
+  season.pairings = [pairing("Ana", "Ben")]
+  season.ballets[0].roles[0].rest_days = 1
+  season.promises = [Promise { dancer: "Ana", appearances: 1, occasion: :matinee }]
+  expect rescued(season, [none, 0]) == [none, 0]
+  season.performances.push(giselle(9, [:matinee]))
+  expect rescued(season, [none, 0, none]) == [0, none, 0]
+}
