@@ -10,7 +10,7 @@ import ./search/plan { Plan }
 import ./search/rescue { rescue_nights }
 import ./search/score { Picks }
 import ./season { Season }
-import ./shares { Share, shares_of }
+import ./shares { Share, shares_of, shows_each_share }
 import ./sheet { CastSheet }
 import ./understudies { has_sound_understudies, with_understudies }
 
@@ -40,6 +40,7 @@ pub fn cast(season: Season, effort: Effort = default_effort) -> Casting {
       and every at in 0..sheets.size { leads_may_dance(season, sheets, at) }
       and every at in 0..sheets.size { has_sound_understudies(season, sheets, at) }
       and accounts_for(season.promises, sheets, result.promises)
+      and shows_each_share(season, sheets, result.shares)
   }
 
   mistakes = find_mistakes(season)

@@ -164,7 +164,7 @@ fn total_missing(season: Season, leads: Leads) -> Int {
   season.promises.sum(promise => missing_from(season, leads, promise))
 }
 
-fn prestige_of(season: Season, performance: Performance) -> Int {
+pub fn prestige_of(season: Season, performance: Performance) -> Int {
   if performance.prestige is some(own) { return own }
   points = performance.occasions.map(occasion => points_for(season, occasion))
   if points.is_empty() { season.prestige.ordinary } else { points.sum() }

@@ -80,7 +80,22 @@ pub fn Prestige.of_occasion(self, occasion: Occasion) -> u32 {
   }
 }
 
+// A performance's own prestige if it has one, or else the points for what kind of night it is.
+pub spec fn Prestige.worth(self, performance: Performance) -> Int {
+  claim result >= 0
+
+  if performance.prestige is some(points) { return points }
+  if performance.occasions.size == 0 { return @ordinary }
+  performance.occasions.sum(occasion => match occasion {
+    :premiere => Int(@premiere)
+    :broadcast => Int(@broadcast)
+    :matinee => Int(@matinee)
+  })
+}
+
 pub fn Prestige.of_performance(self, performance: Performance) -> Int {
+  claim result == @worth(performance)
+
   if performance.prestige is some(points) { return points }
   if performance.occasions.is_empty() { return @ordinary }
   performance.occasions.sum(occasion => Int(@of_occasion(occasion)))

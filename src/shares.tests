@@ -1,3 +1,5 @@
+import ./casting { cast }
+import ./model
 import ./samples { danced_by, giselle, two_pairs }
 import ./sheet { Understudy }
 
@@ -21,4 +23,26 @@ test "a share counts appearances, occasions, prestige and standing by" {
   expect shares.map(share => share.matinees) == [0, 1, 1, 0]
   expect shares.map(share => share.prestige) == [18, 25, 7, 0]
   expect shares.map(share => share.understudies) == [0, 0, 1, 0]
+}
+
+test "the shares of a drawn season are what the model adds up" (seed: u64) {
+  season = model.small_season(seed)
+  casting = cast(season, effort: 1)
+  leads = casting.sheets.map(sheet => sheet.leads)
+  standing_by = casting.sheets.map(sheet => sheet.understudies.filter_map(one => one?.dancer))
+  expected = season.dancers.map(dancer => {
+    danced = model.performances_of(season, leads, dancer.name)
+    occasions = danced.flat_map(performance => performance.occasions)
+    Share {
+      dancer: dancer.name,
+      appearances: danced.size,
+      premieres: occasions.count(occasion => occasion is :premiere),
+      broadcasts: occasions.count(occasion => occasion is :broadcast),
+      matinees: occasions.count(occasion => occasion is :matinee),
+      prestige: danced.sum(performance => model.prestige_of(season, performance)),
+      understudies: standing_by.count(names => names.has(dancer.name)),
+    }
+  })
+
+  expect casting.shares == expected
 }
