@@ -1,4 +1,6 @@
+import zone
 import ./casting { cast }
+import ./model
 import ./samples { day, giselle, two_pairs }
 import ./season { Promise }
 
@@ -37,4 +39,81 @@ test "a name can't send codes to the terminal" {
   season.dancers[0].name = "\u{1b}[2J"
   season.pairings = []
   expect not report_on(season).contains("\u{1b}")
+}
+
+// A report without its layout: the cells of each line that isn't blank, with a bar between them.
+fn rows_of(report: Str) -> List<Text> {
+  report.lines().filter(line => not line.is_blank()).map(line => {
+    line.split_text("  ").filter(cell => not cell.is_blank()).map(cell => "{cell.trim()}").join("|")
+  })
+}
+
+fn sheet_rows(season: Season, sheet: CastSheet) -> List<Text> {
+  night = sheet.performance
+  day = zone.format("%a %Y-%m-%d", night.date.start_of_day())
+  occasions = night.occasions.map(occasion => "{occasion.name}, ").join("")
+  heading = "{day}|{night.ballet} ({occasions}prestige {model.prestige_of(season, night)})"
+  leads = sheet.leads else return [heading, "NOT CAST"]
+  roles = season.ballets.filter(ballet => ballet.name == night.ballet)[0].roles
+  var rows: List<Text> = [heading]
+  for role in 0..2 {
+    rows.push(match sheet.understudies[role] {
+      some(one) => "{roles[role].name}|{leads[role]}|understudy {one.dancer}, with {one.partner}"
+      none => "{roles[role].name}|{leads[role]}|no understudy"
+    })
+  }
+
+  rows
+}
+
+fn share_rows(shares: [Share]) -> List<Text> {
+  var rows: List<Text> = ["Dancer|Dances|Premieres|Broadcasts|Matinees|Understudies|Prestige|Share"]
+  total = shares.sum(share => share.prestige)
+  for one in shares {
+    counts = [one.appearances, one.premieres, one.broadcasts, one.matinees, one.understudies]
+    percent = if total > 0 { "{(F64(100 * one.prestige) / F64(total)).to_fixed(1)}%" } else { "-" }
+    rows.push("{one.dancer}|{counts.map(count => "{count}|").join("")}{one.prestige}|{percent}")
+  }
+
+  rows
+}
+
+// This works out the unmet promises from the leads, and doesn't read the casting's outcomes.
+fn promise_rows(season: Season, leads: model.Leads) -> List<Text> {
+  var rows: List<Text> = ["Unmet promise|Ballet|Occasion|Promised|Awarded|Missing"]
+  for promise in season.promises {
+    Promise { dancer, appearances, ballet, occasion } = promise
+    missing = model.missing_from(season, leads, promise)
+    terms = "{dancer}|{ballet else "any"}|{occasion?.name else "any"}|{appearances}"
+    if missing > 0 { rows.push("{terms}|{appearances - missing}|{missing}") }
+  }
+
+  if rows.size > 1 { rows } else { ["Every promise is met."] }
+}
+
+test "a drawn season's report says all that its casting does, and no more" (seed: u64) {
+  season = model.small_season(seed)
+  casting = Casting { ..cast(season, effort: 1), is_best: each(true, false) }
+  leads = casting.sheets.map(sheet => sheet.leads)
+
+  var expected: List<Text> = [season.name]
+  for date in day(1).through(day(9)) {
+    for is_matinee in [true, false] {
+      for sheet in casting.sheets {
+        if sheet.performance.date != date { continue }
+        if sheet.performance.occasions.has(:matinee) != is_matinee { continue }
+        expected += sheet_rows(season, sheet)
+      }
+    }
+  }
+
+  expected += share_rows(casting.shares) + promise_rows(season, leads)
+  uncast = leads.count(pair => pair is none)
+  if uncast == 1 { expected.push("1 performance not cast.") }
+  if uncast > 1 { expected.push("{uncast} performances not cast.") }
+  if not casting.is_best and model.faults(season, leads)[..2] != [0, 0] {
+    expected.push("This is the best casting found. A search with more effort might do better.")
+  }
+
+  expect rows_of(describe(season, casting)) == expected
 }
