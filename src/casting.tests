@@ -11,8 +11,7 @@ fn ballerinas(season: Season) -> Text {
     .join(" ")
 }
 
-test "no casting of a small season is better" (seed: u64) {
-  season = model.small_season(seed)
+fn expect_the_best_casting(season: Season) {
   casting = cast(season, effort: 1)
   leads = casting.sheets.map(sheet => sheet.leads)
   expect model.is_allowed(season, leads)
@@ -21,6 +20,15 @@ test "no casting of a small season is better" (seed: u64) {
     == model.allowed_castings(season).map(other => model.faults(season, other)).min()
   expect casting.promises.map(outcome => outcome.missing)
     == season.promises.map(promise => model.missing_from(season, leads, promise))
+}
+
+test "no casting of a small season is better" (seed: u64) {
+  expect_the_best_casting(model.small_season(seed))
+}
+
+test "no casting of a season of six to twelve performances is better" (seed: u64) {
+  set_time_limit(120s)
+  expect_the_best_casting(model.medium_season(seed))
 }
 
 test "no performance of a long season is needlessly uncast, even at the least effort" (seed: u64) {

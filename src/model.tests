@@ -60,6 +60,15 @@ pub fn small_season(seed: u64) -> Season {
   season
 }
 
+// About the longest that the model can still try every casting of.
+pub fn medium_season(seed: u64) -> Season {
+  var season = small_season(seed), rng = random.new(~seed)
+  count = rng.between(6, 12)
+  while season.performances.size < count { season.performances.push(any_performance(edit rng, 9)) }
+  for edit promise in season.promises { promise.appearances = rng.below(6) }
+  season
+}
+
 // Too long to search in full, and too crowded to cast in full. Some promises are easy to keep, and
 // some are out of reach.
 pub fn crowded_season(seed: u64) -> Season {
@@ -130,18 +139,25 @@ fn is_rested(season: Season, leads: Leads, dancer: Dancer) -> Bool {
   danced.all(date => marked.count(mark => mark == date) == 1)
 }
 
+// Casting one more performance never mends a broken rule, so those castings are dropped at once.
 pub fn allowed_castings(season: Season) -> List<Leads> {
-  var castings: List<Leads> = [[]]
-  for performance in season.performances {
-    var options: Leads = [none]
-    for pairing in season.pairings {
-      if pairing.ballet == performance.ballet { options.push(pairing.dancers) }
-    }
-
-    castings = castings.flat_map(start => options.map(option => start + [option]))
+  var castings: List<Leads> = [season.performances.map(_ => none)]
+  for at in 0..season.performances.size {
+    castings = castings.flat_map(start => [start] + recastings(season, start, at))
   }
 
-  castings.filter(leads => is_allowed(season, leads))
+  castings
+}
+
+// Each allowed way to give one performance to a pair, and leave the others as they're cast.
+fn recastings(season: Season, leads: Leads, at: Int) -> List<Leads> {
+  season.pairings
+    .map(pairing => {
+      var changed = leads
+      changed[at] = pairing.dancers
+      changed
+    })
+    .filter(changed => is_allowed(season, changed))
 }
 
 pub fn performances_of(season: Season, leads: Leads, name: Name) -> List<Performance> {
