@@ -1,7 +1,7 @@
 // The library's entry point: `cast` turns a Season into a Casting. It uses no files or clocks, so
 // the same season always gets the same casting.
 import json { Json }
-import ./mistakes { Mistake, find_mistakes }
+import ./mistakes { Mistake, find_mistakes, is_consistent }
 import ./promises { Outcome, accounts_for, settle }
 import ./rules { keeps_the_rules, leads_may_dance }
 import ./search/exhaustive { search_all }
@@ -33,7 +33,7 @@ pub const default_effort: Effort = 50
 const exhaustive_steps_per_effort = 40_000
 
 pub fn cast(season: Season, effort: Effort = default_effort) -> Casting {
-  claim fails == not find_mistakes(season).is_empty()
+  claim fails == not is_consistent(season)
   claim if succeeds {
     sheets = result.sheets
     lists_each_performance(season, sheets)
