@@ -1,20 +1,24 @@
 // Sets each promise beside what the cast sheets give.
 import json { Json }
-import ./season { Performance, Promise }
+import ./season { Pair, Performance, Promise }
 import ./sheet { CastSheet }
 
 pub data Outcome { promise: Promise, awarded: Int, missing: Int }
 
 pub Outcome is Json
 
+// Whether it counts toward a promise if this pair dances this performance.
+pub spec fn counts_toward(promise: Promise, performance: Performance, leads: Pair) -> Bool {
+  (leads[0] == promise.dancer or leads[1] == promise.dancer)
+    and (promise.ballet is none or promise.ballet == some(performance.ballet))
+    and (promise.occasion is not some(occasion) or performance.occasions.has(occasion))
+}
+
 // The appearances that count toward a promise. Standing by as an understudy isn't one.
 pub spec fn appearances_toward(promise: Promise, sheets: [CastSheet]) -> Int {
-  sheets.count(sheet => {
-    sheet.leads is some(leads)
-      and (leads[0] == promise.dancer or leads[1] == promise.dancer)
-      and (promise.ballet is none or promise.ballet == some(sheet.performance.ballet))
-      and (promise.occasion is not some(occasion) or sheet.performance.occasions.has(occasion))
-  })
+  sheets.count(
+    sheet => sheet.leads is some(leads) and counts_toward(promise, sheet.performance, leads)
+  )
 }
 
 // Whether each promise is either met, or is reported with exactly what would make it up.

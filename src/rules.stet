@@ -1,7 +1,7 @@
 // The rules on partners and rest. They're stated on the season just as the office entered it, and
 // share nothing with the search, so that a slip in the search can't hide itself.
 import time { Date }
-import ./season { Dancer, Pair, Performance, Season }
+import ./season { Dancer, Pair, PastPerformance, Performance, Season }
 import ./sheet { CastSheet }
 
 // A position in a ballet's roles, and so in a Pair.
@@ -38,6 +38,15 @@ pub spec fn rests_after(
   dancer_rests(season, name, days) or role_rests(season, danced.ballet, role, days)
 }
 
+// Whether the rest after a role, in a ballet if that's known, is exactly this many days.
+pub spec fn rest_is(season: Season, name: Str, ballet: Str?, role: RoleIndex, length: Int) -> Bool {
+  length >= 0 and every days: Int {
+    (0 <= days <= length)
+      == (dancer_rests(season, name, days)
+        or (ballet is some(known) and role_rests(season, known, role, days)))
+  }
+}
+
 pub spec fn in_rest_period(season: Season, name: Str, date: Date) -> Bool {
   any dancer in season.dancers {
     dancer.name == name and any period in dancer.rest_periods { period.from <= date <= period.to }
@@ -45,13 +54,15 @@ pub spec fn in_rest_period(season: Season, name: Str, date: Date) -> Bool {
 }
 
 pub spec fn rests_after_past(season: Season, name: Str, date: Date) -> Bool {
-  any past in season.past {
-    any role in 0..2 {
-      days = days_from(past.date, date)
-      past.dancers[role] == name
-        and (dancer_rests(season, name, days)
-          or (past.ballet is some(ballet) and role_rests(season, ballet, role, days)))
-    }
+  any past in season.past { rests_from(season, name, past, date) }
+}
+
+pub spec fn rests_from(season: Season, name: Str, past: PastPerformance, date: Date) -> Bool {
+  any role in 0..2 {
+    days = days_from(past.date, date)
+    past.dancers[role] == name
+      and (dancer_rests(season, name, days)
+        or (past.ballet is some(ballet) and role_rests(season, ballet, role, days)))
   }
 }
 

@@ -1,5 +1,5 @@
 import ../samples { day, giselle, two_pairs }
-import ../season { PastPerformance, Period, Promise }
+import ../season { PastPerformance, Performance, Period, Promise }
 
 fn pairings_by_night(season: Season) -> List<List<Int>> {
   Plan(season).nights.map(night => night.choices.map(choice => choice.pairing))

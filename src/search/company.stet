@@ -1,0 +1,213 @@
+// What a season says about each dancer, gathered by dancer, for making a Plan.
+import ../mistakes { is_consistent, names_are_unique }
+import ../promises { applies_to }
+import ../rules { RoleIndex, rest_is, rests_after_past, rests_from }
+import ../season { Dancer, Occasion, Pairing, Performance, Season }
+import ./meaning { are_choices_for, is_available, is_away, is_choice_for, is_lead_of }
+import ./plan { Choice, Lead }
+
+pub type Company {
+  pub readonly season: read Season,
+  dancer_ids: Map<Text, Int>,
+  role_rests: RoleRests,
+  promises: List<List<Int>>,
+  past: List<List<PastRest>>,
+}
+  claim is_consistent(@season)
+  claim are_ids_of(@season, @dancer_ids) and are_rests_of(@season, @role_rests)
+  claim @promises.size == @season.dancers.size and @past.size == @season.dancers.size
+  claim every id, dancer in @season.dancers { are_promises_to(@season, dancer.name, @promises[id]) }
+  claim every id, dancer in @season.dancers { are_past_rests_of(@season, dancer.name, @past[id]) }
+
+type RoleRests = Map<Text, [Int; 2]>
+
+data PastRest { day: Int, rest_days: Int }
+
+spec fn are_ids_of(season: Season, ids: Map<Text, Int>) -> Bool {
+  (every dancer in season.dancers { ids.has(dancer.name) }) and every name, id in ids {
+    0 <= id < season.dancers.size and season.dancers[id].name == name
+  }
+}
+
+spec fn are_rests_of(season: Season, role_rests: RoleRests) -> Bool {
+  (every ballet in season.ballets {
+    role_rests.get(ballet.name) is some(rests)
+      and rests[0] == ballet.roles[0].rest_days
+      and rests[1] == ballet.roles[1].rest_days
+  })
+    and every name, _ in role_rests {
+      any ballet in season.ballets { ballet.name == name }
+    }
+}
+
+spec fn are_promises_to(season: Season, name: Str, ids: [Int]) -> Bool {
+  ids.all_distinct(id => id)
+    and every id in ids { 0 <= id < season.promises.size }
+    and every id, promise in season.promises { ids.has(id) == (promise.dancer == name) }
+}
+
+spec fn are_past_rests_of(season: Season, name: Str, rests: [PastRest]) -> Bool {
+  opaque
+  every performance in season.performances {
+    rests_after_past(season, name, performance.date)
+      == any rest in rests { performance.date.day_number() - rest.day <= rest.rest_days }
+  }
+}
+
+pub fn Company.new(season: Season) -> Company {
+  proved require is_consistent(season)
+  claim result.season == season
+
+  role_rests = role_rests_of(season)
+  Company {
+    season,
+    dancer_ids: ids_of(season),
+    role_rests,
+    promises: season.dancers.map(dancer => promises_to(season, dancer.name)),
+    past: season.dancers.map(dancer => past_rests(season, role_rests, dancer)),
+  }
+}
+
+fn ids_of(season: Season) -> Map<Text, Int> {
+  claim are_ids_of(season, result)
+
+  var ids = Map<Text, Int>()
+  for id, dancer in season.dancers { ids[dancer.name] = id }
+  ids
+}
+
+fn role_rests_of(season: Season) -> RoleRests {
+  proved require is_consistent(season)
+  claim are_rests_of(season, result)
+
+  proof names_are_unique(season)
+  var role_rests = RoleRests()
+  for ballet in season.ballets {
+    role_rests[ballet.name] = [ballet.roles[0].rest_days, ballet.roles[1].rest_days]
+  }
+
+  role_rests
+}
+
+fn promises_to(season: Season, name: Str) -> List<Int> {
+  claim are_promises_to(season, name, result)
+
+  var ids = List<Int>()
+  for id, promise in season.promises {
+    invariant ids.all_distinct(one => one) and every one in ids { 0 <= one < id }
+    invariant every done in 0..id { ids.has(done) == (season.promises[done].dancer == name) }
+
+    if promise.dancer == name { ids.push(id) }
+  }
+
+  ids
+}
+
+fn past_rests(season: Season, role_rests: RoleRests, dancer: Dancer) -> List<PastRest> {
+  proved require is_consistent(season), are_rests_of(season, role_rests), season.dancers.has(dancer)
+  claim are_past_rests_of(season, dancer.name, result)
+
+  var rests = List<PastRest>()
+  for at, past in season.past {
+    invariant every performance in season.performances {
+      (any done in 0..at {
+        rests_from(season, dancer.name, season.past[done], performance.date)
+      }) == any rest in rests { performance.date.day_number() - rest.day <= rest.rest_days }
+    }
+
+    role = past.dancers.find(dancer.name) else continue
+    rest_days = rest_after(season, role_rests, dancer, past.ballet, role)
+    rests.push(PastRest { day: past.date.day_number(), rest_days })
+  }
+
+  rests
+}
+
+fn rest_after(
+  season: Season,
+  role_rests: RoleRests,
+  dancer: Dancer,
+  ballet: Str?,
+  role: RoleIndex,
+) -> Int {
+  proved require is_consistent(season), are_rests_of(season, role_rests), season.dancers.has(dancer)
+  claim rest_is(season, dancer.name, ballet, role, result)
+
+  proof names_are_unique(season)
+  name = ballet else return dancer.rest_days
+  rests = role_rests.get(name) else panic("a season with an unknown ballet is refused")
+  max(dancer.rest_days, rests[role])
+}
+
+fn Company.lead(self, pairing: Pairing, role: RoleIndex) -> Lead {
+  claim is_lead_of(@season, pairing, role, result)
+
+  id = @dancer_ids.get(pairing.dancers[role])
+    else panic("a season with an unknown dancer is refused")
+  rest_days = rest_after(@season, @role_rests, @season.dancers[id], pairing.ballet, role)
+  Lead { dancer: id, rest_days }
+}
+
+fn Company.is_resting(self, dancer: Int, performance: Performance) -> Bool {
+  proved require 0 <= dancer < @season.dancers.size, @season.performances.has(performance)
+  claim result == is_away(@season, @season.dancers[dancer].name, performance)
+
+  proof names_are_unique(@season)
+  date = performance.date
+  @season.dancers[dancer].rest_periods.any(period => period.from <= date <= period.to)
+    or @past[dancer].any(past => date.day_number() - past.day <= past.rest_days)
+}
+
+// Those who have never had a turn are at the front, and those who had it last are at the back.
+pub fn Company.queue_for(self, occasion: Occasion) -> List<Int> {
+  var last_turns = List.filled(@season.dancers.size, Int.min_value())
+  for past in @season.past {
+    if not past.occasions.has(occasion) { continue }
+    for name in past.dancers {
+      dancer = @dancer_ids.get(name) else continue
+      last_turns[dancer] = max(last_turns[dancer], past.date.day_number())
+    }
+  }
+
+  in_order = last_turns.sorted()
+  last_turns.map(day => in_order.partition_point(other => other < day))
+}
+
+pub fn Company.choices_for(self, performance: Performance) -> List<Choice> {
+  proved require @season.performances.has(performance)
+  claim are_choices_for(@season, performance, result)
+
+  var choices = List<Choice>()
+  for index in 0..@season.pairings.size {
+    invariant every choice in choices { is_choice_for(@season, performance, choice) }
+    invariant every done in 0..index {
+      not is_available(@season, performance, @season.pairings[done])
+        or any choice in choices { choice.pairing == done }
+    }
+
+    if @choice_for(performance, index) is some(choice) { choices.push(choice) }
+  }
+
+  choices
+}
+
+fn Company.choice_for(self, performance: Performance, index: Int) -> Choice? {
+  proved require 0 <= index < @season.pairings.size, @season.performances.has(performance)
+  claim (result is not none) == is_available(@season, performance, @season.pairings[index])
+  claim if result is some(choice) {
+    choice.pairing == index and is_choice_for(@season, performance, choice)
+  }
+
+  pairing = @season.pairings[index]
+  if pairing.ballet != performance.ballet { return none }
+  first = @lead(pairing, 0)
+  second = @lead(pairing, 1)
+  if @is_resting(first.dancer, performance) or @is_resting(second.dancer, performance) {
+    return none
+  }
+
+  promises = (@promises[first.dancer] + @promises[second.dancer]).filter(
+    id => applies_to(@season.promises[id], performance)
+  )
+  Choice { pairing: index, leads: [first, second], promises }
+}
