@@ -3,9 +3,12 @@
 import json { Json }
 import ./mistakes { Mistake, find_mistakes, is_consistent }
 import ./promises { Outcome, accounts_for, settle }
-import ./rules { keeps_the_rules, leads_may_dance }
+import ./rules { leads_may_dance, lists_each_performance }
 import ./search/exhaustive { search_all }
 import ./search/local { search_nearby }
+import ./search/meaning {
+  allowed_picks_keep_the_rules, is_plan_of, nights_are_performances, shows, shows_night,
+}
 import ./search/plan { Plan }
 import ./search/rescue { rescue_nights }
 import ./search/score { Picks }
@@ -52,21 +55,23 @@ pub fn cast(season: Season, effort: Effort = default_effort) -> Casting {
   rescue_nights(plan, edit best)  // This comes last, since either search may have stopped short.
 
   sheets = with_understudies(season, sheets_for(season, plan, best.picks))
-  if not keeps_the_rules(season, sheets) { panic("the search broke a rule on partners or rest") }
+  proof allowed_picks_keep_the_rules(season, plan, best.picks, sheets)
   shares = shares_of(season, sheets)
   Casting { sheets, shares, promises: settle(season.promises, sheets), is_best }
 }
 
-spec fn lists_each_performance(season: Season, sheets: [CastSheet]) -> Bool {
-  sheets.size == season.performances.size
-    and every at, sheet in sheets { sheet.performance == season.performances[at] }
-}
-
 fn sheets_for(season: Season, plan: Plan, picks: Picks) -> List<CastSheet> {
-  claim lists_each_performance(season, result)
+  proved require is_plan_of(season, plan), plan.allows(picks)
+  claim shows(season, plan, picks, result)
 
+  proof nights_are_performances(season, plan)
   var sheets = season.performances.map(performance => CastSheet { performance, leads: none })
   for index, night in plan.nights {
+    invariant lists_each_performance(season, sheets)
+    invariant every at in 0..picks.size {
+      shows_night(season, plan.nights[at], if at < index { picks[at] } else { none }, sheets)
+    }
+
     choice = picks[index] else continue
     sheets[night.performance].leads = season.pairings[night.choices[choice].pairing].dancers
   }

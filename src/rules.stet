@@ -7,6 +7,11 @@ import ./sheet { CastSheet }
 // A position in a ballet's roles, and so in a Pair.
 pub type RoleIndex = Int where 0 <= it < 2
 
+pub spec fn lists_each_performance(season: Season, sheets: [CastSheet]) -> Bool {
+  sheets.size == season.performances.size
+    and every at, sheet in sheets { sheet.performance == season.performances[at] }
+}
+
 pub spec fn have_rehearsed(season: Season, ballet: Str, pair: Pair) -> Bool {
   any pairing in season.pairings { pairing.ballet == ballet and pairing.dancers == pair }
 }
@@ -129,7 +134,7 @@ pub proof fn nobody_is_overworked(
     > dancer.rest_days
 }
 
-// Checks the leads of a whole season, whether the search chose them or a person did.
+// Checks the leads of a whole season, such as sheets that a person has changed by hand.
 pub fn keeps_the_rules(season: Season, sheets: [CastSheet]) -> Bool {
   claim result == every at in 0..sheets.size { leads_may_dance(season, sheets, at) }
 

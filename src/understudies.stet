@@ -46,7 +46,7 @@ pub spec fn has_sound_understudies(season: Season, sheets: [CastSheet], at: Int)
     and is_sound(season, sheets, at, 1, sheets[at].understudies[1])
 }
 
-spec fn have_same_leads(a: [CastSheet], b: [CastSheet]) -> Bool {
+pub spec fn have_same_leads(a: [CastSheet], b: [CastSheet]) -> Bool {
   a.size == b.size and every at in 0..a.size {
     a[at].performance == b[at].performance and a[at].leads == b[at].leads
   }

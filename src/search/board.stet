@@ -1,4 +1,5 @@
 // A casting in progress. It keeps running totals, so that a change is quick to try and to undo.
+import ./diary { Booking, Diary }
 import ./plan { Night, Plan }
 import ./score { Picks, Score, Solution }
 
@@ -6,16 +7,42 @@ pub type Board {
   pub readonly plan: read Plan,
   pub readonly picks: Picks,
   pub readonly score: Score,
-  diaries: List<List<Booking>>,  // For each dancer, in order of day.
-  awarded: List<Int>,            // For each promise.
-  totals: List<Totals>,          // For each dancer.
+  diaries: List<Diary>,  // For each dancer.
+  awarded: List<Int>,    // For each promise.
+  totals: List<Totals>,  // For each dancer.
 }
+  claim @plan.allows(@picks)
+  claim @diaries.size == @plan.dancer_count
+  claim every dancer, diary in @diaries { is_diary_of(@plan, @picks, dancer, diary) }
 
 data Totals { prestige: Int = 0, turns: [Int; 3] = [0; 3] }
-data Booking { night: Int, day: Int, rest_days: Int }
+
+// Whether a diary has a booking for each of the dancer's nights, and no other.
+spec fn is_diary_of(plan: Plan, picks: Picks, dancer: Int, diary: Diary) -> Bool {
+  every booking: Booking {
+    diary.bookings.has(booking)
+      == (picks.get(booking.night) is some(some(choice))
+        and plan.offers(booking.night, choice)
+        and booking.day == plan.nights[booking.night].day
+        and any role in 0..2 {
+          lead = plan.nights[booking.night].choices[choice].leads[role]
+          lead.dancer == dancer and lead.rest_days == booking.rest_days
+        })
+  }
+}
+
+spec fn is_booked(plan: Plan, diaries: [Diary], night: Int, choice: Int) -> Bool {
+  plan.offers(night, choice) and every role in 0..2 {
+    lead = plan.nights[night].choices[choice].leads[role]
+    booking = Booking { night, day: plan.nights[night].day, rest_days: lead.rest_days }
+    diaries.get(lead.dancer) is some(diary) and diary.bookings.has(booking)
+  }
+}
 
 // Every night starts uncast.
 pub fn Board.new(plan: Plan) -> Board {
+  claim result.plan == plan and every pick in result.picks { pick is none }
+
   Board {
     plan,
     picks: List<Int?>.filled(plan.nights.size, none),
@@ -24,23 +51,31 @@ pub fn Board.new(plan: Plan) -> Board {
       uncast: plan.nights.size,
       uncast_prestige: plan.nights.sum(night => night.prestige),
     },
-    diaries: List.filled(plan.dancer_count, List<Booking>()),
+    diaries: List.filled(plan.dancer_count, Diary()),
     awarded: List.filled(plan.wanted.size, 0),
     totals: List.filled(plan.dancer_count, Totals {}),
   }
 }
 
 pub fn Board.of(plan: Plan, picks: Picks) -> Board {
+  proved require plan.allows(picks)
+  claim result.plan == plan and result.picks == picks
+
   var board = Board(plan)
   for night, pick in picks {
+    invariant board.plan == plan
+    invariant every at, one in board.picks {
+      one == if at < night { picks[at] } else { none }
+    }
+
     if pick is some(choice) { board.award(night, choice) }
   }
 
   board
 }
 
-pub fn Board.appearances(self, dancer: Int) -> Int { @diaries[dancer].size }
-pub fn Board.night_of(self, dancer: Int, nth: Int) -> Int { @diaries[dancer][nth].night }
+pub fn Board.appearances(self, dancer: Int) -> Int { @diaries[dancer].bookings.size }
+pub fn Board.night_of(self, dancer: Int, nth: Int) -> Int { @diaries[dancer].bookings[nth].night }
 
 // The uncast nights that some pair could dance, if no other night were in the way.
 pub fn Board.vacancies(self) -> List<Int> {
@@ -49,23 +84,31 @@ pub fn Board.vacancies(self) -> List<Int> {
     .filter(night => @picks[night] is none and not @plan.nights[night].choices.is_empty())
 }
 
-pub fn Board.solution(self) -> Solution { Solution { picks: @picks, score: @score } }
+pub fn Board.solution(self) -> Solution {
+  claim result.picks == @picks and result.score == @score and @plan.is_solved_by(result)
+
+  Solution { picks: @picks, score: @score }
+}
 
 // Returns a night that would have to be cleared before this choice could be made.
 pub fn Board.obstacle(self, night: Int, choice: Int) -> Int? {
-  day = @plan.nights[night].day
-  for lead in @plan.nights[night].choices[choice].leads {
-    // The rests in a diary never overlap, so only the nearest booking on each side can be in the
-    // way.
-    diary = @diaries[lead.dancer]
-    next = diary.partition_point(booking => booking.day < day)
-    if diary.get(next) is some(later) and later.day - day <= lead.rest_days { return later.night }
-    if diary.get(next - 1) is some(earlier) and day - earlier.day <= earlier.rest_days {
-      return earlier.night
-    }
+  claim @plan.offers(night, choice)
+  claim if result is some(other) {
+    0 <= other < @picks.size
+      and @picks[other] is some(pick)
+      and @plan.clash(night, choice, other, pick)
+  } else {
+    @plan.has_room(@picks, night, choice)
   }
 
-  none
+  day = @plan.nights[night].day
+  [first, second] = @plan.nights[night].choices[choice].leads
+  prove every other, pick in @picks {
+    pick is not some(made) or is_booked(@plan, @diaries, other, made)
+  }
+
+  @diaries[first.dancer].obstacle(Booking { night, day, rest_days: first.rest_days })
+    else @diaries[second.dancer].obstacle(Booking { night, day, rest_days: second.rest_days })
 }
 
 // What this choice for an uncast night would add to the score. No part of it ever falls as other
@@ -87,40 +130,47 @@ pub fn Board.cost(self, night: Int, choice: Int) -> Score {
   cost
 }
 
-// The night has to be uncast, and the choice must have no obstacle.
 pub fn Board.award(edit self, night: Int, choice: Int) {
   require @picks[night] is none
+  proved require @plan.has_room(@picks, night, choice)
+  claim @plan == old @plan and @picks == (old @picks).with_item_at(night, choice)
 
-  @score.add(@cost(night, choice))
+  cost = @cost(night, choice)
+  @score.add(cost)
   @picks[night] = choice
-  @tally(night, choice, 1)
+  tally(edit @awarded, edit @totals, @plan.nights[night], choice, 1)
   day = @plan.nights[night].day
-  for lead in @plan.nights[night].choices[choice].leads {
-    edit diary = @diaries[lead.dancer]
-    at = diary.partition_point(booking => booking.day < day)
-    diary.insert(at, Booking { night, day, rest_days: lead.rest_days })
-  }
+  [first, second] = @plan.nights[night].choices[choice].leads
+  @diaries[first.dancer].book(Booking { night, day, rest_days: first.rest_days })
+  @diaries[second.dancer].book(Booking { night, day, rest_days: second.rest_days })
 }
 
 pub fn Board.clear(edit self, night: Int) {
+  claim 0 <= night < @picks.size
+  claim @plan == old @plan and @picks == (old @picks).with_item_at(night, none)
+
   choice = @picks[night] else return
   day = @plan.nights[night].day
-  for lead in @plan.nights[night].choices[choice].leads {
-    edit diary = @diaries[lead.dancer]
-    _ = diary.remove(diary.partition_point(booking => booking.day < day))
-  }
-
-  @tally(night, choice, -1)
+  [first, second] = @plan.nights[night].choices[choice].leads
+  @diaries[first.dancer].cancel(Booking { night, day, rest_days: first.rest_days })
+  @diaries[second.dancer].cancel(Booking { night, day, rest_days: second.rest_days })
+  tally(edit @awarded, edit @totals, @plan.nights[night], choice, -1)
   @picks[night] = none
-  @score.subtract(@cost(night, choice))
+  cost = @cost(night, choice)
+  @score.subtract(cost)
 }
 
-fn Board.tally(edit self, night: Int, choice: Int, change: Int) {
-  Night { prestige, occasions, choices, .. } = @plan.nights[night]
-  for id in choices[choice].promises { @awarded[id] += change }
-  for lead in choices[choice].leads {
-    edit totals = @totals[lead.dancer]
-    totals.prestige += change * prestige
-    for rank in occasions { totals.turns[rank] += change }
+fn tally(
+  edit awarded: List<Int>,
+  edit all_totals: List<Totals>,
+  night: Night,
+  choice: Int,
+  change: Int,
+) {
+  for id in night.choices[choice].promises { awarded[id] += change }
+  for lead in night.choices[choice].leads {
+    edit totals = all_totals[lead.dancer]
+    totals.prestige += change * night.prestige
+    for rank in night.occasions { totals.turns[rank] += change }
   }
 }

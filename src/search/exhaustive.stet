@@ -6,12 +6,19 @@ import ./score { Score, Solution }
 // Replaces `best` with any better casting that it finds within `steps`. Returns true if it got to
 // the end, so that no casting is better.
 pub fn search_all(plan: Plan, edit best: Solution, steps: Int) -> Bool {
+  proved require plan.is_solved_by(best)
+  claim plan.is_solved_by(best)
+
   var board = Board(plan), steps_left = steps
   explore(edit board, 0, edit best, edit steps_left)
 }
 
 // Tries every way to cast the nights from `night` on. Returns false if it runs out of steps.
 fn explore(edit board: Board, night: Int, edit best: Solution, edit steps_left: Int) -> Bool {
+  spec plan = old board.plan
+  proved require plan.is_solved_by(best)
+  claim board.plan == plan and plan.is_solved_by(best)
+
   if board.score < best.score { best = board.solution() }
 
   // Each level pays for the nights that its bound looks at, which also keeps the recursion shallow.
@@ -21,6 +28,8 @@ fn explore(edit board: Board, night: Int, edit best: Solution, edit steps_left: 
   if night == nights.size or lower_bound(board, night) >= best.score { return true }
 
   for choice in 0..nights[night].choices.size {
+    invariant board.plan == plan and plan.is_solved_by(best)
+
     if board.obstacle(night, choice) is not none { continue }
     board.award(night, choice)
     if not explore(edit board, night + 1, edit best, edit steps_left) { return false }

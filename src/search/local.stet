@@ -15,8 +15,12 @@ const stages: List<Stage> = [:guarantees, :rotation(0), :rotation(1), :rotation(
 
 // Returns the best casting that it comes across, in this many attempts for each stage.
 pub fn search_nearby(plan: Plan, attempts: Int) -> Solution {
+  claim plan.is_solved_by(result)
+
   var best = Board(plan).solution()
   for stage in stages {
+    invariant plan.is_solved_by(best)
+
     // This may come to differ from `best` in the parts that the stage ignores.
     var start = best
     for seed in 0..if stage is :guarantees {
@@ -24,6 +28,8 @@ pub fn search_nearby(plan: Plan, attempts: Int) -> Solution {
     } else {
       attempts
     } {
+      invariant plan.is_solved_by(best) and plan.is_solved_by(start)
+
       var mover = Mover(Board.of(plan, start.picks), stage, u64(seed))
       if not attempt(edit mover, stage, edit best) { break }
       if mover.score() <= stage.view(start.score) { start = mover.board.solution() }
@@ -37,14 +43,26 @@ pub fn search_nearby(plan: Plan, attempts: Int) -> Solution {
 
 // Returns false if the stage has nothing left to work on.
 fn attempt(edit mover: Mover, stage: Stage, edit best: Solution) -> Bool {
+  spec plan = old mover.board.plan
+  proved require plan.is_solved_by(best)
+  claim mover.board.plan == plan and plan.is_solved_by(best)
+
   for pass in 0..passes_per_attempt {
+    invariant mover.board.plan == plan and plan.is_solved_by(best)
+
     focus = nights_to_work_on(mover.board, stage)
     if focus.is_empty() { return false }
     if pass == 0 {
-      for _ in 0..jolts_per_attempt { mover.shake(focus) }
+      for _ in 0..jolts_per_attempt {
+        invariant mover.board.plan == plan
+
+        mover.shake(focus)
+      }
     }
 
     for _ in 0..mover.board.picks.size {
+      invariant mover.board.plan == plan and plan.is_solved_by(best)
+
       before = mover.score()
       mover.shake(focus)
       if mover.score() > before { mover.undo() }

@@ -1,8 +1,15 @@
-// What it takes for a Plan to say just what its season does. Only proofs use this.
+// What a Plan and its picks mean in the season's own terms. Only proofs use this, to carry what's
+// known of the search over to the cast sheets.
+import ../mistakes { is_consistent, names_are_unique }
 import ../promises { counts_toward }
-import ../rules { RoleIndex, in_rest_period, rest_is, rests_after_past }
+import ../rules {
+  RoleIndex, clashes_with, in_rest_period, leads_may_dance, lists_each_performance, rest_is,
+  rests_after, rests_after_past,
+}
 import ../season { Pairing, Performance, Season }
+import ../sheet { CastSheet }
 import ./plan { Choice, Lead, Night, Plan }
+import ./score { Picks }
 
 pub spec fn is_plan_of(season: Season, plan: Plan) -> Bool {
   is_permutation(
@@ -64,4 +71,90 @@ pub spec fn is_lead_of(season: Season, pairing: Pairing, role: RoleIndex, lead: 
   season.dancers.get(lead.dancer) is some(dancer)
     and dancer.name == pairing.dancers[role]
     and rest_is(season, dancer.name, pairing.ballet, role, lead.rest_days)
+}
+
+// Whether the sheets name the pairs that are picked.
+pub spec fn shows(season: Season, plan: Plan, picks: Picks, sheets: [CastSheet]) -> Bool {
+  lists_each_performance(season, sheets)
+    and picks.size == plan.nights.size
+    and every at, night in plan.nights { shows_night(season, night, picks[at], sheets) }
+}
+
+pub spec fn shows_night(season: Season, night: Night, pick: Int?, sheets: [CastSheet]) -> Bool {
+  sheet = sheets.get(night.performance) else return false
+  made = pick else return sheet.leads is none
+  night.choices.get(made) is some(choice)
+    and season.pairings.get(choice.pairing) is some(pairing)
+    and sheet.leads == some(pairing.dancers)
+}
+
+// The night that stands for the performance at `at`.
+pub spec fn night_for(plan: Plan, at: Int) -> Int {
+  plan.nights.find_where(night => night.performance == at) else -1
+}
+
+pub proof fn nights_are_performances(season: Season, plan: Plan) {
+  require is_plan_of(season, plan)
+  claim plan.nights.size == season.performances.size
+  claim plan.nights.all_distinct(night => night.performance)
+  claim every at in 0..season.performances.size {
+    0 <= night_for(plan, at) < plan.nights.size
+      and plan.nights[night_for(plan, at)].performance == at
+  }
+
+  order = plan.nights.map(night => night.performance)
+  all = range_list(0, season.performances.size)
+  permutation_distinct(order, all, at => at)
+  permutation_has_same_items(order, all)
+  prove every at, night in plan.nights { order[at] == night.performance }
+  prove every at in 0..season.performances.size { all[at] == at and order.has(at) }
+}
+
+// Whether either lead of a sheet would lose any rest by also dancing as `other` says.
+spec fn costs_rest(season: Season, sheet: CastSheet, other: CastSheet) -> Bool {
+  sheet.leads is some(leads)
+    and (clashes_with(season, leads[0], sheet.performance, 0, other)
+      or clashes_with(season, leads[1], sheet.performance, 1, other))
+}
+
+// The plan's test for a clash between two nights is the same as the rules'.
+proof fn clash_is_lost_rest(
+  season: Season,
+  plan: Plan,
+  picks: Picks,
+  sheets: [CastSheet],
+  night: Int,
+  other: Int,
+) {
+  require is_consistent(season), is_plan_of(season, plan), shows(season, plan, picks, sheets)
+  require 0 <= night < picks.size, 0 <= other < picks.size
+  claim if picks[night] is some(choice) {
+    sheet = sheets[plan.nights[night].performance]
+    other_sheet = sheets[plan.nights[other].performance]
+    clashes = picks[other] is some(made) and plan.clash(night, choice, other, made)
+    clashes == costs_rest(season, sheet, other_sheet)
+  }
+
+  names_are_unique(season)
+}
+
+pub proof fn allowed_picks_keep_the_rules(
+  season: Season,
+  plan: Plan,
+  picks: Picks,
+  sheets: [CastSheet],
+) {
+  require is_consistent(season), is_plan_of(season, plan), shows(season, plan, picks, sheets)
+  require plan.allows(picks)
+  claim every at in 0..sheets.size { leads_may_dance(season, sheets, at) } by {
+    nights_are_performances(season, plan)
+    night = night_for(plan, at)
+    if sheets[at].leads is not none {
+      prove every index, other in sheets {
+        index == at or not costs_rest(season, sheets[at], other)
+      } by {
+        clash_is_lost_rest(season, plan, picks, sheets, night, night_for(plan, index))
+      }
+    }
+  }
 }

@@ -1,7 +1,7 @@
 // Random changes to a casting. Each recasts a few related nights, and the latest can be undone.
 import random { Rng }
 import ./board { Board }
-import ./score { Score, Stage }
+import ./score { Picks, Score, Stage }
 
 // These were chosen by trials on large seasons with no room to spare.
 const longest_chain = 4
@@ -11,29 +11,69 @@ pub type Mover {
   pub readonly board: Board,
   stage: Stage,
   rng: Rng,
-  changed: List<Change> = [],  // The nights that the latest move touched.
-  open: List<Int> = [],        // Those of them that it has yet to recast.
+  changed: List<Change> = [],             // The nights that the latest move touched.
+  open: List<Int> = [],                   // Those of them that it has yet to recast.
+  pub readonly before: ProofOnly<Picks>,  // The picks before the latest move.
 }
+  claim @board.plan.allows(@before)
+  claim @changed.all_distinct(change => change.night)
+  claim every change in @changed {
+    0 <= change.night < @before.size and change.previous == @before[change.night]
+  }
+  claim every night, pick in @board.picks { pick == @before[night] or touches(@changed, night) }
+  claim every night in @open { touches(@changed, night) }
 
 data Change { night: Int, previous: Int? }
 
+spec fn touches(changes: [Change], night: Int) -> Bool {
+  any change in changes { change.night == night }
+}
+
+// Whether this is a later point of the same move.
+spec fn Mover.continues(self, earlier: Mover) -> Bool {
+  @board.plan == earlier.board.plan
+    and @before == earlier.before
+    and every change in earlier.changed { touches(@changed, change.night) }
+}
+
 pub fn Mover.new(take board: Board, stage: Stage, seed: u64) -> Mover {
-  Mover { board, stage, rng: random.new(seed) }
+  claim result.board.plan == (old board).plan
+
+  Mover { before: proof_only(board.picks), board, stage, rng: random.new(seed) }
 }
 
 pub fn Mover.score(self) -> Score { @stage.view(@board.score) }
 
 // Half of the moves start from a night in `focus`, which can't be empty.
 pub fn Mover.shake(edit self, focus: [Int]) {
+  claim @board.plan == old @board.plan and @before == old @board.picks
+
   @changed.clear()
+  @open.clear()
+  @before = proof_only(@board.picks)
   is_focused = @rng.below(2) == 0
   night = if is_focused { focus[@rng.below(focus.size)] } else { @rng.below(@board.picks.size) }
   if @stage is :guarantees and @rng.below(4) == 0 { @repack(night) } else { @displace(night) }
 }
 
 pub fn Mover.undo(edit self) {
-  for change in @changed { @board.clear(change.night) }
-  for change in @changed {
+  claim @board.plan == old @board.plan and @board.picks == old @before
+
+  for at, change in @changed {
+    invariant @board.plan == old @board.plan
+    invariant every night, pick in @board.picks {
+      if touches(@changed[..at], night) { pick is none } else { pick == (old @board.picks)[night] }
+    }
+
+    @board.clear(change.night)
+  }
+
+  for at, change in @changed {
+    invariant @board.plan == old @board.plan
+    invariant every night, pick in @board.picks {
+      if touches(@changed[at..], night) { pick is none } else { pick == @before[night] }
+    }
+
     if change.previous is some(choice) { @board.award(change.night, choice) }
   }
 }
@@ -41,12 +81,20 @@ pub fn Mover.undo(edit self) {
 // Recasts a stretch of nights from one end to the other. In a crowded run, the pairs' rests
 // interlock, so that no night can change unless its neighbors all do.
 fn Mover.repack(edit self, middle: Int) {
+  claim @continues(old self)
+
   first = max(middle - @rng.between(0, longest_reach), 0)
   last = min(middle + @rng.between(0, longest_reach), @board.picks.size - 1)
-  for night in first..=last { @clear(night) }
+  for night in first..last + 1 {
+    invariant @continues(old self) and every done in first..night { touches(@changed, done) }
+
+    @clear(night)
+  }
 
   is_backward = @rng.below(2) == 0
-  for step in 0..=last - first {
+  for step in 0..last + 1 - first {
+    invariant @continues(old self) and every night in first..=last { touches(@changed, night) }
+
     @fill(if is_backward { last - step } else { first + step })
   }
 }
@@ -54,6 +102,8 @@ fn Mover.repack(edit self, middle: Int) {
 // Forces a random pair into a night, and recasts the nights that this displaces. The first few of
 // those may displace others in turn.
 fn Mover.displace(edit self, first: Int) {
+  claim @continues(old self)
+
   choice_count = @board.plan.nights[first].choices.size
   if choice_count == 0 { return }
   @clear(first)
@@ -61,6 +111,8 @@ fn Mover.displace(edit self, first: Int) {
 
   var chain = @rng.below(longest_chain)
   while not @open.is_empty() {
+    invariant @continues(old self)
+
     night = @open.swap_remove(@rng.below(@open.size))
     if chain > 0 and @cheapest(night, may_displace: true) is some(choice) {
       @force(night, choice)
@@ -73,8 +125,18 @@ fn Mover.displace(edit self, first: Int) {
 
 // Awards a night, whatever is in the way. Each lead may also give up another night in exchange.
 fn Mover.force(edit self, night: Int, choice: Int) {
-  while @board.obstacle(night, choice) is some(other) { @reopen(other) }
+  proved require touches(@changed, night)
+  claim @continues(old self)
+
+  while @board.obstacle(night, choice) is some(other) {
+    invariant @continues(old self)
+
+    @reopen(other)
+  }
+
   for lead in @board.plan.nights[night].choices[choice].leads {
+    invariant @continues(old self) and @board.plan.has_room(@board.picks, night, choice)
+
     count = @board.appearances(lead.dancer)
     if count > 0 and @rng.below(2) == 0 { @reopen(@board.night_of(lead.dancer, @rng.below(count))) }
   }
@@ -83,15 +145,26 @@ fn Mover.force(edit self, night: Int, choice: Int) {
 }
 
 fn Mover.fill(edit self, night: Int) {
+  proved require touches(@changed, night)
+  claim @continues(old self)
+
   if @cheapest(night, may_displace: false) is some(choice) { @board.award(night, choice) }
 }
 
 fn Mover.reopen(edit self, night: Int) {
+  claim @continues(old self)
+  claim 0 <= night < @board.picks.size
+    and @board.picks == (old @board.picks).with_item_at(night, none)
+
   @clear(night)
   @open.push(night)
 }
 
 fn Mover.clear(edit self, night: Int) {
+  claim @continues(old self) and touches(@changed, night)
+  claim 0 <= night < @board.picks.size
+    and @board.picks == (old @board.picks).with_item_at(night, none)
+
   if not @changed.any(change => change.night == night) {
     @changed.push(Change { night, previous: @board.picks[night] })
   }
@@ -101,8 +174,17 @@ fn Mover.clear(edit self, night: Int) {
 
 // Breaks ties at random.
 fn Mover.cheapest(edit self, night: Int, may_displace: Bool) -> Int? {
+  claim identical(self, Mover { ..old self, rng: @rng })
+  claim may_displace
+    or result is not some(choice)
+    or @board.plan.has_room(@board.picks, night, choice)
+
   var cheapest: Int? = none, least = Score {}, ties = 0
   for choice in 0..@board.plan.nights[night].choices.size {
+    invariant may_displace
+      or cheapest is not some(made)
+      or @board.plan.has_room(@board.picks, night, made)
+
     if not may_displace and @board.obstacle(night, choice) is not none { continue }
     cost = @stage.view(@board.cost(night, choice))
     if cost > least { continue }

@@ -4,6 +4,7 @@ import ../mistakes { is_consistent }
 import ../season { Occasion, Season }
 import ./company { Company }
 import ./meaning { chances_for, is_night_of, is_plan_of }
+import ./score { Picks, Solution }
 
 pub type Plan {
   pub readonly nights: List<Night>,
@@ -46,6 +47,44 @@ pub spec fn Choice.is_valid(self, dancer_count: Int, promise_count: Int) -> Bool
     and @promises.all_distinct(id => id)
     and every id in @promises { 0 <= id < promise_count }
 }
+
+pub spec fn Plan.offers(self, night: Int, choice: Int) -> Bool {
+  0 <= night < @nights.size and 0 <= choice < @nights[night].choices.size
+}
+
+// Whether two choices have a dancer in common, who would get too little rest between their nights.
+pub spec fn Plan.clash(self, night: Int, choice: Int, other: Int, other_choice: Int) -> Bool {
+  @offers(night, choice) and @offers(other, other_choice) and any role in 0..2 {
+    any other_role in 0..2 {
+      lead = @nights[night].choices[choice].leads[role]
+      other_lead = @nights[other].choices[other_choice].leads[other_role]
+      days = @nights[other].day - @nights[night].day
+      lead.dancer == other_lead.dancer and -other_lead.rest_days <= days <= lead.rest_days
+    }
+  }
+}
+
+// Whether a choice clashes with none of the picks.
+pub spec fn Plan.has_room(self, picks: Picks, night: Int, choice: Int) -> Bool {
+  every other, pick in picks {
+    pick is not some(made) or not @clash(night, choice, other, made)
+  }
+}
+
+// Whether each night is uncast or has one of its choices, and no two of those clash.
+pub spec fn Plan.allows(self, picks: Picks) -> Bool {
+  picks.size == @nights.size and every night, pick in picks {
+    if pick is some(choice) {
+      @offers(night, choice) and every other, other_pick in picks {
+        other == night or other_pick is not some(made) or not @clash(night, choice, other, made)
+      }
+    } else {
+      true
+    }
+  }
+}
+
+pub spec fn Plan.is_solved_by(self, solution: Solution) -> Bool { @allows(solution.picks) }
 
 pub fn Plan.new(season: Season) -> Plan {
   proved require is_consistent(season)

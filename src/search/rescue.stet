@@ -7,13 +7,29 @@ import ./score { Score, Solution }
 // A choice for an uncast night, the night that's given up for it, and the score that results.
 data Trade { choice: Int, given_up: Int?, score: Score }
 
+// Whether a trade makes room for its choice.
+spec fn Trade.fits(self, board: Board, night: Int) -> Bool {
+  every other, pick in board.picks {
+    @given_up == some(other)
+      or pick is not some(made)
+      or not board.plan.clash(night, @choice, other, made)
+  }
+}
+
 // Each trade lowers the score, so none leaves more promised appearances missing.
 pub fn rescue_nights(plan: Plan, edit best: Solution) {
+  proved require plan.is_solved_by(best)
+  claim plan.is_solved_by(best)
+
   var board = Board.of(plan, best.picks)
 
   // One trade can make way for another, so this goes on until a pass makes none.
   loop {
+    invariant board.plan == plan and plan.is_solved_by(best)
+
     for night in board.vacancies().sorted_by(night => -plan.nights[night].prestige) {
+      invariant board.plan == plan
+
       trade = best_trade(edit board, night) else continue
       if trade.given_up is some(other) { board.clear(other) }
       board.award(night, trade.choice)
@@ -26,8 +42,14 @@ pub fn rescue_nights(plan: Plan, edit best: Solution) {
 
 // Finds the trade that lowers the score most, if any lowers it.
 fn best_trade(edit board: Board, night: Int) -> Trade? {
+  claim board.plan == old board.plan and board.picks == old board.picks
+  claim result is not some(trade) or trade.fits(board, night)
+
   var best: Trade? = none
   for choice in 0..board.plan.nights[night].choices.size {
+    invariant board.plan == old board.plan and board.picks == old board.picks
+    invariant best is not some(found) or found.fits(board, night)
+
     trade = trade_for(edit board, night, choice) else continue
     if trade.score < (best?.score else board.score) { best = trade }
   }
@@ -37,6 +59,9 @@ fn best_trade(edit board: Board, night: Int) -> Trade? {
 
 // Leaves the board as it was.
 fn trade_for(edit board: Board, night: Int, choice: Int) -> Trade? {
+  claim board.plan == old board.plan and board.picks == old board.picks
+  claim result is not some(trade) or trade.fits(board, night)
+
   given_up = board.obstacle(night, choice)
   other = given_up else return Trade { choice, given_up, score: score_with(board, night, choice) }
   if board.plan.nights[other].prestige >= board.plan.nights[night].prestige { return none }
