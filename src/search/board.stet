@@ -1,4 +1,7 @@
 // A casting in progress. It keeps running totals, so that a change is quick to try and to undo.
+import ./counting {
+  awarded, effect_of_award, gain, losses_from, losses_in, losses_with_nothing_cast,
+}
 import ./diary { Booking, Diary }
 import ./plan { Night, Plan }
 import ./score { Picks, Score, Solution }
@@ -8,14 +11,13 @@ pub type Board {
   pub readonly picks: Picks,
   pub readonly score: Score,
   diaries: List<Diary>,  // For each dancer.
-  awarded: List<Int>,    // For each promise.
-  totals: List<Totals>,  // For each dancer.
+  tally: Tally,
 }
   claim @plan.allows(@picks)
   claim @diaries.size == @plan.dancer_count
   claim every dancer, diary in @diaries { is_diary_of(@plan, @picks, dancer, diary) }
-
-data Totals { prestige: Int = 0, turns: [Int; 3] = [0; 3] }
+  claim losses_in(@score) == losses_from(@plan, @picks)
+  claim @tally.is_of(@plan, @picks)
 
 // Whether a diary has a booking for each of the dancer's nights, and no other.
 spec fn is_diary_of(plan: Plan, picks: Picks, dancer: Int, diary: Diary) -> Bool {
@@ -43,17 +45,21 @@ spec fn is_booked(plan: Plan, diaries: [Diary], night: Int, choice: Int) -> Bool
 pub fn Board.new(plan: Plan) -> Board {
   claim result.plan == plan and every pick in result.picks { pick is none }
 
+  picks = List<Int?>.filled(plan.nights.size, none)
+  proof losses_with_nothing_cast(plan, picks)
   Board {
     plan,
-    picks: List<Int?>.filled(plan.nights.size, none),
+    picks,
     score: Score {
       missing: plan.wanted.sum(),
       uncast: plan.nights.size,
       uncast_prestige: plan.nights.sum(night => night.prestige),
     },
     diaries: List.filled(plan.dancer_count, Diary()),
-    awarded: List.filled(plan.wanted.size, 0),
-    totals: List.filled(plan.dancer_count, Totals {}),
+    tally: Tally {
+      awarded: List.filled(plan.wanted.size, 0),
+      totals: List.filled(plan.dancer_count, Totals {}),
+    },
   }
 }
 
@@ -114,20 +120,11 @@ pub fn Board.obstacle(self, night: Int, choice: Int) -> Int? {
 // What this choice for an uncast night would add to the score. No part of it ever falls as other
 // nights are cast, which the exhaustive search relies on.
 pub fn Board.cost(self, night: Int, choice: Int) -> Score {
-  Night { prestige, occasions, choices, .. } = @plan.nights[night]
-  kept = choices[choice].promises.count(id => @awarded[id] < @plan.wanted[id])
-  var cost = Score { missing: -kept, uncast: -1, uncast_prestige: -prestige }
-  for lead in choices[choice].leads {
-    totals = @totals[lead.dancer]
-    for rank in occasions {
-      cost.rotations[rank].repeats += totals.turns[rank]
-      cost.rotations[rank].queue_jumps += i128(prestige) * @plan.queues[rank][lead.dancer]
-    }
+  claim @plan.offers(night, choice)
+  claim result.missing == -gain(@plan, @picks, night, choice)
+  claim result.uncast == -1 and result.uncast_prestige == -@plan.nights[night].prestige
 
-    cost.unevenness += i128(prestige) * (2 * totals.prestige + prestige)
-  }
-
-  cost
+  @tally.cost(@plan, night, choice)
 }
 
 pub fn Board.award(edit self, night: Int, choice: Int) {
@@ -136,9 +133,10 @@ pub fn Board.award(edit self, night: Int, choice: Int) {
   claim @plan == old @plan and @picks == (old @picks).with_item_at(night, choice)
 
   cost = @cost(night, choice)
+  proof effect_of_award(@plan, @picks, night, choice)
   @score.add(cost)
   @picks[night] = choice
-  tally(edit @awarded, edit @totals, @plan.nights[night], choice, 1)
+  @tally.add(@plan.nights[night], choice, 1)
   day = @plan.nights[night].day
   [first, second] = @plan.nights[night].choices[choice].leads
   @diaries[first.dancer].book(Booking { night, day, rest_days: first.rest_days })
@@ -154,22 +152,70 @@ pub fn Board.clear(edit self, night: Int) {
   [first, second] = @plan.nights[night].choices[choice].leads
   @diaries[first.dancer].cancel(Booking { night, day, rest_days: first.rest_days })
   @diaries[second.dancer].cancel(Booking { night, day, rest_days: second.rest_days })
-  tally(edit @awarded, edit @totals, @plan.nights[night], choice, -1)
+  @tally.add(@plan.nights[night], choice, -1)
   @picks[night] = none
-  cost = @cost(night, choice)
-  @score.subtract(cost)
+  proof effect_of_award(@plan, @picks, night, choice)
+  prove @picks.with_item_at(night, choice) == old @picks
+  @score.subtract(@tally.cost(@plan, night, choice))
 }
 
-fn tally(
-  edit awarded: List<Int>,
-  edit all_totals: List<Totals>,
-  night: Night,
-  choice: Int,
-  change: Int,
-) {
-  for id in night.choices[choice].promises { awarded[id] += change }
+// The running totals that a cost depends on.
+data Tally {
+  awarded: List<Int>,    // For each promise.
+  totals: List<Totals>,  // For each dancer.
+}
+
+data Totals { prestige: Int = 0, turns: [Int; 3] = [0; 3] }
+
+spec fn Tally.is_of(self, plan: Plan, picks: Picks) -> Bool {
+  @awarded.size == plan.wanted.size
+    and every id, count in @awarded { count == awarded(plan, picks, id) }
+}
+
+fn Tally.cost(self, plan: Plan, night: Int, choice: Int) -> Score {
+  claim plan.offers(night, choice)
+  claim every picks: Picks {
+    not @is_of(plan, picks) or result.missing == -gain(plan, picks, night, choice)
+  }
+
+  claim result.uncast == -1 and result.uncast_prestige == -plan.nights[night].prestige
+
+  Night { prestige, occasions, choices, .. } = plan.nights[night]
+  kept = choices[choice].promises.count(id => @awarded[id] < plan.wanted[id])
+  var cost = Score { missing: -kept, uncast: -1, uncast_prestige: -prestige }
+  for lead in choices[choice].leads {
+    totals = @totals[lead.dancer]
+    for rank in occasions {
+      cost.rotations[rank].repeats += totals.turns[rank]
+      cost.rotations[rank].queue_jumps += i128(prestige) * plan.queues[rank][lead.dancer]
+    }
+
+    cost.unevenness += i128(prestige) * (2 * totals.prestige + prestige)
+  }
+
+  cost
+}
+
+fn Tally.add(edit self, night: Night, choice: Int, change: Int) {
+  proved require 0 <= choice < night.choices.size,
+    night.choices[choice].promises.all_distinct(id => id)
+  claim @awarded.size == old @awarded.size
+  claim every id, count in @awarded {
+    count == (old @awarded)[id] + if night.choices[choice].promises.has(id) { change } else { 0 }
+  }
+
+  ids = night.choices[choice].promises
+  for at, id in ids {
+    invariant @awarded.size == old @awarded.size
+    invariant every one, count in @awarded {
+      count == (old @awarded)[one] + if ids[..at].has(one) { change } else { 0 }
+    }
+
+    @awarded[id] += change
+  }
+
   for lead in night.choices[choice].leads {
-    edit totals = all_totals[lead.dancer]
+    edit totals = @totals[lead.dancer]
     totals.prestige += change * night.prestige
     for rank in night.occasions { totals.turns[rank] += change }
   }

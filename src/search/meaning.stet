@@ -1,13 +1,15 @@
 // What a Plan and its picks mean in the season's own terms. Only proofs use this, to carry what's
 // known of the search over to the cast sheets.
+import ../aims { losses_of }
 import ../mistakes { is_consistent, names_are_unique }
-import ../promises { counts_toward }
+import ../promises { appearances_toward, counts_toward }
 import ../rules {
   RoleIndex, clashes_with, in_rest_period, leads_may_dance, lists_each_performance, rest_is,
   rests_after, rests_after_past,
 }
-import ../season { Pairing, Performance, Season }
+import ../season { Pairing, Performance, Promise, Season }
 import ../sheet { CastSheet }
+import ./counting { awarded, helps, is_uncast, losses_from, prestige_lost, shortfall }
 import ./plan { Choice, Lead, Night, Plan }
 import ./score { Picks }
 
@@ -157,4 +159,92 @@ pub proof fn allowed_picks_keep_the_rules(
       }
     }
   }
+}
+
+// The promised appearances that no casting could give. The search leaves them out of its score.
+pub spec fn out_of_reach(season: Season, plan: Plan) -> Int {
+  season.promises.sum(promise => promise.appearances) - plan.wanted.sum()
+}
+
+// A total over the sheets is the same when it's taken night by night.
+proof fn sum_by_nights(
+  season: Season,
+  plan: Plan,
+  sheets: [CastSheet],
+  of_sheet: fn(CastSheet) -> Int,
+  of_night: fn(Int) -> Int,
+) {
+  require is_plan_of(season, plan), sheets.size == season.performances.size
+  require every at, night in plan.nights { of_night(at) == of_sheet(sheets[night.performance]) }
+  claim range_list(0, plan.nights.size).sum(of_night) == sheets.sum(of_sheet)
+
+  order = plan.nights.map(night => night.performance)
+  all = range_list(0, sheets.size)
+  terms = sheets.map(of_sheet)
+  permutation_sum(order, all, at => terms.get(at) else 0)
+  prove all.map(at => terms.get(at) else 0) == terms
+  prove order.map(at => terms.get(at) else 0) == range_list(0, plan.nights.size).map(of_night)
+}
+
+proof fn awards_agree(
+  season: Season,
+  plan: Plan,
+  picks: Picks,
+  sheets: [CastSheet],
+  id: Int,
+  promise: Promise,
+) {
+  require is_plan_of(season, plan), shows(season, plan, picks, sheets)
+  require 0 <= id < season.promises.size, promise == season.promises[id]
+  claim awarded(plan, picks, id) == appearances_toward(promise, sheets)
+  claim awarded(plan, picks, id) <= chances_for(plan.nights, id)
+
+  unfold awarded(plan, picks, id)
+  sum_by_nights(
+    season,
+    plan,
+    sheets,
+    sheet => Int(sheet.leads is some(leads) and counts_toward(promise, sheet.performance, leads)),
+    night => Int(helps(plan, picks, night, id)),
+  )
+  counted = range_list(0, picks.size).map(night => Int(helps(plan, picks, night, id)))
+  chances = plan.nights.map(night => Int(any choice in night.choices { choice.promises.has(id) }))
+  prove every at in 0..picks.size { counted[at] <= chances[at] }
+  prove counted.sum() <= chances.sum()
+}
+
+pub proof fn losses_agree(season: Season, plan: Plan, picks: Picks, sheets: [CastSheet]) {
+  require is_plan_of(season, plan), shows(season, plan, picks, sheets)
+
+  spec counted = losses_from(plan, picks)
+  claim losses_of(season, sheets).missing == counted.missing + out_of_reach(season, plan)
+  claim losses_of(season, sheets).uncast == counted.uncast
+  claim losses_of(season, sheets).uncast_prestige == counted.uncast_prestige
+
+  unfold losses_from(plan, picks)
+  sum_by_nights(
+    season,
+    plan,
+    sheets,
+    sheet => Int(sheet.leads is none),
+    night => Int(is_uncast(picks, night)),
+  )
+  sum_by_nights(
+    season,
+    plan,
+    sheets,
+    sheet => if sheet.leads is none { season.prestige.worth(sheet.performance) } else { 0 },
+    night => prestige_lost(plan, picks, night),
+  )
+  ids = range_list(0, plan.wanted.size)
+  missing = season.promises.map(
+    promise => max(promise.appearances - appearances_toward(promise, sheets), 0)
+  )
+  promised = season.promises.map(promise => promise.appearances)
+  short = ids.map(id => shortfall(plan, picks, id))
+  prove every id in 0..ids.size { missing[id] + plan.wanted[id] == short[id] + promised[id] } by {
+    awards_agree(season, plan, picks, sheets, id, season.promises[id])
+  }
+
+  prove missing.sum() + plan.wanted.sum() == short.sum() + promised.sum()
 }

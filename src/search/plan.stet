@@ -3,6 +3,7 @@
 import ../mistakes { is_consistent }
 import ../season { Occasion, Season }
 import ./company { Company }
+import ./counting { losses_from, losses_in }
 import ./meaning { chances_for, is_night_of, is_plan_of }
 import ./score { Picks, Solution }
 
@@ -84,7 +85,9 @@ pub spec fn Plan.allows(self, picks: Picks) -> Bool {
   }
 }
 
-pub spec fn Plan.is_solved_by(self, solution: Solution) -> Bool { @allows(solution.picks) }
+pub spec fn Plan.is_solved_by(self, solution: Solution) -> Bool {
+  @allows(solution.picks) and losses_in(solution.score) == losses_from(self, solution.picks)
+}
 
 pub fn Plan.new(season: Season) -> Plan {
   proved require is_consistent(season)
