@@ -31,11 +31,15 @@ test "no casting of a season of six to twelve performances is better" (seed: u64
   expect_the_best_casting(model.medium_season(seed))
 }
 
-test "no performance of a long season is needlessly uncast, even at the least effort" (seed: u64) {
+test "a long season has nothing needlessly uncast or withheld, even at the least effort" (
+  seed: u64,
+) {
+  set_time_limit(120s)
   season = model.crowded_season(seed)
   leads = cast(season, effort: 1).sheets.map(sheet => sheet.leads)
   expect model.is_allowed(season, leads)
   expect model.needlessly_uncast(season, leads) is none
+  expect model.needlessly_withheld(season, leads) is none
 }
 
 test "a season with mistakes is refused" {

@@ -227,6 +227,18 @@ pub fn faults(season: Season, leads: Leads) -> List<Int> {
   [total_missing(season, leads), uncast.size, uncast.sum()] + rotations + [unevenness]
 }
 
+// Finds a performance that would leave fewer appearances missing if it went to another pair.
+pub fn needlessly_withheld(season: Season, leads: Leads) -> Performance? {
+  missing = total_missing(season, leads)
+  for at, performance in season.performances {
+    if recastings(season, leads, at).any(changed => total_missing(season, changed) < missing) {
+      return performance
+    }
+  }
+
+  none
+}
+
 // Finds an uncast performance that a rehearsed pair could dance, with no more promised appearances
 // missing, by giving up nothing or only one performance of less prestige.
 pub fn needlessly_uncast(season: Season, leads: Leads) -> Performance? {

@@ -1,70 +1,83 @@
-// Casts each uncast night that a pair could dance by giving up at most one night of less prestige.
-// The searches may overlook one in a large season, so this tries them all.
+// Makes each trade that helps one of the first three aims. A trade gives one night to a pair, and
+// gives up at most one other for it. The searches may overlook one in a large season, so this tries
+// them all.
 import ./board { Board }
 import ./plan { Plan }
 import ./score { Score, Solution }
 
-// A choice for an uncast night, the night that's given up for it, and the score that results.
+// A choice for a night, the night that's given up for it, and the score that results.
 data Trade { choice: Int, given_up: Int?, score: Score }
 
 // Whether a trade makes room for its choice.
 spec fn Trade.fits(self, board: Board, night: Int) -> Bool {
   every other, pick in board.picks {
-    @given_up == some(other)
+    other == night
+      or @given_up == some(other)
       or pick is not some(made)
       or not board.plan.clash(night, @choice, other, made)
   }
 }
 
-// Each trade lowers the score, so none leaves more promised appearances missing.
 pub fn rescue_nights(plan: Plan, edit best: Solution) {
   proved require plan.is_solved_by(best)
   claim plan.is_solved_by(best)
 
   var board = Board.of(plan, best.picks)
+  nights = List
+    .filled_by(plan.nights.size, night => night)
+    .sorted_by(night => -plan.nights[night].prestige)
 
   // One trade can make way for another, so this goes on until a pass makes none.
   loop {
-    invariant board.plan == plan and plan.is_solved_by(best)
+    invariant board.plan == plan
 
-    for night in board.vacancies().sorted_by(night => -plan.nights[night].prestige) {
+    before = board.score.losses()
+    for night in nights {
       invariant board.plan == plan
 
       trade = best_trade(edit board, night) else continue
+      board.clear(night)
       if trade.given_up is some(other) { board.clear(other) }
       board.award(night, trade.choice)
     }
 
-    if board.score == best.score { return }
-    best = board.solution()
+    if board.score.losses() == before { break }
   }
+
+  best = board.solution()
 }
 
-// Finds the trade that lowers the score most, if any lowers it.
+// Finds the trade that lowers the score most, if any lowers its losses.
 fn best_trade(edit board: Board, night: Int) -> Trade? {
   claim board.plan == old board.plan and board.picks == old board.picks
   claim result is not some(trade) or trade.fits(board, night)
 
+  losses = board.score.losses()
+  previous = board.picks[night]
+  board.clear(night)
+  spec cleared = board.picks
+
   var best: Trade? = none
   for choice in 0..board.plan.nights[night].choices.size {
-    invariant board.plan == old board.plan and board.picks == old board.picks
+    invariant board.plan == old board.plan and board.picks == cleared
     invariant best is not some(found) or found.fits(board, night)
 
     trade = trade_for(edit board, night, choice) else continue
-    if trade.score < (best?.score else board.score) { best = trade }
+    if trade.score.losses() >= losses { continue }
+    if best is not some(found) or trade.score < found.score { best = trade }
   }
 
+  if previous is some(choice) { board.award(night, choice) }
   best
 }
 
-// Leaves the board as it was.
+// The night has to be uncast.
 fn trade_for(edit board: Board, night: Int, choice: Int) -> Trade? {
   claim board.plan == old board.plan and board.picks == old board.picks
   claim result is not some(trade) or trade.fits(board, night)
 
   given_up = board.obstacle(night, choice)
   other = given_up else return Trade { choice, given_up, score: score_with(board, night, choice) }
-  if board.plan.nights[other].prestige >= board.plan.nights[night].prestige { return none }
 
   previous = board.picks[other] else panic("an obstacle is a night that's cast")
   board.clear(other)

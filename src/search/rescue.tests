@@ -11,7 +11,8 @@ fn rescued(season: Season, picks: Picks) -> Picks {
   best.picks
 }
 
-test "whatever casting it starts from, it leaves no night needlessly uncast" (seed: u64) {
+test "whatever casting it starts from, no night is needlessly uncast or withheld" (seed: u64) {
+  set_time_limit(120s)
   season = model.crowded_season(seed)
   plan = Plan(season)
   var board = Board(plan), rng = random.new(seed)
@@ -27,6 +28,7 @@ test "whatever casting it starts from, it leaves no night needlessly uncast" (se
   expect model.is_allowed(season, after)
   expect model.faults(season, after) <= model.faults(season, before)
   expect model.needlessly_uncast(season, after) is none
+  expect model.needlessly_withheld(season, after) is none
 }
 
 test "a night that's given up is rescued in its turn" {
@@ -44,4 +46,26 @@ test "a promised night is given up only once another keeps the promise" {
   expect rescued(season, [none, 0]) == [none, 0]
   season.performances.push(giselle(9, [:matinee]))
   expect rescued(season, [none, 0, none]) == [0, none, 0]
+}
+
+test "a night goes to a dancer who's owed one, though the shares are then less even" {
+  var season = two_pairs([giselle(1), giselle(2)])
+  expect rescued(season, [0, 1]) == [0, 1]
+  season.promises = [Promise { dancer: "Ana", appearances: 2 }]
+  expect rescued(season, [0, 1]) == [0, 0]
+}
+
+test "a night isn't handed over if that only moves the shortfall" {
+  var season = two_pairs([giselle(1)])
+  season.promises = ["Ana", "Cora"].map(dancer => Promise { dancer, appearances: 1 })
+  pick = each(0, 1)
+  expect rescued(season, [pick]) == [pick]
+}
+
+test "a better night is given up for one that's promised" {
+  var season = two_pairs([giselle(1, [:premiere]), giselle(2, [:matinee])])
+  season.pairings = [pairing("Ana", "Ben")]
+  season.ballets[0].roles[0].rest_days = 1
+  season.promises = [Promise { dancer: "Ana", appearances: 1, occasion: :matinee }]
+  expect rescued(season, [0, none]) == [none, 0]
 }

@@ -18,6 +18,9 @@ pub data Rotation {
 pub Score is Ordered
 pub Rotation is Ordered
 
+// The parts that come before fairness.
+pub fn Score.losses(self) -> (Int, Int, Int) { (@missing, @uncast, @uncast_prestige) }
+
 pub fn Score.add(edit self, other: Score) {
   @missing += other.missing
   @uncast += other.uncast
