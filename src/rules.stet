@@ -115,6 +115,12 @@ pub spec fn leads_may_dance(season: Season, sheets: [CastSheet], at: Int) -> Boo
     }
 }
 
+// Whether these sheets are a casting of the season that keeps the rules on partners and rest.
+pub spec fn is_allowed(season: Season, sheets: [CastSheet]) -> Bool {
+  lists_each_performance(season, sheets)
+    and every at in 0..sheets.size { leads_may_dance(season, sheets, at) }
+}
+
 // The harm that the rules on rest have to prevent, from the side of one dancer with two dates.
 pub proof fn nobody_is_overworked(
   season: Season,

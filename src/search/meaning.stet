@@ -1,16 +1,17 @@
 // What a Plan and its picks mean in the season's own terms. Only proofs use this, to carry what's
 // known of the search over to the cast sheets.
-import ../aims { losses_of }
+import ../aims { is_trade, losses_of, no_trade_is_better }
 import ../mistakes { is_consistent, names_are_unique }
 import ../promises { appearances_toward, counts_toward }
 import ../rules {
-  RoleIndex, clashes_with, in_rest_period, leads_may_dance, lists_each_performance, rest_is,
-  rests_after, rests_after_past,
+  RoleIndex, clashes_with, in_rest_period, is_allowed, leads_may_dance, lists_each_performance,
+  rest_is, rests_after, rests_after_past,
 }
 import ../season { Pairing, Performance, Promise, Season }
 import ../sheet { CastSheet }
 import ./counting { awarded, helps, is_uncast, losses_from, prestige_lost, shortfall }
 import ./plan { Choice, Lead, Night, Plan }
+import ./rescue { no_trade_helps, traded }
 import ./score { Picks }
 
 pub spec fn is_plan_of(season: Season, plan: Plan) -> Bool {
@@ -247,4 +248,85 @@ pub proof fn losses_agree(season: Season, plan: Plan, picks: Picks, sheets: [Cas
   }
 
   prove missing.sum() + plan.wanted.sum() == short.sum() + promised.sum()
+}
+
+// The picks that any allowed sheets show. They're those of `near` wherever that will do.
+spec fn picks_for(season: Season, plan: Plan, sheets: [CastSheet], near: Picks) -> Picks {
+  opaque
+
+  claim result.size == plan.nights.size
+  claim every at, night in plan.nights {
+    result[at] == pick_for(season, night, sheets, near.get(at) else none)
+  }
+
+  range_list(0, plan.nights.size).map(at => if plan.nights.get(at) is some(night) {
+    pick_for(season, night, sheets, near.get(at) else none)
+  } else {
+    none
+  })
+}
+
+spec fn pick_for(season: Season, night: Night, sheets: [CastSheet], near: Int?) -> Int? {
+  if shows_night(season, night, near, sheets) { return near }
+  leads = try sheets.get(night.performance)?.leads
+  night.choices.find_where(
+    choice => season.pairings.get(choice.pairing) is some(pairing) and pairing.dancers == leads
+  )
+}
+
+// The search can reach every casting that the rules allow.
+proof fn allowed_sheets_can_be_picked(
+  season: Season,
+  plan: Plan,
+  sheets: [CastSheet],
+  near: Picks,
+) {
+  require is_consistent(season), is_plan_of(season, plan), is_allowed(season, sheets)
+
+  spec picks = picks_for(season, plan, sheets, near)
+  claim shows(season, plan, picks, sheets) and plan.allows(picks)
+
+  nights_are_performances(season, plan)
+  prove every at, night in plan.nights { shows_night(season, night, picks[at], sheets) } by {
+    prove leads_may_dance(season, sheets, night.performance)
+  }
+
+  prove shows(season, plan, picks, sheets)
+  prove every night in 0..picks.size {
+    every other in 0..picks.size {
+      night == other
+        or picks[night] is not some(choice)
+        or picks[other] is not some(made)
+        or not plan.clash(night, choice, other, made)
+    }
+  } by {
+    clash_is_lost_rest(season, plan, picks, sheets, night, other)
+    prove leads_may_dance(season, sheets, plan.nights[night].performance)
+  }
+}
+
+pub proof fn trades_agree(season: Season, plan: Plan, picks: Picks, sheets: [CastSheet]) {
+  require is_consistent(season), is_plan_of(season, plan), shows(season, plan, picks, sheets)
+  require every night in 0..plan.nights.size { no_trade_helps(plan, picks, night) }
+  claim no_trade_is_better(season, sheets)
+
+  prove every rival: List<CastSheet> {
+    every at in 0..sheets.size {
+      every given_up in 0..sheets.size {
+        if is_allowed(season, rival) and is_trade(sheets, rival, at, given_up) {
+          losses_of(season, sheets).are_no_worse_than(losses_of(season, rival))
+        }
+      }
+    }
+  } by {
+    nights_are_performances(season, plan)
+    allowed_sheets_can_be_picked(season, plan, rival, picks)
+    after = picks_for(season, plan, rival, picks)
+    losses_agree(season, plan, picks, sheets)
+    losses_agree(season, plan, after, rival)
+    night = night_for(plan, at)
+    prove after[night] is some(choice)
+      and after == traded(picks, night, choice, night_for(plan, given_up))
+    prove no_trade_helps(plan, picks, night)
+  }
 }

@@ -1,26 +1,47 @@
 // Makes each trade that helps one of the first three aims. A trade gives one night to a pair, and
 // gives up at most one other for it. The searches may overlook one in a large season, so this tries
 // them all.
+import ../aims { Losses }
 import ./board { Board }
+import ./counting { effect_of_award, losses_from, losses_in }
 import ./plan { Plan }
-import ./score { Score, Solution }
+import ./score { Picks, Score, Solution }
 
 // A choice for a night, the night that's given up for it, and the score that results.
 data Trade { choice: Int, given_up: Int?, score: Score }
 
-// Whether a trade makes room for its choice.
-spec fn Trade.fits(self, board: Board, night: Int) -> Bool {
-  every other, pick in board.picks {
-    other == night
-      or @given_up == some(other)
-      or pick is not some(made)
-      or not board.plan.clash(night, @choice, other, made)
+// The picks after a trade. If `given_up` is the night itself, no other is given up.
+pub spec fn traded(picks: Picks, night: Int, choice: Int, given_up: Int) -> Picks {
+  if not (0 <= night < picks.size and 0 <= given_up < picks.size) { return picks }
+  picks.with_item_at(given_up, none).with_item_at(night, choice)
+}
+
+// Whether a trade is allowed, and has the losses that its score says.
+spec fn Trade.is_for(self, plan: Plan, picks: Picks, night: Int) -> Bool {
+  other = @given_up else night
+  after = traded(picks, night, @choice, other)
+  0 <= other < picks.size and plan.allows(after) and losses_in(@score) == losses_from(plan, after)
+}
+
+// Whether each allowed trade with this choice has at least these losses.
+spec fn trades_lose(plan: Plan, picks: Picks, night: Int, choice: Int, least: Losses) -> Bool {
+  every given_up in 0..picks.size {
+    after = traded(picks, night, choice, given_up)
+    not plan.allows(after) or least.are_no_worse_than(losses_from(plan, after))
+  }
+}
+
+pub spec fn no_trade_helps(plan: Plan, picks: Picks, night: Int) -> Bool {
+  0 <= night < plan.nights.size and every choice in 0..plan.nights[night].choices.size {
+    trades_lose(plan, picks, night, choice, losses_from(plan, picks))
   }
 }
 
 pub fn rescue_nights(plan: Plan, edit best: Solution) {
   proved require plan.is_solved_by(best)
   claim plan.is_solved_by(best)
+    and losses_in(best.score).are_no_worse_than(losses_in(old best.score))
+  claim every night in 0..plan.nights.size { no_trade_helps(plan, best.picks, night) }
 
   var board = Board.of(plan, best.picks)
   nights = List
@@ -29,38 +50,69 @@ pub fn rescue_nights(plan: Plan, edit best: Solution) {
 
   // One trade can make way for another, so this goes on until a pass makes none.
   loop {
-    invariant board.plan == plan
+    invariant board.plan == plan and losses_in(board.score).are_no_worse_than(losses_in(best.score))
 
-    before = board.score.losses()
-    for night in nights {
-      invariant board.plan == plan
+    before = board.score
+    spec start = board.picks
+    for at, night in nights {
+      invariant board.plan == plan and losses_in(board.score).are_no_worse_than(losses_in(before))
+      invariant if losses_in(board.score) == losses_in(before) {
+        board.picks == start and every done in 0..at { no_trade_helps(plan, start, nights[done]) }
+      }
 
-      trade = best_trade(edit board, night) else continue
-      board.clear(night)
-      if trade.given_up is some(other) { board.clear(other) }
-      board.award(night, trade.choice)
+      if best_trade(edit board, night) is some(trade) { make_trade(edit board, night, trade) }
     }
 
-    if board.score.losses() == before { break }
+    prove every night in 0..plan.nights.size { nights.has(night) }
+    if board.score.losses() == before.losses() { break }
   }
 
   best = board.solution()
 }
 
+fn make_trade(edit board: Board, night: Int, trade: Trade) {
+  proved require trade.is_for(board.plan, board.picks, night)
+  claim board.plan == old board.plan and losses_in(board.score) == losses_in(trade.score)
+
+  board.clear(night)
+  if trade.given_up is some(other) { board.clear(other) }
+  prove board.picks.with_item_at(night, trade.choice)
+    == traded(old board.picks, night, trade.choice, trade.given_up else night)
+  board.award(night, trade.choice)
+}
+
 // Finds the trade that lowers the score most, if any lowers its losses.
 fn best_trade(edit board: Board, night: Int) -> Trade? {
-  claim board.plan == old board.plan and board.picks == old board.picks
-  claim result is not some(trade) or trade.fits(board, night)
+  spec plan = old board.plan
+  spec picks = old board.picks
+  claim board.plan == plan and board.picks == picks
+  claim if result is some(trade) {
+    trade.is_for(plan, picks, night)
+      and not losses_in(board.score).are_no_worse_than(losses_in(trade.score))
+  } else {
+    no_trade_helps(plan, picks, night)
+  }
 
   losses = board.score.losses()
   previous = board.picks[night]
   board.clear(night)
   spec cleared = board.picks
+  prove every choice: Int {
+    every other in 0..picks.size {
+      traded(cleared, night, choice, other) == traded(picks, night, choice, other)
+    }
+  }
 
   var best: Trade? = none
   for choice in 0..board.plan.nights[night].choices.size {
-    invariant board.plan == old board.plan and board.picks == cleared
-    invariant best is not some(found) or found.fits(board, night)
+    invariant board.plan == plan and board.picks == cleared
+    invariant if best is some(found) {
+      found.is_for(plan, picks, night) and found.score.losses() < losses
+    } else {
+      every done in 0..choice {
+        trades_lose(plan, picks, night, done, losses_from(plan, picks))
+      }
+    }
 
     trade = trade_for(edit board, night, choice) else continue
     if trade.score.losses() >= losses { continue }
@@ -71,23 +123,68 @@ fn best_trade(edit board: Board, night: Int) -> Trade? {
   best
 }
 
-// The night has to be uncast.
+// Finds the trade with this choice that loses least, if any is allowed.
 fn trade_for(edit board: Board, night: Int, choice: Int) -> Trade? {
-  claim board.plan == old board.plan and board.picks == old board.picks
-  claim result is not some(trade) or trade.fits(board, night)
+  spec plan = old board.plan
+  spec picks = old board.picks
+  proved require 0 <= night < picks.size, picks[night] is none
+  claim board.plan == plan and board.picks == picks
+  claim if result is some(trade) {
+    trade.is_for(plan, picks, night)
+      and trades_lose(plan, picks, night, choice, losses_in(trade.score))
+  } else {
+    every other in 0..picks.size { not plan.allows(traded(picks, night, choice, other)) }
+  }
 
   given_up = board.obstacle(night, choice)
-  other = given_up else return Trade { choice, given_up, score: score_with(board, night, choice) }
+  other = given_up else {
+    score = score_with(board, night, choice)
+    prove traded(picks, night, choice, night) == picks.with_item_at(night, choice)
+    prove every spared in 0..picks.size {
+      losses_in(score).are_no_worse_than(losses_from(plan, traded(picks, night, choice, spared)))
+    } by {
+      giving_up_never_helps(plan, picks, night, choice, spared)
+    }
+
+    return Trade { choice, given_up, score }
+  }
+
+  prove every spared in 0..picks.size {
+    spared == other or not plan.allows(traded(picks, night, choice, spared))
+  } by {
+    after = traded(picks, night, choice, spared)
+    prove after[night] == some(choice) and after[other] == picks[other]
+  }
 
   previous = board.picks[other] else panic("an obstacle is a night that's cast")
   board.clear(other)
   is_enough = board.obstacle(night, choice) is none
   score = score_with(board, night, choice)
+  prove is_enough == plan.allows(traded(picks, night, choice, other))
   board.award(other, previous)
   if is_enough { Trade { choice, given_up, score } } else { none }
 }
 
+proof fn giving_up_never_helps(plan: Plan, picks: Picks, night: Int, choice: Int, other: Int) {
+  require plan.allows(picks), plan.offers(night, choice), 0 <= other < picks.size
+
+  spec kept = picks.with_item_at(night, choice)
+  spec after = traded(picks, night, choice, other)
+  claim losses_from(plan, kept).are_no_worse_than(losses_from(plan, after))
+
+  if other != night and picks[other] is some(previous) {
+    effect_of_award(plan, after, other, previous)
+    prove after.with_item_at(other, previous) == kept
+  } else {
+    prove after == kept
+  }
+}
+
 fn score_with(board: Board, night: Int, choice: Int) -> Score {
+  proved require board.plan.offers(night, choice), board.picks[night] is none
+  claim losses_in(result) == losses_from(board.plan, board.picks.with_item_at(night, choice))
+
+  proof effect_of_award(board.plan, board.picks, night, choice)
   var score = board.score
   score.add(board.cost(night, choice))
   score
