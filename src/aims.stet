@@ -28,6 +28,13 @@ pub spec fn Losses.are_no_worse_than(self, other: Losses) -> Bool {
   @uncast_prestige <= other.uncast_prestige
 }
 
+pub spec fn no_casting_is_better(season: Season, sheets: [CastSheet]) -> Bool {
+  every rival: List<CastSheet> {
+    not is_allowed(season, rival)
+      or losses_of(season, sheets).are_no_worse_than(losses_of(season, rival))
+  }
+}
+
 // Whether `rival` casts the performance at `at`, leaves the one at `given_up` uncast unless that's
 // the same one, and has all the others as they're cast in `sheets`.
 pub spec fn is_trade(sheets: [CastSheet], rival: [CastSheet], at: Int, given_up: Int) -> Bool {

@@ -1,15 +1,15 @@
 // The library's entry point: `cast` turns a Season into a Casting. It uses no files or clocks, so
 // the same season always gets the same casting.
 import json { Json }
-import ./aims { no_trade_is_better }
+import ./aims { no_casting_is_better, no_trade_is_better }
 import ./mistakes { Mistake, find_mistakes, is_consistent }
 import ./promises { Outcome, accounts_for, settle }
 import ./rules { is_allowed, lists_each_performance }
 import ./search/exhaustive { search_all }
 import ./search/local { search_nearby }
 import ./search/meaning {
-  allowed_picks_keep_the_rules, is_plan_of, nights_are_performances, shows, shows_night,
-  trades_agree,
+  allowed_picks_keep_the_rules, best_castings_agree, is_plan_of, nights_are_performances, shows,
+  shows_night, trades_agree,
 }
 import ./search/plan { Plan }
 import ./search/rescue { rescue_nights }
@@ -43,6 +43,7 @@ pub fn cast(season: Season, effort: Effort = default_effort) -> Casting {
     sheets = result.sheets
     is_allowed(season, sheets)
       and no_trade_is_better(season, sheets)
+      and (not result.is_best or no_casting_is_better(season, sheets))
       and every at in 0..sheets.size { has_sound_understudies(season, sheets, at) }
       and accounts_for(season.promises, sheets, result.promises)
       and shows_each_share(season, sheets, result.shares)
@@ -59,6 +60,7 @@ pub fn cast(season: Season, effort: Effort = default_effort) -> Casting {
   sheets = with_understudies(season, sheets_for(season, plan, best.picks))
   proof allowed_picks_keep_the_rules(season, plan, best.picks, sheets)
   proof trades_agree(season, plan, best.picks, sheets)
+  proof best_castings_agree(season, plan, best.picks, sheets)
   shares = shares_of(season, sheets)
   Casting { sheets, shares, promises: settle(season.promises, sheets), is_best }
 }

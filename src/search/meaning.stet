@@ -1,6 +1,6 @@
 // What a Plan and its picks mean in the season's own terms. Only proofs use this, to carry what's
 // known of the search over to the cast sheets.
-import ../aims { is_trade, losses_of, no_trade_is_better }
+import ../aims { is_trade, losses_of, no_casting_is_better, no_trade_is_better }
 import ../mistakes { is_consistent, names_are_unique }
 import ../promises { appearances_toward, counts_toward }
 import ../rules {
@@ -10,6 +10,7 @@ import ../rules {
 import ../season { Pairing, Performance, Promise, Season }
 import ../sheet { CastSheet }
 import ./counting { awarded, helps, is_uncast, losses_from, prestige_lost, shortfall }
+import ./exhaustive { is_unbeaten }
 import ./plan { Choice, Lead, Night, Plan }
 import ./rescue { no_trade_helps, traded }
 import ./score { Picks }
@@ -328,5 +329,20 @@ pub proof fn trades_agree(season: Season, plan: Plan, picks: Picks, sheets: [Cas
     prove after[night] is some(choice)
       and after == traded(picks, night, choice, night_for(plan, given_up))
     prove no_trade_helps(plan, picks, night)
+  }
+}
+
+pub proof fn best_castings_agree(season: Season, plan: Plan, picks: Picks, sheets: [CastSheet]) {
+  require is_consistent(season), is_plan_of(season, plan), shows(season, plan, picks, sheets)
+  claim if is_unbeaten(plan, losses_from(plan, picks)) { no_casting_is_better(season, sheets) }
+
+  losses_agree(season, plan, picks, sheets)
+  prove every rival: List<CastSheet> {
+    if is_allowed(season, rival) and is_unbeaten(plan, losses_from(plan, picks)) {
+      losses_of(season, sheets).are_no_worse_than(losses_of(season, rival))
+    }
+  } by {
+    allowed_sheets_can_be_picked(season, plan, rival, picks)
+    losses_agree(season, plan, picks_for(season, plan, rival, picks), rival)
   }
 }
