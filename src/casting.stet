@@ -1,15 +1,15 @@
 // The library's entry point: `cast` turns a Season into a Casting. It uses no files or clocks, so
 // the same season always gets the same casting.
 import json { Json }
-import ./aims { no_casting_is_better, no_trade_is_better }
+import ./aims { losses_of, no_casting_is_better, no_trade_is_better }
 import ./mistakes { Mistake, find_mistakes, is_consistent }
 import ./promises { Outcome, accounts_for, settle }
 import ./rules { is_allowed, lists_each_performance }
 import ./search/exhaustive { search_all }
-import ./search/local { search_nearby }
+import ./search/local { search_nearby, secure_guarantees }
 import ./search/meaning {
-  allowed_picks_keep_the_rules, best_castings_agree, is_plan_of, nights_are_performances, shows,
-  shows_night, trades_agree,
+  allowed_picks_keep_the_rules, best_castings_agree, is_plan_of, losses_agree,
+  nights_are_performances, shows, shows_night, trades_agree,
 }
 import ./search/plan { Plan }
 import ./search/rescue { rescue_nights }
@@ -49,6 +49,13 @@ pub fn cast(season: Season, effort: Effort = default_effort) -> Casting {
       and shows_each_share(season, sheets, result.shares)
   }
 
+  // Rotating and evening out never cost what was secured before they began.
+  claim if succeeds {
+    plan = Plan(season)
+    draft = sheets_for(season, plan, secure_guarantees(plan, effort).picks)
+    losses_of(season, result.sheets).are_no_worse_than(losses_of(season, draft))
+  }
+
   mistakes = find_mistakes(season)
   if not mistakes.is_empty() { fail InvalidSeason { mistakes } }
 
@@ -61,6 +68,16 @@ pub fn cast(season: Season, effort: Effort = default_effort) -> Casting {
   proof allowed_picks_keep_the_rules(season, plan, best.picks, sheets)
   proof trades_agree(season, plan, best.picks, sheets)
   proof best_castings_agree(season, plan, best.picks, sheets)
+  proof losses_agree(season, plan, best.picks, sheets)
+  spec secured = secure_guarantees(plan, effort).picks
+  prove every draft: List<CastSheet> {
+    if shows(season, plan, secured, draft) {
+      losses_of(season, sheets).are_no_worse_than(losses_of(season, draft))
+    }
+  } by {
+    losses_agree(season, plan, secured, draft)
+  }
+
   shares = shares_of(season, sheets)
   Casting { sheets, shares, promises: settle(season.promises, sheets), is_best }
 }

@@ -40,8 +40,7 @@ spec fn completions_lose(plan: Plan, picks: Picks, first: Int, least: Losses) ->
 // the end, so that no casting is better.
 pub fn search_all(plan: Plan, edit best: Solution, steps: Int) -> Bool {
   proved require plan.is_solved_by(best)
-  claim plan.is_solved_by(best)
-    and losses_in(best.score).are_no_worse_than(losses_in(old best.score))
+  claim plan.may_replace(old best, best)
   claim if result { is_unbeaten(plan, losses_in(best.score)) }
 
   var board = Board(plan), steps_left = steps
@@ -59,8 +58,7 @@ fn explore(edit board: Board, night: Int, edit best: Solution, edit steps_left: 
   proved require plan.is_solved_by(best)
   proved require 0 <= night <= picks.size, every later in night..picks.size { picks[later] is none }
   claim board.plan == plan
-  claim plan.is_solved_by(best)
-    and losses_in(best.score).are_no_worse_than(losses_in(old best.score))
+  claim plan.may_replace(old best, best)
   claim if result {
     board.picks == picks and completions_lose(plan, picks, night, losses_in(best.score))
   }
@@ -79,8 +77,7 @@ fn explore(edit board: Board, night: Int, edit best: Solution, edit steps_left: 
 
   for choice in 0..nights[night].choices.size {
     invariant board.plan == plan and board.picks == picks
-    invariant plan.is_solved_by(best)
-      and losses_in(best.score).are_no_worse_than(losses_in(old best.score))
+    invariant plan.may_replace(old best, best)
     invariant every done in 0..choice {
       not plan.has_room(picks, night, done)
         or completions_lose(plan, picks.with_item_at(night, done), night + 1, losses_in(best.score))

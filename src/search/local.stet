@@ -11,44 +11,57 @@ const jolts_per_attempt = 3
 const passes_per_attempt = 20
 const attempts_for_guarantees = 4  // For each attempt that another stage gets.
 
-const stages: List<Stage> = [:guarantees, :rotation(0), :rotation(1), :rotation(2), :evenness]
+const fairness_stages: List<Stage> = [:rotation(0), :rotation(1), :rotation(2), :evenness]
 
-// Returns the best casting that it comes across, in this many attempts for each stage.
-pub fn search_nearby(plan: Plan, attempts: Int) -> Solution {
+// Keeps what promises it can, and casts what nights it can, with fairness only to break ties.
+pub fn secure_guarantees(plan: Plan, attempts: Int) -> Solution {
   claim plan.is_solved_by(result)
 
   var best = Board(plan).solution()
-  for stage in stages {
-    invariant plan.is_solved_by(best)
+  run_stage(plan, :guarantees, attempts * attempts_for_guarantees, edit best)
+  best
+}
 
-    // This may come to differ from `best` in the parts that the stage ignores.
-    var start = best
-    for seed in 0..if stage is :guarantees {
-      attempts * attempts_for_guarantees
-    } else {
-      attempts
-    } {
-      invariant plan.is_solved_by(best) and plan.is_solved_by(start)
+// Returns the best casting that it comes across, in this many attempts for each stage.
+pub fn search_nearby(plan: Plan, attempts: Int) -> Solution {
+  claim plan.may_replace(secure_guarantees(plan, attempts), result)
 
-      var mover = Mover(Board.of(plan, start.picks), stage, u64(seed))
-      if not attempt(edit mover, stage, edit best) { break }
-      if mover.score() <= stage.view(start.score) { start = mover.board.solution() }
-    }
+  var best = secure_guarantees(plan, attempts)
+  spec secured = best
+  for stage in fairness_stages {
+    invariant plan.may_replace(secured, best)
 
-    rescue_nights(plan, edit best)  // The next stage then rotates the nights that will be danced.
+    run_stage(plan, stage, attempts, edit best)
   }
 
   best
+}
+
+fn run_stage(plan: Plan, stage: Stage, attempts: Int, edit best: Solution) {
+  proved require plan.is_solved_by(best)
+  claim plan.may_replace(old best, best)
+
+  // This may come to differ from `best` in the parts that the stage ignores.
+  var start = best
+  for seed in 0..attempts {
+    invariant plan.may_replace(old best, best) and plan.is_solved_by(start)
+
+    var mover = Mover(Board.of(plan, start.picks), stage, u64(seed))
+    if not attempt(edit mover, stage, edit best) { break }
+    if mover.score() <= stage.view(start.score) { start = mover.board.solution() }
+  }
+
+  rescue_nights(plan, edit best)  // The next stage then rotates the nights that will be danced.
 }
 
 // Returns false if the stage has nothing left to work on.
 fn attempt(edit mover: Mover, stage: Stage, edit best: Solution) -> Bool {
   spec plan = old mover.board.plan
   proved require plan.is_solved_by(best)
-  claim mover.board.plan == plan and plan.is_solved_by(best)
+  claim mover.board.plan == plan and plan.may_replace(old best, best)
 
   for pass in 0..passes_per_attempt {
-    invariant mover.board.plan == plan and plan.is_solved_by(best)
+    invariant mover.board.plan == plan and plan.may_replace(old best, best)
 
     focus = nights_to_work_on(mover.board, stage)
     if focus.is_empty() { return false }
@@ -61,7 +74,7 @@ fn attempt(edit mover: Mover, stage: Stage, edit best: Solution) -> Bool {
     }
 
     for _ in 0..mover.board.picks.size {
-      invariant mover.board.plan == plan and plan.is_solved_by(best)
+      invariant mover.board.plan == plan and plan.may_replace(old best, best)
 
       before = mover.score()
       mover.shake(focus)

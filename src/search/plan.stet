@@ -89,6 +89,11 @@ pub spec fn Plan.is_solved_by(self, solution: Solution) -> Bool {
   @allows(solution.picks) and losses_in(solution.score) == losses_from(self, solution.picks)
 }
 
+// Whatever a later casting gains in fairness, it mustn't be worse by the first three aims.
+pub spec fn Plan.may_replace(self, earlier: Solution, later: Solution) -> Bool {
+  @is_solved_by(later) and losses_in(later.score).are_no_worse_than(losses_in(earlier.score))
+}
+
 pub fn Plan.new(season: Season) -> Plan {
   proved require is_consistent(season)
   claim is_plan_of(season, result)

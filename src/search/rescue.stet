@@ -39,8 +39,7 @@ pub spec fn no_trade_helps(plan: Plan, picks: Picks, night: Int) -> Bool {
 
 pub fn rescue_nights(plan: Plan, edit best: Solution) {
   proved require plan.is_solved_by(best)
-  claim plan.is_solved_by(best)
-    and losses_in(best.score).are_no_worse_than(losses_in(old best.score))
+  claim plan.may_replace(old best, best)
   claim every night in 0..plan.nights.size { no_trade_helps(plan, best.picks, night) }
 
   var board = Board.of(plan, best.picks)
