@@ -5,6 +5,7 @@ import ./aims { losses_of, no_casting_is_better, no_trade_is_better }
 import ./mistakes { Mistake, find_mistakes, is_consistent }
 import ./promises { Outcome, accounts_for, settle }
 import ./rules { is_allowed, lists_each_performance }
+import ./search/board { Tally }
 import ./search/exhaustive { search_all }
 import ./search/local { search_nearby, secure_guarantees }
 import ./search/meaning {
@@ -13,7 +14,7 @@ import ./search/meaning {
 }
 import ./search/plan { Plan }
 import ./search/rescue { rescue_nights }
-import ./search/score { Picks }
+import ./search/score { Picks, Score }
 import ./season { Season }
 import ./shares { Share, shares_of, shows_each_share }
 import ./sheet { CastSheet }
@@ -38,6 +39,15 @@ pub const default_effort: Effort = 50
 const exhaustive_steps_per_effort = 40_000
 
 pub fn cast(season: Season, effort: Effort = default_effort) -> Casting {
+  // The exceptions add up totals, which would take billions of performances to overflow.
+  claim never panics except [
+    Score.add,
+    Score.subtract,
+    Tally.cost,
+    Tally.add,
+    prelude.Slice.sum,
+    "deep recursion",
+  ]
   claim fails == not is_consistent(season)
   claim if succeeds {
     sheets = result.sheets

@@ -80,11 +80,25 @@ pub fn Board.of(plan: Plan, picks: Picks) -> Board {
   board
 }
 
-pub fn Board.appearances(self, dancer: Int) -> Int { @diaries[dancer].bookings.size }
-pub fn Board.night_of(self, dancer: Int, nth: Int) -> Int { @diaries[dancer].bookings[nth].night }
+pub fn Board.appearances(self, dancer: Int) -> Int {
+  proved require 0 <= dancer < @plan.dancer_count
+
+  @diaries[dancer].bookings.size
+}
+
+pub fn Board.night_of(self, dancer: Int, nth: Int) -> Int {
+  proved require 0 <= dancer < @plan.dancer_count, 0 <= nth < @appearances(dancer)
+  claim 0 <= result < @picks.size and @picks[result] is not none
+
+  booking = @diaries[dancer].bookings[nth]
+  prove @diaries[dancer].bookings.has(booking)
+  booking.night
+}
 
 // The uncast nights that some pair could dance, if no other night were in the way.
 pub fn Board.vacancies(self) -> List<Int> {
+  claim @plan.has_nights(result)
+
   List
     .filled_by(@picks.size, night => night)
     .filter(night => @picks[night] is none and not @plan.nights[night].choices.is_empty())
@@ -98,7 +112,7 @@ pub fn Board.solution(self) -> Solution {
 
 // Returns a night that would have to be cleared before this choice could be made.
 pub fn Board.obstacle(self, night: Int, choice: Int) -> Int? {
-  claim @plan.offers(night, choice)
+  proved require @plan.offers(night, choice)
   claim if result is some(other) {
     0 <= other < @picks.size
       and @picks[other] is some(pick)
@@ -120,7 +134,7 @@ pub fn Board.obstacle(self, night: Int, choice: Int) -> Int? {
 // What this choice for an uncast night would add to the score. No part of it ever falls as other
 // nights are cast, which the exhaustive search relies on.
 pub fn Board.cost(self, night: Int, choice: Int) -> Score {
-  claim @plan.offers(night, choice)
+  proved require @plan.offers(night, choice)
   claim result.missing == -gain(@plan, @picks, night, choice)
   claim result.uncast == -1 and result.uncast_prestige == -@plan.nights[night].prestige
 
@@ -128,7 +142,7 @@ pub fn Board.cost(self, night: Int, choice: Int) -> Score {
 }
 
 pub fn Board.award(edit self, night: Int, choice: Int) {
-  require @picks[night] is none
+  proved require @plan.offers(night, choice), @picks[night] is none
   proved require @plan.has_room(@picks, night, choice)
   claim @plan == old @plan and @picks == (old @picks).with_item_at(night, choice)
 
@@ -144,7 +158,7 @@ pub fn Board.award(edit self, night: Int, choice: Int) {
 }
 
 pub fn Board.clear(edit self, night: Int) {
-  claim 0 <= night < @picks.size
+  proved require 0 <= night < @picks.size
   claim @plan == old @plan and @picks == (old @picks).with_item_at(night, none)
 
   choice = @picks[night] else return
@@ -160,20 +174,23 @@ pub fn Board.clear(edit self, night: Int) {
 }
 
 // The running totals that a cost depends on.
-data Tally {
+pub type Tally {
   awarded: List<Int>,    // For each promise.
   totals: List<Totals>,  // For each dancer.
 }
 
 data Totals { prestige: Int = 0, turns: [Int; 3] = [0; 3] }
 
-spec fn Tally.is_of(self, plan: Plan, picks: Picks) -> Bool {
-  @awarded.size == plan.wanted.size
-    and every id, count in @awarded { count == awarded(plan, picks, id) }
+spec fn Tally.fits(self, plan: Plan) -> Bool {
+  @awarded.size == plan.wanted.size and @totals.size == plan.dancer_count
 }
 
-fn Tally.cost(self, plan: Plan, night: Int, choice: Int) -> Score {
-  claim plan.offers(night, choice)
+spec fn Tally.is_of(self, plan: Plan, picks: Picks) -> Bool {
+  @fits(plan) and every id, count in @awarded { count == awarded(plan, picks, id) }
+}
+
+pub fn Tally.cost(self, plan: Plan, night: Int, choice: Int) -> Score {
+  proved require plan.offers(night, choice), @fits(plan)
   claim every picks: Picks {
     not @is_of(plan, picks) or result.missing == -gain(plan, picks, night, choice)
   }
@@ -196,10 +213,9 @@ fn Tally.cost(self, plan: Plan, night: Int, choice: Int) -> Score {
   cost
 }
 
-fn Tally.add(edit self, night: Night, choice: Int, change: Int) {
-  proved require 0 <= choice < night.choices.size,
-    night.choices[choice].promises.all_distinct(id => id)
-  claim @awarded.size == old @awarded.size
+pub fn Tally.add(edit self, night: Night, choice: Int, change: Int) {
+  proved require 0 <= choice < night.choices.size, night.is_valid(@totals.size, @awarded.size)
+  claim @awarded.size == old @awarded.size and @totals.size == old @totals.size
   claim every id, count in @awarded {
     count == (old @awarded)[id] + if night.choices[choice].promises.has(id) { change } else { 0 }
   }

@@ -1,4 +1,5 @@
 // What a season says about each dancer, gathered by dancer, for making a Plan.
+import time { DayNumber }
 import ../mistakes { is_consistent, names_are_unique }
 import ../promises { applies_to }
 import ../rules { RoleIndex, rest_is, rests_after_past, rests_from }
@@ -21,7 +22,7 @@ pub type Company {
 
 type RoleRests = Map<Text, [Int; 2]>
 
-data PastRest { day: Int, rest_days: Int }
+data PastRest { day: DayNumber, rest_days: Int }
 
 spec fn are_ids_of(season: Season, ids: Map<Text, Int>) -> Bool {
   (every dancer in season.dancers { ids.has(dancer.name) }) and every name, id in ids {
@@ -160,6 +161,8 @@ fn Company.is_resting(self, dancer: Int, performance: Performance) -> Bool {
 
 // Those who have never had a turn are at the front, and those who had it last are at the back.
 pub fn Company.queue_for(self, occasion: Occasion) -> List<Int> {
+  claim result.size == @season.dancers.size
+
   var last_turns = List.filled(@season.dancers.size, Int.min_value())
   for past in @season.past {
     if not past.occasions.has(occasion) { continue }

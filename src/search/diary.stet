@@ -1,6 +1,7 @@
 // One dancer's appearances, in order of day.
+import time { DayNumber }
 
-pub data Booking { night: Int, day: Int, rest_days: Int }
+pub data Booking { night: Int, day: DayNumber, rest_days: Int }
 
 pub type Diary { pub readonly bookings: List<Booking> = [] }
   claim every booking in @bookings { booking.rest_days >= 0 }

@@ -67,8 +67,8 @@ fn explore(edit board: Board, night: Int, edit best: Solution, edit steps_left: 
 
   // Each level pays for the nights that its bound looks at, which also keeps the recursion shallow.
   nights = board.plan.nights
+  if steps_left < nights.size - night { return false }
   steps_left -= nights.size - night
-  if steps_left < 0 { return false }
   prove every rival: Picks {
     not completes(plan, picks, nights.size, rival) or rival == picks
   }

@@ -14,16 +14,16 @@ const attempts_for_guarantees = 4  // For each attempt that another stage gets.
 const fairness_stages: List<Stage> = [:rotation(0), :rotation(1), :rotation(2), :evenness]
 
 // Keeps what promises it can, and casts what nights it can, with fairness only to break ties.
-pub fn secure_guarantees(plan: Plan, attempts: Int) -> Solution {
+pub fn secure_guarantees(plan: Plan, attempts: u32) -> Solution {
   claim plan.is_solved_by(result)
 
   var best = Board(plan).solution()
-  run_stage(plan, :guarantees, attempts * attempts_for_guarantees, edit best)
+  run_stage(plan, :guarantees, Int(attempts) * attempts_for_guarantees, edit best)
   best
 }
 
 // Returns the best casting that it comes across, in this many attempts for each stage.
-pub fn search_nearby(plan: Plan, attempts: Int) -> Solution {
+pub fn search_nearby(plan: Plan, attempts: u32) -> Solution {
   claim plan.may_replace(secure_guarantees(plan, attempts), result)
 
   var best = secure_guarantees(plan, attempts)
@@ -87,6 +87,8 @@ fn attempt(edit mover: Mover, stage: Stage, edit best: Solution) -> Bool {
 }
 
 fn nights_to_work_on(board: Board, stage: Stage) -> List<Int> {
+  claim board.plan.has_nights(result)
+
   nights = board.plan.nights
   all = List.filled_by(nights.size, night => night)
   match stage {
@@ -100,6 +102,8 @@ fn nights_to_work_on(board: Board, stage: Stage) -> List<Int> {
 }
 
 fn could_keep_promise(board: Board, night: Int) -> Bool {
+  proved require 0 <= night < board.picks.size
+
   for choice in 0..board.plan.nights[night].choices.size {
     if board.cost(night, choice).missing < 0 { return true }
   }

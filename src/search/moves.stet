@@ -21,7 +21,8 @@ pub type Mover {
     0 <= change.night < @before.size and change.previous == @before[change.night]
   }
   claim every night, pick in @board.picks { pick == @before[night] or touches(@changed, night) }
-  claim every night in @open { touches(@changed, night) }
+  claim @open.all_distinct(night => night)
+  claim every night in @open { touches(@changed, night) and @board.picks[night] is none }
 
 data Change { night: Int, previous: Int? }
 
@@ -36,6 +37,11 @@ spec fn Mover.continues(self, earlier: Mover) -> Bool {
     and every change in earlier.changed { touches(@changed, change.night) }
 }
 
+// Whether the latest move has cleared a night, and has taken it up to recast it.
+spec fn Mover.is_filling(self, night: Int) -> Bool {
+  touches(@changed, night) and @board.picks[night] is none and not @open.has(night)
+}
+
 pub fn Mover.new(take board: Board, stage: Stage, seed: u64) -> Mover {
   claim result.board.plan == (old board).plan
 
@@ -44,8 +50,9 @@ pub fn Mover.new(take board: Board, stage: Stage, seed: u64) -> Mover {
 
 pub fn Mover.score(self) -> Score { @stage.view(@board.score) }
 
-// Half of the moves start from a night in `focus`, which can't be empty.
+// Half of the moves start from a night in `focus`.
 pub fn Mover.shake(edit self, focus: [Int]) {
+  proved require not focus.is_empty(), @board.plan.has_nights(focus)
   claim @board.plan == old @board.plan and @before == old @board.picks
 
   @changed.clear()
@@ -59,6 +66,7 @@ pub fn Mover.shake(edit self, focus: [Int]) {
 pub fn Mover.undo(edit self) {
   claim @board.plan == old @board.plan and @board.picks == old @before
 
+  @open.clear()
   for at, change in @changed {
     invariant @board.plan == old @board.plan
     invariant every night, pick in @board.picks {
@@ -81,19 +89,24 @@ pub fn Mover.undo(edit self) {
 // Recasts a stretch of nights from one end to the other. In a crowded run, the pairs' rests
 // interlock, so that no night can change unless its neighbors all do.
 fn Mover.repack(edit self, middle: Int) {
+  proved require 0 <= middle < @board.picks.size, @open.is_empty()
   claim @continues(old self)
 
   first = max(middle - @rng.between(0, longest_reach), 0)
   last = min(middle + @rng.between(0, longest_reach), @board.picks.size - 1)
   for night in first..last + 1 {
-    invariant @continues(old self) and every done in first..night { touches(@changed, done) }
+    invariant @continues(old self) and @open.is_empty()
+    invariant every done in first..night { @is_filling(done) }
 
     @clear(night)
   }
 
   is_backward = @rng.below(2) == 0
   for step in 0..last + 1 - first {
-    invariant @continues(old self) and every night in first..=last { touches(@changed, night) }
+    invariant @continues(old self)
+    invariant every night in first..=last {
+      (if is_backward { last - night } else { night - first }) < step or @is_filling(night)
+    }
 
     @fill(if is_backward { last - step } else { first + step })
   }
@@ -102,6 +115,7 @@ fn Mover.repack(edit self, middle: Int) {
 // Forces a random pair into a night, and recasts the nights that this displaces. The first few of
 // those may displace others in turn.
 fn Mover.displace(edit self, first: Int) {
+  proved require 0 <= first < @board.picks.size, @open.is_empty()
   claim @continues(old self)
 
   choice_count = @board.plan.nights[first].choices.size
@@ -125,17 +139,18 @@ fn Mover.displace(edit self, first: Int) {
 
 // Awards a night, whatever is in the way. Each lead may also give up another night in exchange.
 fn Mover.force(edit self, night: Int, choice: Int) {
-  proved require touches(@changed, night)
+  proved require @is_filling(night), @board.plan.offers(night, choice)
   claim @continues(old self)
 
   while @board.obstacle(night, choice) is some(other) {
-    invariant @continues(old self)
+    invariant @continues(old self) and @is_filling(night)
 
     @reopen(other)
   }
 
   for lead in @board.plan.nights[night].choices[choice].leads {
-    invariant @continues(old self) and @board.plan.has_room(@board.picks, night, choice)
+    invariant @continues(old self) and @is_filling(night)
+    invariant @board.plan.has_room(@board.picks, night, choice)
 
     count = @board.appearances(lead.dancer)
     if count > 0 and @rng.below(2) == 0 { @reopen(@board.night_of(lead.dancer, @rng.below(count))) }
@@ -145,25 +160,28 @@ fn Mover.force(edit self, night: Int, choice: Int) {
 }
 
 fn Mover.fill(edit self, night: Int) {
-  proved require touches(@changed, night)
+  proved require @is_filling(night)
   claim @continues(old self)
+  claim every other, pick in @board.picks { other == night or pick == (old @board.picks)[other] }
+  claim @open == old @open
 
   if @cheapest(night, may_displace: false) is some(choice) { @board.award(night, choice) }
 }
 
 fn Mover.reopen(edit self, night: Int) {
+  proved require 0 <= night < @board.picks.size, @board.picks[night] is not none
+  claim @open == old @open + [night]
   claim @continues(old self)
-  claim 0 <= night < @board.picks.size
-    and @board.picks == (old @board.picks).with_item_at(night, none)
+  claim @board.picks == (old @board.picks).with_item_at(night, none)
 
   @clear(night)
   @open.push(night)
 }
 
 fn Mover.clear(edit self, night: Int) {
-  claim @continues(old self) and touches(@changed, night)
-  claim 0 <= night < @board.picks.size
-    and @board.picks == (old @board.picks).with_item_at(night, none)
+  proved require 0 <= night < @board.picks.size
+  claim @continues(old self) and touches(@changed, night) and @open == old @open
+  claim @board.picks == (old @board.picks).with_item_at(night, none)
 
   if not @changed.any(change => change.night == night) {
     @changed.push(Change { night, previous: @board.picks[night] })
@@ -174,16 +192,21 @@ fn Mover.clear(edit self, night: Int) {
 
 // Breaks ties at random.
 fn Mover.cheapest(edit self, night: Int, may_displace: Bool) -> Int? {
+  proved require 0 <= night < @board.picks.size
   claim identical(self, Mover { ..old self, rng: @rng })
-  claim may_displace
-    or result is not some(choice)
-    or @board.plan.has_room(@board.picks, night, choice)
+  claim if result is some(choice) {
+    @board.plan.offers(night, choice)
+      and (may_displace or @board.plan.has_room(@board.picks, night, choice))
+  }
 
   var cheapest: Int? = none, least = Score {}, ties = 0
   for choice in 0..@board.plan.nights[night].choices.size {
-    invariant may_displace
-      or cheapest is not some(made)
-      or @board.plan.has_room(@board.picks, night, made)
+    invariant ties >= 0
+      and if cheapest is some(made) {
+        0 <= made < choice and (may_displace or @board.plan.has_room(@board.picks, night, made))
+      } else {
+        true
+      }
 
     if not may_displace and @board.obstacle(night, choice) is not none { continue }
     cost = @stage.view(@board.cost(night, choice))

@@ -1,5 +1,6 @@
 // A season as the search sees it: nights in order of date, each with the pairs that could dance it.
 // Dancers and promises are known by their positions in the season.
+import time { DayNumber }
 import ../mistakes { is_consistent }
 import ../season { Occasion, Season }
 import ./company { Company }
@@ -18,10 +19,11 @@ pub type Plan {
 }
   claim every night in @nights { night.is_valid(@dancer_count, @wanted.size) }
   claim every count in @wanted { count >= 0 }
+  claim @queues.size == 3 and every queue in @queues { queue.size == @dancer_count }
 
 pub data Night {
   performance: Int,  // Its position in the season.
-  day: Int,
+  day: DayNumber,
   prestige: Int,
   occasions: List<Int>,  // By rank, where 0 is the most prestigious occasion.
   choices: List<Choice>,
@@ -37,7 +39,9 @@ pub data Choice {
 pub data Lead { dancer: Int, rest_days: Int }
 
 pub spec fn Night.is_valid(self, dancer_count: Int, promise_count: Int) -> Bool {
-  @prestige >= 0 and every choice in @choices { choice.is_valid(dancer_count, promise_count) }
+  @prestige >= 0
+    and every rank in @occasions { 0 <= rank < 3 }
+    and every choice in @choices { choice.is_valid(dancer_count, promise_count) }
 }
 
 pub spec fn Choice.is_valid(self, dancer_count: Int, promise_count: Int) -> Bool {
@@ -47,6 +51,10 @@ pub spec fn Choice.is_valid(self, dancer_count: Int, promise_count: Int) -> Bool
     }
     and @promises.all_distinct(id => id)
     and every id in @promises { 0 <= id < promise_count }
+}
+
+pub spec fn Plan.has_nights(self, nights: [Int]) -> Bool {
+  every night in nights { 0 <= night < @nights.size }
 }
 
 pub spec fn Plan.offers(self, night: Int, choice: Int) -> Bool {
@@ -103,7 +111,9 @@ pub fn Plan.new(season: Season) -> Plan {
   var nights = List<Night>()
   for index, performance in season.performances {
     invariant nights.map(night => night.performance) == range_list(0, index)
-    invariant every night in nights { is_night_of(season, night) }
+    invariant every night in nights {
+      is_night_of(season, night) and every rank in night.occasions { 0 <= rank < 3 }
+    }
 
     nights.push(Night {
       performance: index,

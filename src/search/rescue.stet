@@ -70,7 +70,7 @@ pub fn rescue_nights(plan: Plan, edit best: Solution) {
 }
 
 fn make_trade(edit board: Board, night: Int, trade: Trade) {
-  proved require trade.is_for(board.plan, board.picks, night)
+  proved require 0 <= night < board.picks.size, trade.is_for(board.plan, board.picks, night)
   claim board.plan == old board.plan and losses_in(board.score) == losses_in(trade.score)
 
   board.clear(night)
@@ -84,6 +84,7 @@ fn make_trade(edit board: Board, night: Int, trade: Trade) {
 fn best_trade(edit board: Board, night: Int) -> Trade? {
   spec plan = old board.plan
   spec picks = old board.picks
+  proved require 0 <= night < picks.size
   claim board.plan == plan and board.picks == picks
   claim if result is some(trade) {
     trade.is_for(plan, picks, night)
@@ -126,7 +127,7 @@ fn best_trade(edit board: Board, night: Int) -> Trade? {
 fn trade_for(edit board: Board, night: Int, choice: Int) -> Trade? {
   spec plan = old board.plan
   spec picks = old board.picks
-  proved require 0 <= night < picks.size, picks[night] is none
+  proved require plan.offers(night, choice), picks[night] is none
   claim board.plan == plan and board.picks == picks
   claim if result is some(trade) {
     trade.is_for(plan, picks, night)

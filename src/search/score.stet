@@ -52,7 +52,10 @@ pub data Solution { picks: Picks, score: Score }
 
 // The local search heeds more of the score in each stage. While the later parts are ignored, it can
 // move freely among castings that are equally good on the earlier ones.
-pub type Stage = guarantees | rotation(rank: Int) | evenness
+pub type Stage = guarantees | rotation(rank: Rank) | evenness
+
+// An occasion's place by prestige, where 0 is the most prestigious.
+type Rank = Int where 0 <= it < 3
 
 pub fn Stage.view(self, score: Score) -> Score {
   var heeded = Score { missing: score.missing, uncast: score.uncast }
