@@ -48,6 +48,7 @@ pub fn cast(season: Season, effort: Effort = default_effort) -> Casting {
     prelude.Slice.sum,
     "deep recursion",
   ]
+  claim terminates
   claim fails == not is_consistent(season)
   claim if succeeds {
     sheets = result.sheets

@@ -10,7 +10,7 @@ pub spec fn losses_in(score: Score) -> Losses {
 pub spec fn losses_from(plan: Plan, picks: Picks) -> Losses {
   opaque
 
-  claim result.missing >= 0
+  claim result.missing >= 0 and result.uncast >= 0 and result.uncast_prestige >= 0
 
   nights = range_list(0, picks.size)
   Losses {

@@ -125,6 +125,7 @@ fn Mover.displace(edit self, first: Int) {
 
   var chain = @rng.below(longest_chain)
   while not @open.is_empty() {
+    decreases (chain, @open.size)
     invariant @continues(old self)
 
     night = @open.swap_remove(@rng.below(@open.size))
@@ -143,6 +144,7 @@ fn Mover.force(edit self, night: Int, choice: Int) {
   claim @continues(old self)
 
   while @board.obstacle(night, choice) is some(other) {
+    decreases @board.picks.count(pick => pick is not none)
     invariant @continues(old self) and @is_filling(night)
 
     @reopen(other)

@@ -49,6 +49,7 @@ pub fn rescue_nights(plan: Plan, edit best: Solution) {
 
   // One trade can make way for another, so this goes on until a pass makes none.
   loop {
+    decreases (board.score.missing, board.score.uncast, board.score.uncast_prestige)
     invariant board.plan == plan and losses_in(board.score).are_no_worse_than(losses_in(best.score))
 
     before = board.score
