@@ -1,5 +1,5 @@
 // Names an understudy for each role, once the leads are settled.
-import ./rules { RoleIndex, can_dance, have_rehearsed, is_free }
+import ./rules { RoleIndex, can_dance, have_rehearsed, is_allowed, is_free }
 import ./season { Name, Pair, Season }
 import ./sheet { CastSheet, Understudy }
 
@@ -44,6 +44,25 @@ pub spec fn has_sound_understudies(season: Season, sheets: [CastSheet], at: Int)
   0 <= at < sheets.size
     and is_sound(season, sheets, at, 0, sheets[at].understudies[0])
     and is_sound(season, sheets, at, 1, sheets[at].understudies[1])
+}
+
+spec fn with_called_on(sheet: CastSheet, role: RoleIndex, named: Understudy) -> CastSheet {
+  pair: Pair = if role == 0 { [named.dancer, named.partner] } else { [named.partner, named.dancer] }
+  CastSheet { ..sheet, leads: pair }
+}
+
+// The harm that an understudy mustn't come to, or cause: going on keeps the rules for everyone.
+pub proof fn an_understudy_can_go_on(
+  season: Season,
+  sheets: [CastSheet],
+  at: Int,
+  role: RoleIndex,
+  named: Understudy,
+) {
+  require is_allowed(season, sheets), has_sound_understudies(season, sheets, at)
+  require sheets[at].understudies[role] == some(named)
+  claim not sheets[at].is_danced_by(named.dancer)
+  claim is_allowed(season, sheets.with_item_at(at, with_called_on(sheets[at], role, named)))
 }
 
 pub spec fn have_same_leads(a: [CastSheet], b: [CastSheet]) -> Bool {
