@@ -44,10 +44,6 @@ pub proof fn names_are_unique(season: Season) {
   require is_consistent(season)
   claim season.dancers.all_distinct(dancer => dancer.name)
   claim season.ballets.all_distinct(ballet => ballet.name)
-
-  all = dancer_names(season) + season.former_dancers
-  prove every at, dancer in season.dancers { all[at] == dancer.name }
-  prove every at, ballet in season.ballets { ballet_names(season)[at] == ballet.name }
 }
 
 spec fn dancer_names(season: Season) -> [Name] { season.dancers.map(dancer => dancer.name) }

@@ -69,7 +69,6 @@ pub fn Board.of(plan: Plan, picks: Picks) -> Board {
 
   var board = Board(plan)
   for night, pick in picks {
-    invariant board.plan == plan
     invariant every at, one in board.picks {
       one == if at < night { picks[at] } else { none }
     }
@@ -90,9 +89,7 @@ pub fn Board.night_of(self, dancer: Int, nth: Int) -> Int {
   proved require 0 <= dancer < @plan.dancer_count, 0 <= nth < @appearances(dancer)
   claim 0 <= result < @picks.size and @picks[result] is not none
 
-  booking = @diaries[dancer].bookings[nth]
-  prove @diaries[dancer].bookings.has(booking)
-  booking.night
+  @diaries[dancer].bookings[nth].night
 }
 
 // The uncast nights that some pair could dance, if no other night were in the way.
@@ -220,16 +217,7 @@ pub fn Tally.add(edit self, night: Night, choice: Int, change: Int) {
     count == (old @awarded)[id] + if night.choices[choice].promises.has(id) { change } else { 0 }
   }
 
-  ids = night.choices[choice].promises
-  for at, id in ids {
-    invariant @awarded.size == old @awarded.size
-    invariant every one, count in @awarded {
-      count == (old @awarded)[one] + if ids[..at].has(one) { change } else { 0 }
-    }
-
-    @awarded[id] += change
-  }
-
+  for id in night.choices[choice].promises { @awarded[id] += change }
   for lead in night.choices[choice].leads {
     edit totals = @totals[lead.dancer]
     totals.prestige += change * night.prestige

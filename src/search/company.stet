@@ -95,9 +95,6 @@ fn promises_to(season: Season, name: Str) -> List<Int> {
 
   var ids = List<Int>()
   for id, promise in season.promises {
-    invariant ids.all_distinct(one => one) and every one in ids { 0 <= one < id }
-    invariant every done in 0..id { ids.has(done) == (season.promises[done].dancer == name) }
-
     if promise.dancer == name { ids.push(id) }
   }
 
@@ -134,7 +131,6 @@ fn rest_after(
   proved require is_consistent(season), are_rests_of(season, role_rests), season.dancers.has(dancer)
   claim rest_is(season, dancer.name, ballet, role, result)
 
-  proof names_are_unique(season)
   name = ballet else return dancer.rest_days
   rests = role_rests.get(name) else panic("a season with an unknown ballet is refused")
   max(dancer.rest_days, rests[role])
@@ -153,7 +149,6 @@ fn Company.is_resting(self, dancer: Int, performance: Performance) -> Bool {
   proved require 0 <= dancer < @season.dancers.size, @season.performances.has(performance)
   claim result == is_away(@season, @season.dancers[dancer].name, performance)
 
-  proof names_are_unique(@season)
   date = performance.date
   @season.dancers[dancer].rest_periods.any(period => period.from <= date <= period.to)
     or @past[dancer].any(past => date.day_number() - past.day <= past.rest_days)
@@ -182,7 +177,6 @@ pub fn Company.choices_for(self, performance: Performance) -> List<Choice> {
 
   var choices = List<Choice>()
   for index in 0..@season.pairings.size {
-    invariant every choice in choices { is_choice_for(@season, performance, choice) }
     invariant every done in 0..index {
       not is_available(@season, performance, @season.pairings[done])
         or any choice in choices { choice.pairing == done }

@@ -53,16 +53,11 @@ pub spec fn gain(plan: Plan, picks: Picks, night: Int, choice: Int) -> Int {
 
 pub proof fn losses_with_nothing_cast(plan: Plan, picks: Picks) {
   require picks.size == plan.nights.size, every pick in picks { pick is none }
-  claim every id: Int { awarded(plan, picks, id) == 0 } by { unfold awarded(plan, picks, id) }
+  claim every id: Int { awarded(plan, picks, id) == 0 }
   claim losses_from(plan, picks) == Losses {
     missing: plan.wanted.sum(),
     uncast: picks.size,
     uncast_prestige: plan.nights.sum(night => night.prestige),
-  } by {
-    unfold losses_from(plan, picks)
-    prove range_list(0, plan.wanted.size).map(id => shortfall(plan, picks, id)) == plan.wanted
-    prove range_list(0, picks.size).map(night => prestige_lost(plan, picks, night))
-      == plan.nights.map(night => night.prestige)
   }
 }
 
@@ -85,7 +80,6 @@ pub proof fn effect_of_award(plan: Plan, picks: Picks, night: Int, choice: Int) 
   prove every id: Int {
     awarded(plan, after, id) == awarded(plan, picks, id) + Int(ids.has(id))
   } by {
-    unfold awarded(plan, after, id)
     unfold awarded(plan, picks, id)
     count_differs_at(
       nights,
@@ -95,7 +89,6 @@ pub proof fn effect_of_award(plan: Plan, picks: Picks, night: Int, choice: Int) 
     )
   }
 
-  unfold losses_from(plan, after)
   unfold losses_from(plan, picks)
   count_differs_at(nights, night, at => is_uncast(after, at), at => is_uncast(picks, at))
   sum_differs_at(
@@ -105,11 +98,6 @@ pub proof fn effect_of_award(plan: Plan, picks: Picks, night: Int, choice: Int) 
     at => prestige_lost(plan, picks, at),
   )
   count_members(ids, plan.wanted.size, id => shortfall(plan, picks, id) > 0)
-  sum_same(
-    range_list(0, plan.wanted.size),
-    id => shortfall(plan, picks, id),
-    id => shortfall(plan, after, id) + Int(ids.has(id) and shortfall(plan, picks, id) > 0),
-  )
 }
 
 // Counting among some different numbers is the same as counting those in a range that holds them.

@@ -44,10 +44,6 @@ pub fn search_all(plan: Plan, edit best: Solution, steps: Int) -> Bool {
   claim if result { is_unbeaten(plan, losses_in(best.score)) }
 
   var board = Board(plan), steps_left = steps
-  prove every rival: Picks {
-    not plan.allows(rival) or completes(plan, board.picks, 0, rival)
-  }
-
   explore(edit board, 0, edit best, edit steps_left)
 }
 
@@ -69,15 +65,10 @@ fn explore(edit board: Board, night: Int, edit best: Solution, edit steps_left: 
   nights = board.plan.nights
   if steps_left < nights.size - night { return false }
   steps_left -= nights.size - night
-  prove every rival: Picks {
-    not completes(plan, picks, nights.size, rival) or rival == picks
-  }
-
   if night == nights.size or lower_bound(board, night) >= best.score { return true }
 
   for choice in 0..nights[night].choices.size {
     invariant board.plan == plan and board.picks == picks
-    invariant plan.may_replace(old best, best)
     invariant every done in 0..choice {
       not plan.has_room(picks, night, done)
         or completions_lose(plan, picks.with_item_at(night, done), night + 1, losses_in(best.score))
@@ -96,11 +87,7 @@ fn explore(edit board: Board, night: Int, edit best: Solution, edit steps_left: 
     }
   } by {
     prove completes(plan, picks.with_item_at(night, rival[night]), night + 1, rival)
-    if rival[night] is some(choice) {
-      prove plan.has_room(picks, night, choice)
-    } else {
-      prove picks.with_item_at(night, none) == picks
-    }
+    if rival[night] is some(choice) { prove plan.has_room(picks, night, choice) }
   }
 
   is_finished
@@ -138,13 +125,10 @@ fn lower_bound(board: Board, first: Int) -> Score {
         prove board.plan.has_room(board.picks, night, choice)
         effect_of_award(board.plan, before, night, choice)
         gain_never_rises(board.plan, board.picks, before, night, choice)
-      } else {
-        prove first_picks(rival, night + 1) == before
       }
     }
   }
 
-  prove every rival: Picks { first_picks(rival, rival.size) == rival }
   Score { ..bound, missing: max(bound.missing, 0) }
 }
 
@@ -185,13 +169,5 @@ proof fn gain_never_rises(plan: Plan, picks: Picks, more: Picks, night: Int, cho
   require more.size == picks.size, every at, pick in picks { pick is none or more[at] == pick }
   claim gain(plan, more, night, choice) <= gain(plan, picks, night, choice)
 
-  prove every id: Int { awarded(plan, picks, id) <= awarded(plan, more, id) } by {
-    unfold awarded(plan, picks, id)
-    unfold awarded(plan, more, id)
-    sum_le(
-      range_list(0, picks.size),
-      at => Int(helps(plan, picks, at, id)),
-      at => Int(helps(plan, more, at, id)),
-    )
-  }
+  prove every id: Int { awarded(plan, picks, id) <= awarded(plan, more, id) }
 }

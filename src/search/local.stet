@@ -27,12 +27,7 @@ pub fn search_nearby(plan: Plan, attempts: u32) -> Solution {
   claim plan.may_replace(secure_guarantees(plan, attempts), result)
 
   var best = secure_guarantees(plan, attempts)
-  spec secured = best
-  for stage in fairness_stages {
-    invariant plan.may_replace(secured, best)
-
-    run_stage(plan, stage, attempts, edit best)
-  }
+  for stage in fairness_stages { run_stage(plan, stage, attempts, edit best) }
 
   best
 }
@@ -44,8 +39,6 @@ fn run_stage(plan: Plan, stage: Stage, attempts: Int, edit best: Solution) {
   // This may come to differ from `best` in the parts that the stage ignores.
   var start = best
   for seed in 0..attempts {
-    invariant plan.may_replace(old best, best) and plan.is_solved_by(start)
-
     var mover = Mover(Board.of(plan, start.picks), stage, u64(seed))
     if not attempt(edit mover, stage, edit best) { break }
     if mover.score() <= stage.view(start.score) { start = mover.board.solution() }
@@ -61,21 +54,13 @@ fn attempt(edit mover: Mover, stage: Stage, edit best: Solution) -> Bool {
   claim mover.board.plan == plan and plan.may_replace(old best, best)
 
   for pass in 0..passes_per_attempt {
-    invariant mover.board.plan == plan and plan.may_replace(old best, best)
-
     focus = nights_to_work_on(mover.board, stage)
     if focus.is_empty() { return false }
     if pass == 0 {
-      for _ in 0..jolts_per_attempt {
-        invariant mover.board.plan == plan
-
-        mover.shake(focus)
-      }
+      for _ in 0..jolts_per_attempt { mover.shake(focus) }
     }
 
     for _ in 0..mover.board.picks.size {
-      invariant mover.board.plan == plan and plan.may_replace(old best, best)
-
       before = mover.score()
       mover.shake(focus)
       if mover.score() > before { mover.undo() }

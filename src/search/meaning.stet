@@ -105,13 +105,6 @@ pub proof fn nights_are_performances(season: Season, plan: Plan) {
     0 <= night_for(plan, at) < plan.nights.size
       and plan.nights[night_for(plan, at)].performance == at
   }
-
-  order = plan.nights.map(night => night.performance)
-  all = range_list(0, season.performances.size)
-  permutation_distinct(order, all, at => at)
-  permutation_has_same_items(order, all)
-  prove every at, night in plan.nights { order[at] == night.performance }
-  prove every at in 0..season.performances.size { all[at] == at and order.has(at) }
 }
 
 // Whether either lead of a sheet would lose any rest by also dancing as `other` says.
@@ -184,7 +177,6 @@ proof fn sum_by_nights(
   all = range_list(0, sheets.size)
   terms = sheets.map(of_sheet)
   permutation_sum(order, all, at => terms.get(at) else 0)
-  prove all.map(at => terms.get(at) else 0) == terms
   prove order.map(at => terms.get(at) else 0) == range_list(0, plan.nights.size).map(of_night)
 }
 
@@ -201,7 +193,6 @@ proof fn awards_agree(
   claim awarded(plan, picks, id) == appearances_toward(promise, sheets)
   claim awarded(plan, picks, id) <= chances_for(plan.nights, id)
 
-  unfold awarded(plan, picks, id)
   sum_by_nights(
     season,
     plan,
@@ -209,10 +200,6 @@ proof fn awards_agree(
     sheet => Int(sheet.leads is some(leads) and counts_toward(promise, sheet.performance, leads)),
     night => Int(helps(plan, picks, night, id)),
   )
-  counted = range_list(0, picks.size).map(night => Int(helps(plan, picks, night, id)))
-  chances = plan.nights.map(night => Int(any choice in night.choices { choice.promises.has(id) }))
-  prove every at in 0..picks.size { counted[at] <= chances[at] }
-  prove counted.sum() <= chances.sum()
 }
 
 pub proof fn losses_agree(season: Season, plan: Plan, picks: Picks, sheets: [CastSheet]) {
@@ -223,7 +210,6 @@ pub proof fn losses_agree(season: Season, plan: Plan, picks: Picks, sheets: [Cas
   claim losses_of(season, sheets).uncast == counted.uncast
   claim losses_of(season, sheets).uncast_prestige == counted.uncast_prestige
 
-  unfold losses_from(plan, picks)
   sum_by_nights(
     season,
     plan,
@@ -247,8 +233,6 @@ pub proof fn losses_agree(season: Season, plan: Plan, picks: Picks, sheets: [Cas
   prove every id in 0..ids.size { missing[id] + plan.wanted[id] == short[id] + promised[id] } by {
     awards_agree(season, plan, picks, sheets, id, season.promises[id])
   }
-
-  prove missing.sum() + plan.wanted.sum() == short.sum() + promised.sum()
 }
 
 // The picks that any allowed sheets show. They're those of `near` wherever that will do.
@@ -288,11 +272,8 @@ proof fn allowed_sheets_can_be_picked(
   claim shows(season, plan, picks, sheets) and plan.allows(picks)
 
   nights_are_performances(season, plan)
-  prove every at, night in plan.nights { shows_night(season, night, picks[at], sheets) } by {
-    prove leads_may_dance(season, sheets, night.performance)
-  }
+  prove every at, night in plan.nights { shows_night(season, night, picks[at], sheets) }
 
-  prove shows(season, plan, picks, sheets)
   prove every night in 0..picks.size {
     every other in 0..picks.size {
       night == other
@@ -302,7 +283,6 @@ proof fn allowed_sheets_can_be_picked(
     }
   } by {
     clash_is_lost_rest(season, plan, picks, sheets, night, other)
-    prove leads_may_dance(season, sheets, plan.nights[night].performance)
   }
 }
 

@@ -68,7 +68,6 @@ pub fn Mover.undo(edit self) {
 
   @open.clear()
   for at, change in @changed {
-    invariant @board.plan == old @board.plan
     invariant every night, pick in @board.picks {
       if touches(@changed[..at], night) { pick is none } else { pick == (old @board.picks)[night] }
     }
@@ -77,7 +76,6 @@ pub fn Mover.undo(edit self) {
   }
 
   for at, change in @changed {
-    invariant @board.plan == old @board.plan
     invariant every night, pick in @board.picks {
       if touches(@changed[at..], night) { pick is none } else { pick == @before[night] }
     }
@@ -95,7 +93,6 @@ fn Mover.repack(edit self, middle: Int) {
   first = max(middle - @rng.between(0, longest_reach), 0)
   last = min(middle + @rng.between(0, longest_reach), @board.picks.size - 1)
   for night in first..last + 1 {
-    invariant @continues(old self) and @open.is_empty()
     invariant every done in first..night { @is_filling(done) }
 
     @clear(night)
@@ -103,7 +100,6 @@ fn Mover.repack(edit self, middle: Int) {
 
   is_backward = @rng.below(2) == 0
   for step in 0..last + 1 - first {
-    invariant @continues(old self)
     invariant every night in first..=last {
       (if is_backward { last - night } else { night - first }) < step or @is_filling(night)
     }
@@ -126,7 +122,6 @@ fn Mover.displace(edit self, first: Int) {
   var chain = @rng.below(longest_chain)
   while not @open.is_empty() {
     decreases (chain, @open.size)
-    invariant @continues(old self)
 
     night = @open.swap_remove(@rng.below(@open.size))
     if chain > 0 and @cheapest(night, may_displace: true) is some(choice) {
@@ -145,13 +140,14 @@ fn Mover.force(edit self, night: Int, choice: Int) {
 
   while @board.obstacle(night, choice) is some(other) {
     decreases @board.picks.count(pick => pick is not none)
-    invariant @continues(old self) and @is_filling(night)
 
     @reopen(other)
   }
 
   for lead in @board.plan.nights[night].choices[choice].leads {
     invariant @continues(old self) and @is_filling(night)
+
+    // Clearing more nights never takes room away.
     invariant @board.plan.has_room(@board.picks, night, choice)
 
     count = @board.appearances(lead.dancer)
@@ -203,13 +199,6 @@ fn Mover.cheapest(edit self, night: Int, may_displace: Bool) -> Int? {
 
   var cheapest: Int? = none, least = Score {}, ties = 0
   for choice in 0..@board.plan.nights[night].choices.size {
-    invariant ties >= 0
-      and if cheapest is some(made) {
-        0 <= made < choice and (may_displace or @board.plan.has_room(@board.picks, night, made))
-      } else {
-        true
-      }
-
     if not may_displace and @board.obstacle(night, choice) is not none { continue }
     cost = @stage.view(@board.cost(night, choice))
     if cost > least { continue }

@@ -76,8 +76,6 @@ fn make_trade(edit board: Board, night: Int, trade: Trade) {
 
   board.clear(night)
   if trade.given_up is some(other) { board.clear(other) }
-  prove board.picks.with_item_at(night, trade.choice)
-    == traded(old board.picks, night, trade.choice, trade.given_up else night)
   board.award(night, trade.choice)
 }
 
@@ -150,18 +148,15 @@ fn trade_for(edit board: Board, night: Int, choice: Int) -> Trade? {
     return Trade { choice, given_up, score }
   }
 
+  // Giving up any other night would leave this obstacle in place.
   prove every spared in 0..picks.size {
     spared == other or not plan.allows(traded(picks, night, choice, spared))
-  } by {
-    after = traded(picks, night, choice, spared)
-    prove after[night] == some(choice) and after[other] == picks[other]
   }
 
   previous = board.picks[other] else panic("an obstacle is a night that's cast")
   board.clear(other)
   is_enough = board.obstacle(night, choice) is none
   score = score_with(board, night, choice)
-  prove is_enough == plan.allows(traded(picks, night, choice, other))
   board.award(other, previous)
   if is_enough { Trade { choice, given_up, score } } else { none }
 }
@@ -175,9 +170,6 @@ proof fn giving_up_never_helps(plan: Plan, picks: Picks, night: Int, choice: Int
 
   if other != night and picks[other] is some(previous) {
     effect_of_award(plan, after, other, previous)
-    prove after.with_item_at(other, previous) == kept
-  } else {
-    prove after == kept
   }
 }
 
