@@ -7,6 +7,9 @@
 - **Which performance goes uncast when the first three aims are tied?** The rotation and then the
   shares decide, as the aims say, so a premiere may give way to an evening of the same prestige.
   That isn't read as breaking rule 8, since as many performances and as much prestige are cast.
+- **Does rule 5 protect each guarantee, or their total?** It's read as the total of missing
+  appearances. When not all can be met, the rotation and the shares decide who goes short, so one
+  dancer's guarantee may give way to another's on grounds of fairness.
 
 ## Rules that must always hold
 1. I only appear with a partner I've rehearsed that ballet with, each of us in the role we rehearsed.
@@ -19,6 +22,8 @@
    appearances missing, by giving up nothing or only one performance of less prestige.
 8. No performance is left uncast to make the rotation or the shares look fairer.
 9. Nobody loses rest, or dances with an unrehearsed partner, to save a performance.
+10. I'm never left short if handing one performance to me and a partner, and giving up at most one
+    other for it, would leave fewer promised appearances missing in all.
 
 ## Other rules
 - A performance may go uncast, even a premiere, where that leaves fewer promised appearances missing.

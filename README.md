@@ -67,24 +67,44 @@ another casting would give,** mostly when rests leave no room at all, or leave m
 The report warns of this beside any shortfall, and `--effort` (50 by default) searches for longer.
 The same input always gives the same casting.
 
-At any size and effort, a performance is never left uncast if a rehearsed pair could dance it, with
-no more promised appearances missing, by giving up nothing or only one performance of less prestige.
+At any size and effort, no *trade* would do better by the first three aims. A trade gives one
+performance to a rehearsed pair, leaves at most one other uncast for it, and changes nothing else. So
+a performance is never left uncast if a pair could dance it, with no more promised appearances
+missing, by giving up nothing or only one performance of less prestige. Nor is a dancer left short
+when handing over one performance would leave fewer appearances missing in all.
 
-## What's proved, checked and tested
+## What's proved and what's tested
 
-**Proved,** for every casting that `cast` returns:
-- Each performance has a cast sheet.
+**Proved** of `cast`, for every season and effort (the claims are in src/casting.stet):
+- It refuses a season just when that uses a name that it doesn't declare, repeats a dancer, ballet,
+  pairing, promise or one performance's occasion, has a dancer in both roles, or has a past
+  performance that isn't before the season. It takes the unicode library's word on which names look
+  the same.
+- Otherwise it finishes, with a cast sheet for each performance. It can't panic, except in the
+  functions that add up totals, which only hundreds of millions of performances could overflow, or
+  by running out of stack in the exhaustive search. Memory and time aren't covered.
+- The leads have rehearsed that ballet together in those roles, and neither is in a rest period or
+  resting after another appearance, even one of last season's.
 - Each promise is met, or is reported with the exact number of appearances missing from those sheets.
-- Nobody understudies a performance that they dance in. An understudy has rehearsed with the partner
-  who's named, and neither would lose any rest by going on. A role has no understudy only if no
+- Nobody understudies a performance that they dance in. Calling on any one understudy, with the
+  partner who's named, keeps the rules on partners and rest. A role has no understudy only if no
   rehearsed pair could go on.
+- Each dancer's counts and prestige are what the sheets give.
+- No trade would do better by the first three aims.
+- When `is_best` is true, no casting at all is better by the first three aims.
+- Rotating and evening out never make the first three aims worse than they were in the search's own
+  first draft. That doesn't say how good the draft is: in a large season, a longer rearrangement than
+  a trade may still keep more promises.
 
-**Checked on every call:** the leads have rehearsed that ballet together in those roles, and neither
-is in a rest period or resting after another appearance. The check is proved to match those rules.
-The search isn't proved, and if it ever broke one, `cast` would panic and return nothing.
+The search doesn't check its answer as it runs. `rules.keeps_the_rules` is proved to match the rules
+on partners and rest, for sheets that someone has changed by hand.
 
-**Only tested:** that the casting is a good one by the five aims, the rule above on when a performance
-is never left uncast, that `is_best` is right, the shares, finding mistakes in a season, reading JSON
-and printing. Small seasons are compared with a plain model that tries every casting. In long, crowded
-ones, it tries every way to save an uncast performance by giving up at most one other. test/large.py
-does that for 1,530 performances, and casts seasons of up to 1,020 whose least shortfall is known.
+**Only tested:**
+- The rotation and the evenness (aims 4 and 5), and that `is_best` is right about them and is true
+  for a small season. Drawn seasons of 2 to 12 performances are compared with a plain model that tries
+  every casting.
+- How near a large season comes to the best. test/large.py casts seasons of up to 1,020 performances
+  whose least shortfall is known, and checks a crowded one of 1,530 for needlessly uncast nights.
+- Which understudy is preferred, and which mistakes are listed when a season is refused.
+- Reading and writing JSON, the command, and the printed report with its percentages. Each drawn
+  season's report is compared with its casting, cell by cell.

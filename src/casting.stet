@@ -39,7 +39,8 @@ pub const default_effort: Effort = 50
 const exhaustive_steps_per_effort = 40_000
 
 pub fn cast(season: Season, effort: Effort = default_effort) -> Casting {
-  // The exceptions add up totals, which would take billions of performances to overflow.
+  // The exceptions add up totals, which only hundreds of millions of performances could overflow.
+  // `stet prove` notes that they aren't needed, but the claim isn't proved without them.
   claim never panics except [
     Score.add,
     Score.subtract,
