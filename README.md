@@ -16,11 +16,13 @@ in the season, 2 for a wrong option or a file that can't be read, and 3 if outpu
 
 ## The library
 
-```stet
-import ./src/casting { cast }
-import ./src/season { Season }
+Add it to your own project with `stet add THIS_FOLDER/src ballet/casting`.
 
-const spring: [u8] = embed "examples/spring.json"
+```stet
+import ballet/casting { cast }
+import ballet/casting/season { Season }
+
+const spring: [u8] = embed "spring.json"
 
 fn main() {
   season = Season.from_json(spring)  // Or build a Season yourself.
@@ -31,7 +33,8 @@ fn main() {
 }
 ```
 
-`report.describe(season, casting)` gives the text that the command prints.
+In ballet/casting/report, `describe(season, casting)` gives the text that the command prints.
+[test/caller.sh](test/caller.sh) has a longer example.
 
 ## What the office enters
 

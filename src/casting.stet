@@ -1,5 +1,7 @@
 // The library's entry point: `cast` turns a Season into a Casting. It uses no files or clocks, so
 // the same season always gets the same casting.
+pub module
+
 import json { Json }
 import ./aims { losses_of, no_casting_is_better, no_trade_is_better }
 import ./mistakes { Mistake, find_mistakes, is_consistent }
@@ -38,7 +40,7 @@ pub const default_effort: Effort = 50
 
 const exhaustive_steps_per_effort = 40_000
 
-pub fn cast(season: Season, effort: Effort = default_effort) -> Casting {
+pub fn cast(season: Season, effort: Effort = default_effort) -> Casting fails InvalidSeason {
   // The exceptions add up totals, which only hundreds of millions of performances could overflow.
   // `stet prove` notes that they aren't needed, but the claim isn't proved without them.
   claim never panics except [

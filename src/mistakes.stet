@@ -1,5 +1,7 @@
 // Finds the entries of a season that contradict each other. Casting goes by names, so a misspelled
 // or repeated one would otherwise lose a rest period or a promise without anyone noticing.
+pub module
+
 import unicode
 import ./season { Name, Occasion, Pairing, PastPerformance, Performance, Promise, Season }
 

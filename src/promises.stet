@@ -1,4 +1,6 @@
 // Sets each promise beside what the cast sheets give.
+pub module
+
 import json { Json }
 import ./season { Pair, Performance, Promise }
 import ./sheet { CastSheet }

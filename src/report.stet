@@ -1,4 +1,6 @@
 // Lays out a casting as text, for people to read.
+pub module
+
 import printf { replace_control_chars }
 import unicode { format_table }
 import ./casting { Casting }

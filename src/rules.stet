@@ -1,5 +1,7 @@
 // The rules on partners and rest. They're stated on the season just as the office entered it, and
 // share nothing with the search, so that a slip in the search can't hide itself.
+pub module
+
 import time { Date }
 import ./season { Dancer, Pair, PastPerformance, Performance, Season }
 import ./sheet { CastSheet }

@@ -1,4 +1,6 @@
 // What the artistic office enters. A program can build a Season itself, or read one from JSON.
+pub module
+
 import json { Json }
 import time { Date }
 
@@ -70,7 +72,9 @@ pub data PastPerformance {
 }
 
 // An unknown field is refused, since a misspelled "rest_days" would otherwise drop someone's rest.
-pub fn Season.from_json(source: [u8]) -> Season { json.decode_strict<Season>(source) }
+pub fn Season.from_json(source: [u8]) -> Season fails json.Error {
+  json.decode_strict<Season>(source)
+}
 
 pub fn Prestige.of_occasion(self, occasion: Occasion) -> u32 {
   match occasion {

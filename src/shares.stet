@@ -1,4 +1,6 @@
 // What each dancer gets from a casting.
+pub module
+
 import json { Json }
 import ./season { Name, Occasion, Season }
 import ./sheet { CastSheet }

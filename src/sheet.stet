@@ -1,3 +1,5 @@
+pub module
+
 import json { Json }
 import ./season { Name, Pair, Performance }
 
