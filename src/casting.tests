@@ -2,7 +2,9 @@ import time { Date }
 import ./model
 import ./sheet { Understudy }
 import ./samples { day, giselle, pairing, two_pairs }
-import ./season { Occasion, PastPerformance, Performance, Prestige, Promise }
+import ./season {
+  Ballet, Dancer, Occasion, Pair, Pairing, PastPerformance, Performance, Prestige, Promise,
+}
 
 // The dancer in the first role of each performance, or - if it's uncast.
 fn ballerinas(season: Season) -> Text {
@@ -104,6 +106,34 @@ test "a newcomer gets the better premiere, but not both" {
   expect ballerinas(season) == "Ana Cora"
 }
 
+// Each ballet has just a premiere, and has been rehearsed by these pairs.
+fn opening_nights(casts: [List<Pair>]) -> Season {
+  var season = Season { ..two_pairs([]), pairings: [] }
+  for at, pairs in casts {
+    ballet = Ballet { ..season.ballets[0], name: "Ballet {at}" }
+    season.ballets.push(ballet)
+    season.performances.push(Performance { ..giselle(at + 1, [:premiere]), ballet: ballet.name })
+    for dancers in pairs {
+      season.pairings.push(Pairing { ballet: ballet.name, dancers })
+      for name in dancers { season.dancers.push_unique(Dancer { name }) }
+    }
+  }
+
+  season
+}
+
+test "a ballerina's only chance of a premiere doesn't go to one who has another" {
+  var season = opening_nights([
+    [["Ana", "Ben"]],
+    [["Cora", "Ben"]],
+    [["Eve", "Dev"]],
+    [["Ana", "Dev"], ["Gia", "Ben"]],
+  ])
+
+  season.past = [past_premiere(-300, "Cora", "Ben")]
+  expect ballerinas(season) == "Ana Cora Eve Gia"
+}
+
 test "the occasion with more prestige is rotated first" {
   var season = two_pairs([giselle(1, [:premiere]), giselle(1, [:broadcast])])
   season.past = [
@@ -169,6 +199,12 @@ test "a matinee gives way to an ordinary evening" {
 test "a performance's own prestige decides whether it gives way" {
   season = one_pair([october(1, [:broadcast]), Performance { ..october(2), prestige: 7 }])
   expect ballerinas(season) == "- Ana"
+}
+
+test "opening night doesn't give way to its equal because its pair had the last one" {
+  var season = one_pair([october(1, [:premiere]), Performance { ..october(2), prestige: 10 }])
+  season.past = [past_premiere(-300, "Ana", "Ben")]
+  expect ballerinas(season) == "Ana -"
 }
 
 test "opening night gives way to a promise" {
