@@ -33,6 +33,24 @@ test "no casting of a season of six to twelve performances is better" (seed: u64
   expect_the_best_casting(model.medium_season(seed))
 }
 
+test "no casting of a season of many ballets is better" (seed: u64) {
+  expect_the_best_casting(model.repertory_season(seed))
+}
+
+// This counts heads, so that it doesn't depend on how either the search or the model scores.
+test "no other casting gives a turn to more dancers" {
+  for seed in 0..500 {
+    season = model.repertory_season(u64(seed))
+    most = model.allowed_castings(season).map(leads => {
+      season.dancers.count(
+        dancer => not model.performances_of(season, leads, dancer.name).is_empty()
+      )
+    })
+
+    expect cast(season, effort: 1).shares.count(share => share.appearances > 0) == most.max()
+  }
+}
+
 test "a long season has nothing needlessly uncast or withheld, even at the least effort" (
   seed: u64,
 ) {

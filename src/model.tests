@@ -69,6 +69,31 @@ pub fn medium_season(seed: u64) -> Season {
   season
 }
 
+// A week for each of several ballets, which opens with some occasion. Rest is no obstacle, so the
+// rotation decides, and each ballet has its own few pairs to choose from.
+pub fn repertory_season(seed: u64) -> Season {
+  var rng = random.new(seed)
+  var season = Season { name: "Mixed", dancers: [], ballets: [], pairings: [], performances: [] }
+  names = dancer_names + ["Finn", "Gia", "Hal"]
+  season.dancers = names.map(name => Dancer { name })
+  occasion = Occasion.all[rng.below(3)]
+  for week in 0..rng.between(1, 6) {
+    ballet: Name = "Ballet {week}"
+    season.ballets.push(Ballet { name: ballet, roles: [Role { name: "A" }, Role { name: "B" }] })
+    season.performances.push(Performance { date: day(1 + 7 * week), ballet, occasions: [occasion] })
+    for _ in 0..rng.between(1, 3) {
+      season.pairings.push_unique(Pairing { ballet, dancers: any_pair(edit rng, names) })
+    }
+  }
+
+  for year in 1..=rng.below(4) {
+    dancers = any_pair(edit rng, names)
+    season.past.push(PastPerformance { date: day(-365 * year), dancers, occasions: [occasion] })
+  }
+
+  season
+}
+
 // Too long to search in full, and too crowded to cast in full. Some promises are easy to keep, and
 // some are out of reach.
 pub fn crowded_season(seed: u64) -> Season {
@@ -92,8 +117,8 @@ fn any_performance(edit rng: Rng, last_day: Int) -> Performance {
   }
 }
 
-fn any_pair(edit rng: Rng) -> Pair {
-  names = rng.sample(dancer_names, 2)
+fn any_pair(edit rng: Rng, company: [Name] = dancer_names) -> Pair {
+  names = rng.sample(company, 2)
   [names[0], names[1]]
 }
 
@@ -196,18 +221,19 @@ fn last_turn(season: Season, name: Name, occasion: Occasion) -> Date {
 }
 
 fn rotation_faults(season: Season, leads: Leads, occasion: Occasion) -> List<Int> {
-  var repeats = 0, queue_jumps = 0
+  var left_out = 0, repeats = 0, queue_jumps = 0
   for dancer in season.dancers {
     since = last_turn(season, dancer.name, occasion)
     ahead = season.dancers.count(other => last_turn(season, other.name, occasion) < since)
     turns = performances_of(season, leads, dancer.name).filter(one => one.occasions.has(occasion))
+    if turns.is_empty() { left_out += 1 }
     for earlier_turns, turn in turns {
       repeats += earlier_turns
       queue_jumps += ahead * prestige_of(season, turn)
     }
   }
 
-  [repeats, queue_jumps]
+  [left_out, repeats, queue_jumps]
 }
 
 // What's wrong with a casting, in the order that it matters.
