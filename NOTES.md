@@ -5,8 +5,9 @@
   rule 7 it's read as leaving all the others as they're cast. The search looks for longer
   rearrangements too, but in a large season it may miss one.
 - **Which performance goes uncast when the first three aims are tied?** The rotation and then the
-  shares decide, as the aims say, so a premiere may give way to an evening of the same prestige.
-  That isn't read as breaking rule 8, since as many performances and as much prestige are cast.
+  shares decide, as the aims say. So a premiere that would give no more dancers a turn may give way
+  to an evening of the same prestige. That isn't read as breaking rule 8, since as many performances
+  and as much prestige are cast. The alternative is that an occasion always wins such a tie.
 - **Does rule 5 protect each guarantee, or their total?** It's read as the total of missing
   appearances. When not all can be met, the rotation and the shares decide who goes short, so one
   dancer's guarantee may give way to another's on grounds of fairness.
@@ -33,6 +34,8 @@
 - One appearance counts toward every promise that it fits: an opening night counts toward both "one
   premiere" and "ten appearances".
 - Rotating means taking turns. Past seasons set the order of a queue, and aren't a debt of points.
+- Giving one more dancer a turn comes before sharing the second and third turns evenly, so a
+  newcomer's only partner may get several.
 - Names have to match exactly. Two dancers or two ballets whose names differ only in case or in
   surrounding spaces are refused, as is a pairing or a promise that's entered twice.
 - A past performance has to be dated before the season's first.

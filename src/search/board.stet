@@ -4,7 +4,7 @@ import ./counting {
 }
 import ./diary { Booking, Diary }
 import ./plan { Night, Plan }
-import ./score { Picks, Score, Solution }
+import ./score { Picks, Rotation, Score, Solution }
 
 pub type Board {
   pub readonly plan: read Plan,
@@ -54,6 +54,7 @@ pub fn Board.new(plan: Plan) -> Board {
       missing: plan.wanted.sum(),
       uncast: plan.nights.size,
       uncast_prestige: plan.nights.sum(night => night.prestige),
+      rotations: [Rotation { left_out: plan.dancer_count }; 3],
     },
     diaries: List.filled(plan.dancer_count, Diary()),
     tally: Tally {
@@ -200,6 +201,7 @@ pub fn Tally.cost(self, plan: Plan, night: Int, choice: Int) -> Score {
   for lead in choices[choice].leads {
     totals = @totals[lead.dancer]
     for rank in occasions {
+      if totals.turns[rank] == 0 { cost.rotations[rank].left_out -= 1 }
       cost.rotations[rank].repeats += totals.turns[rank]
       cost.rotations[rank].queue_jumps += i128(prestige) * plan.queues[rank][lead.dancer]
     }

@@ -11,6 +11,7 @@ pub data Score {
 
 // How poorly one occasion is rotated.
 pub data Rotation {
+  left_out: Int = 0,  // Dancers who get no turn this season.
   repeats: Int = 0,  // A dancer's second turn of the season adds 1, the third adds 2, and so on.
   queue_jumps: i128 = 0,  // Each turn adds its prestige for every dancer who has waited longer.
 }
@@ -26,6 +27,7 @@ pub fn Score.add(edit self, other: Score) {
   @uncast += other.uncast
   @uncast_prestige += other.uncast_prestige
   for rank, rotation in other.rotations {
+    @rotations[rank].left_out += rotation.left_out
     @rotations[rank].repeats += rotation.repeats
     @rotations[rank].queue_jumps += rotation.queue_jumps
   }
@@ -38,6 +40,7 @@ pub fn Score.subtract(edit self, other: Score) {
   @uncast -= other.uncast
   @uncast_prestige -= other.uncast_prestige
   for rank, rotation in other.rotations {
+    @rotations[rank].left_out -= rotation.left_out
     @rotations[rank].repeats -= rotation.repeats
     @rotations[rank].queue_jumps -= rotation.queue_jumps
   }
