@@ -110,6 +110,14 @@ test "opening night goes to those who have waited longest" {
   expect ballerinas(season) == "Ana Cora"
 }
 
+test "matinees are taken in turn even if they're worth no points" {
+  var season = two_pairs([giselle(1, [:matinee])])
+  season.prestige.matinee = 0
+  last = season.pairings[each(0, 1)].dancers
+  season.past = [PastPerformance { date: day(-30), dancers: last, occasions: [:matinee] }]
+  expect ballerinas(season) != last[0]
+}
+
 test "a guarantee outranks the rotation" {
   var season = two_pairs([giselle(1, [:premiere]), giselle(2)])
   season.past = [past_premiere(-300, "Ana", "Ben")]
