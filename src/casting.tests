@@ -51,6 +51,24 @@ test "no other casting gives a turn to more dancers" {
   }
 }
 
+test "a pair with no turn is never passed over for two who had theirs more recently" {
+  for seed in 0..500 {
+    season = model.repertory_season(u64(seed))
+    sheets = cast(season, effort: 1).sheets
+    for sheet in sheets {
+      leads = sheet.leads else panic("rest is no obstacle in these seasons")
+      occasion = sheet.performance.occasions[0]
+      for Pairing { ballet, dancers } in season.pairings {
+        if ballet != sheet.performance.ballet { continue }
+        if dancers.any(name => sheets.any(other => other.is_danced_by(name))) { continue }
+        expect not dancers.all(waiting => leads.all(lead => {
+          model.last_turn(season, waiting, occasion) < model.last_turn(season, lead, occasion)
+        }))
+      }
+    }
+  }
+}
+
 test "a long season has nothing needlessly uncast or withheld, even at the least effort" (
   seed: u64,
 ) {

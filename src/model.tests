@@ -77,10 +77,17 @@ pub fn repertory_season(seed: u64) -> Season {
   names = dancer_names + ["Finn", "Gia", "Hal"]
   season.dancers = names.map(name => Dancer { name })
   occasion = Occasion.all[rng.below(3)]
+  season.prestige.matinee = u32(rng.below(3))
   for week in 0..rng.between(1, 6) {
     ballet: Name = "Ballet {week}"
     season.ballets.push(Ballet { name: ballet, roles: [Role { name: "A" }, Role { name: "B" }] })
-    season.performances.push(Performance { date: day(1 + 7 * week), ballet, occasions: [occasion] })
+    season.performances.push(Performance {
+      date: day(1 + 7 * week),
+      ballet,
+      occasions: [occasion],
+      prestige: if rng.chance(0.3) { u32(rng.below(4)) } else { none },
+    })
+
     for _ in 0..rng.between(1, 3) {
       season.pairings.push_unique(Pairing { ballet, dancers: any_pair(edit rng, names) })
     }
@@ -215,7 +222,7 @@ fn points_for(season: Season, occasion: Occasion) -> Int {
   [season.prestige.premiere, season.prestige.broadcast, season.prestige.matinee][Int(occasion)]
 }
 
-fn last_turn(season: Season, name: Name, occasion: Occasion) -> Date {
+pub fn last_turn(season: Season, name: Name, occasion: Occasion) -> Date {
   turns = season.past.filter(past => past.dancers.has(name) and past.occasions.has(occasion))
   turns.map(past => past.date).max() else day(-100_000)
 }
@@ -229,7 +236,8 @@ fn rotation_faults(season: Season, leads: Leads, occasion: Occasion) -> List<Int
     if turns.is_empty() { left_out += 1 }
     for earlier_turns, turn in turns {
       repeats += earlier_turns
-      queue_jumps += ahead * prestige_of(season, turn)
+      points = prestige_of(season, turn)
+      queue_jumps += if points == 0 { ahead } else { 2 * ahead * points }  // In half points.
     }
   }
 
