@@ -34,6 +34,8 @@
 - One appearance counts toward every promise that it fits: an opening night counts toward both "one
   premiere" and "ten appearances".
 - Rotating means taking turns. Past seasons set the order of a queue, and aren't a debt of points.
+- Each turn counts against a casting by its prestige, times the two leads' places in the whole
+  company's queue, added together. A turn that's worth no points counts as half a point.
 - Giving one more dancer a turn comes before sharing the second and third turns evenly, so a
   newcomer's only partner may get several.
 - Names have to match exactly. Two dancers or two ballets whose names differ only in case or in

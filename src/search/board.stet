@@ -4,7 +4,7 @@ import ./counting {
 }
 import ./diary { Booking, Diary }
 import ./plan { Night, Plan }
-import ./score { Picks, Rotation, Score, Solution }
+import ./score { Picks, Rotation, Score, Solution, turn_weight }
 
 pub type Board {
   pub readonly plan: read Plan,
@@ -203,7 +203,7 @@ pub fn Tally.cost(self, plan: Plan, night: Int, choice: Int) -> Score {
     for rank in occasions {
       if totals.turns[rank] == 0 { cost.rotations[rank].left_out -= 1 }
       cost.rotations[rank].repeats += totals.turns[rank]
-      cost.rotations[rank].queue_jumps += i128(prestige) * plan.queues[rank][lead.dancer]
+      cost.rotations[rank].queue_jumps += turn_weight(prestige) * plan.queues[rank][lead.dancer]
     }
 
     cost.unevenness += i128(prestige) * (2 * totals.prestige + prestige)

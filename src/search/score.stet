@@ -13,8 +13,11 @@ pub data Score {
 pub data Rotation {
   left_out: Int = 0,  // Dancers who get no turn this season.
   repeats: Int = 0,  // A dancer's second turn of the season adds 1, the third adds 2, and so on.
-  queue_jumps: i128 = 0,  // Each turn adds its prestige for every dancer who has waited longer.
+  queue_jumps: i128 = 0,  // Each turn adds its weight for every dancer who has waited longer.
 }
+
+// A turn's prestige in half points. It's never 0, or the queue would count for nothing.
+pub fn turn_weight(prestige: Int) -> i128 { max(2 * i128(prestige), 1) }
 
 pub Score is Ordered
 pub Rotation is Ordered
