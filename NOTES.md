@@ -10,7 +10,21 @@
   and as much prestige are cast. The alternative is that an occasion always wins such a tie.
 - **Does rule 5 protect each guarantee, or their total?** It's read as the total of missing
   appearances. When not all can be met, the rotation and the shares decide who goes short, so one
-  dancer's guarantee may give way to another's on grounds of fairness.
+  dancer's guarantee may give way to another's on grounds of fairness. With two nights, and two
+  ballerinas each promised both, both contracts are broken where one could be kept. And a dancer
+  promised one night can get none, if every night keeps two promises of another couple's. The
+  alternative is to break as few contracts as possible.
+- **May one dancer cover two performances that they couldn't both dance?** Standing by needs no
+  rest, so one couple may cover a day's matinee and its evening, and the sheets don't point that
+  out. The alternative leaves more roles with no understudy.
+- **May a premiere go uncast to keep a promise?** It does, as guarantees come first, even for a
+  promise of one matinee. The alternative is to cast it, and report the promise as unmet.
+- **Does it matter who gets the earlier of two equal turns?** Only prestige makes one turn better, so
+  last season's pair may open this season too, if the pair who waited gets a later premiere. Giving
+  the first a higher `prestige` settles it.
+- **Is it enough to warn that a large season's shortfall might be avoidable?** When rests leave no
+  room at all, the default effort can leave a night uncast and promises short, where more effort
+  keeps them all. The alternative is to search for longer whenever there's a shortfall.
 
 ## Rules that must always hold
 1. I only appear with a partner I've rehearsed that ballet with, each of us in the role we rehearsed.
@@ -40,6 +54,7 @@
   newcomer's only partner may get several.
 - Names have to match exactly. Two dancers or two ballets whose names differ only in case or in
   surrounding spaces are refused, as is a pairing or a promise that's entered twice.
+- A performance that's entered twice is taken for two shows on that day.
 - A past performance has to be dated before the season's first.
 - Nobody dances two leading performances on one day, even with no rest days.
 - Rest follows an appearance, and is the longer of the dancer's own and the role's. It carries over
@@ -48,5 +63,6 @@
 - Occasions of equal prestige are rotated in the order premiere, broadcast, matinee.
 - Each understudy is judged against the leads as printed. Standing by needs no rest, so one dancer
   may cover two nearby performances, and can't be counted on for the second after dancing the first.
-- An understudy who can partner the other lead is preferred, and then whoever has stood by least.
-  The leads are never changed to make room for an understudy, so a role may have none.
+- An understudy who can partner the other lead is preferred, and then the one who, together with
+  their partner, has stood by least. The leads are never changed to make room for an understudy, so
+  a role may have none.

@@ -63,12 +63,13 @@ Each aim outweighs all those below it.
    as possible, and the best go to those who have waited longest since their last one.
 5. Even out the season's total prestige.
 
-A season of up to about 15 performances is usually searched in full, and `is_best` says when no
+A season of up to a dozen performances is usually searched in full, and `is_best` says when no
 casting is better by the five aims. A larger one gets the best casting that a local search finds,
 which takes about 4 seconds for 150 performances and 45 for 2,000. **That may miss an appearance that
 another casting would give,** mostly when rests leave no room at all, or leave more prestige uncast.
-The report warns of this beside any shortfall, and `--effort` (50 by default) searches for longer.
-The same input always gives the same casting.
+The report warns of this beside any shortfall, but not when the rotation or the shares could have
+been fairer. `--effort` (50 by default) searches for longer. The same input always gives the same
+casting.
 
 At any size and effort, no *trade* would do better by the first three aims. A trade gives one
 performance to a rehearsed pair, leaves at most one other uncast for it, and changes nothing else. So
@@ -90,8 +91,9 @@ when handing over one performance would leave fewer appearances missing in all.
   resting after another appearance, even one of last season's.
 - Each promise is met, or is reported with the exact number of appearances missing from those sheets.
 - Nobody understudies a performance that they dance in. Calling on any one understudy, with the
-  partner who's named, keeps the rules on partners and rest. A role has no understudy only if no
-  rehearsed pair could go on.
+  partner who's named, keeps the rules on partners and rest. Calling on a second may not, since one
+  dancer may cover two performances on the same day. A role has no understudy only if no rehearsed
+  pair could go on, with the other performances as they're cast.
 - Each dancer's counts and prestige are what the sheets give.
 - No trade would do better by the first three aims.
 - When `is_best` is true, no casting at all is better by the first three aims.
@@ -99,15 +101,20 @@ when handing over one performance would leave fewer appearances missing in all.
   first draft. That doesn't say how good the draft is: in a large season, a longer rearrangement than
   a trade may still keep more promises.
 
-The search doesn't check its answer as it runs. `rules.keeps_the_rules` is proved to match the rules
-on partners and rest, for sheets that someone has changed by hand.
+Those aims count the missing appearances of all dancers together. When promises conflict, nothing is
+proved about whose goes short.
+
+For sheets that someone has changed by hand, `rules.keeps_the_rules` is proved to say whether their
+leads keep the rules on partners and rest. It doesn't look at understudies or promises, or notice a
+sheet that's left out, and a change by hand doesn't update the understudies, shares or outcomes.
 
 **Only tested:**
 - The rotation and the evenness (aims 4 and 5), and that `is_best` is right about them and is true
-  for a small season. Drawn seasons of 2 to 12 performances are compared with a plain model that tries
-  every casting.
+  for a small season. Drawn seasons of up to 12 performances are compared with a plain model that
+  tries every casting.
 - How near a large season comes to the best. test/large.py casts seasons of up to 1,020 performances
   whose least shortfall is known, and checks a crowded one of 1,530 for needlessly uncast nights.
 - Which understudy is preferred, and which mistakes are listed when a season is refused.
+- Use from another project.
 - Reading and writing JSON, the command, and the printed report with its percentages. Each drawn
   season's report is compared with its casting, cell by cell.
