@@ -1,34 +1,15 @@
 # Notes
 
 ## Open questions
-- **Does "giving up nothing or only one performance" allow other performances to change hands?** In
-  rule 7 it's read as leaving all the others as they're cast. The search looks for longer
-  rearrangements too, but in a large season it may miss one.
-- **Which performance goes uncast when the first three aims are tied?** The rotation and then the
-  shares decide, as the aims say. So a premiere that would give no more dancers a turn may give way
-  to an evening of the same prestige. That isn't read as breaking rule 8, since as many performances
-  and as much prestige are cast. The alternative is that an occasion always wins such a tie.
-- **Does rule 5 protect each guarantee, or their total?** It's read as the total of missing
-  appearances. When not all can be met, the rotation and the shares decide who goes short, so one
-  dancer's guarantee may give way to another's on grounds of fairness. With two nights, and two
-  ballerinas each promised both, both contracts are broken where one could be kept. And a dancer
-  promised one night can get none, if every night keeps two promises of another couple's. The
-  alternative is to break as few contracts as possible.
-- **May one dancer cover two performances that they couldn't both dance?** Standing by needs no
-  rest, so one couple may cover a day's matinee and its evening, and the sheets don't point that
-  out. The alternative leaves more roles with no understudy.
-- **May a premiere go uncast to keep a promise?** It does, as guarantees come first, even for a
-  promise of one matinee. The alternative is to cast it, and report the promise as unmet.
-- **Does it matter who gets the earlier of two equal turns?** Only prestige makes one turn better, so
-  last season's pair may open this season too, if the pair who waited gets a later premiere. Giving
-  the first a higher `prestige` settles it.
-- **Is it enough to warn that a large season's shortfall might be avoidable?** When rests leave no
-  room at all, the default effort can leave a night uncast and promises short, where more effort
-  keeps them all. The alternative is to search for longer whenever there's a shortfall.
+None.
 
 ## Rules that must always hold
+Rules 1, 2 and 7 to 10 bind only the performances that are still to come, and no recasting is
+exempt from any rule.
+
 1. I only appear with a partner I've rehearsed that ballet with, each of us in the role we rehearsed.
-2. I never appear inside a required rest period.
+2. I never appear inside a required rest period, which includes the rest after a performance that's
+   over.
 3. I never understudy a performance that I already dance in.
 4. My guarantee is met, or it's reported with the exact number of appearances missing.
 5. My guarantee is never given up to make someone's share fairer.
@@ -39,17 +20,34 @@
 9. Nobody loses rest, or dances with an unrehearsed partner, to save a performance.
 10. I'm never left short if handing one performance to me and a partner, and giving up at most one
     other for it, would leave fewer promised appearances missing in all.
+11. A performance that's over, by being dated before `today`, is never recast. Its leads are exactly
+    its `announced`, or nobody, and it has no understudies.
+12. At any size and effort, my announced pair is never taken off if putting us back, with all else
+    as cast, would keep rules 1 and 2 and be no worse by the first three aims.
+13. Casting a season just as it was published changes nothing, unless that does better by the first
+    three aims.
+
+In rules 7 and 10, all the other performances stay as they're cast. The search looks for longer
+rearrangements too, but in a large season it may miss one.
 
 ## Other rules
-- A performance may go uncast, even a premiere, where that leaves fewer promised appearances missing.
-  Its cast sheet then says that nobody is cast.
+- A performance may go uncast, even a premiere, where that leaves fewer promised appearances missing,
+  even for a promise of one matinee. Its cast sheet then says that nobody is cast.
+- When the first three aims are tied, the announced casts, the rotation and then the shares decide
+  which performance goes uncast. So a premiere that would give no more dancers a turn may give way
+  to an evening of the same prestige. That doesn't break rule 8.
 - When guarantees can't all be met, no contract outranks another. The fewest appearances go missing
-  in total, and the later aims settle who misses them.
+  in total, which is what rule 5 protects, and the later aims settle who misses them. So two
+  contracts may both be broken where one could be kept, and a dancer promised one night can get none.
+- A large season's shortfall might be avoidable with more effort. The report warns of that, and the
+  search doesn't go on for longer by itself.
 - One appearance counts toward every promise that it fits: an opening night counts toward both "one
   premiere" and "ten appearances".
 - Rotating means taking turns. Past seasons set the order of a queue, and aren't a debt of points.
 - Each turn counts against a casting by its prestige, times the two leads' places in the whole
   company's queue, added together. A turn that's worth no points counts as half a point.
+- Only prestige makes one turn better than another. So last season's pair may open this season too,
+  if the pair who waited gets a later premiere of the same prestige.
 - Giving one more dancer a turn comes before sharing the second and third turns evenly, so a
   newcomer's only partner may get several.
 - Names have to match exactly. Two dancers or two ballets whose names differ only in case or in
@@ -62,7 +60,19 @@
 - Standing by as an understudy doesn't count toward a promise.
 - Occasions of equal prestige are rotated in the order premiere, broadcast, matinee.
 - Each understudy is judged against the leads as printed. Standing by needs no rest, so one dancer
-  may cover two nearby performances, and can't be counted on for the second after dancing the first.
+  may cover two nearby performances, even a day's matinee and its evening, and can't be counted on
+  for the second after dancing the first. The sheets don't point that out.
 - An understudy who can partner the other lead is preferred, and then the one who, together with
   their partner, has stood by least. The leads are never changed to make room for an understudy, so
   a role may have none.
+- An announced name has to be in `dancers`, even for a performance that's over, and one dancer can't
+  be announced for both roles.
+- A performance that's over counts toward promises, this season's turns and the shares. It doesn't
+  move anyone in the queue, which only `past` sets.
+- After the first three aims, and before the rotation, as few announced roles change as possible. A
+  role is changed if someone else, or nobody, dances it, so a pair who swap roles change both.
+- Where either of two announced casts could give way, with as many roles changed, the rotation and
+  then the shares decide which.
+- A change's reason is the first that applies of `unrehearsed`, `rest` and `rearranged`. The rest
+  between two performances that are both still to come counts as `rearranged`.
+- Publishing sets each performance's `announced` to its leads, or leaves it out if it's uncast.
