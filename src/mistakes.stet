@@ -3,7 +3,7 @@
 pub module
 
 import unicode
-import ./season { Name, Occasion, Pairing, PastPerformance, Performance, Promise, Season }
+import ./season { Name, Occasion, Pair, Pairing, PastPerformance, Performance, Promise, Season }
 
 pub data Mistake {
   place: Text,  // As a path in the JSON, such as pairings[3].
@@ -59,15 +59,18 @@ spec fn look_different(names: [Name]) -> Bool { names.all_distinct(name => key_o
 
 spec fn are_valid_pairings(season: Season, pairings: [Pairing]) -> Bool {
   pairings.all_distinct(pairing => pairing) and every pairing in pairings {
-    ballet_names(season).has(pairing.ballet)
-      and dancer_names(season).has(pairing.dancers[0])
-      and dancer_names(season).has(pairing.dancers[1])
-      and pairing.dancers[0] != pairing.dancers[1]
+    ballet_names(season).has(pairing.ballet) and is_valid_pair(season, pairing.dancers)
   }
 }
 
+spec fn is_valid_pair(season: Season, pair: Pair) -> Bool {
+  dancer_names(season).has(pair[0]) and dancer_names(season).has(pair[1]) and pair[0] != pair[1]
+}
+
 spec fn is_valid_performance(season: Season, performance: Performance) -> Bool {
-  ballet_names(season).has(performance.ballet) and performance.occasions.all_distinct(one => one)
+  ballet_names(season).has(performance.ballet)
+    and performance.occasions.all_distinct(one => one)
+    and (performance.announced is not some(pair) or is_valid_pair(season, pair))
 }
 
 spec fn are_valid_promises(season: Season, promises: [Promise]) -> Bool {
@@ -173,7 +176,7 @@ fn Review.check_pairings(edit self, season: Season) {
 }
 
 fn Review.check_performances(edit self, season: Season) {
-  proved require @ballets.all == ballet_names(season)
+  proved require @dancers.all == dancer_names(season), @ballets.all == ballet_names(season)
   claim @follows(old self, every one in season.performances { is_valid_performance(season, one) })
 
   for index, performance in season.performances {
@@ -184,6 +187,7 @@ fn Review.check_performances(edit self, season: Season) {
     place = "performances[{index}]"
     @check_ballet(place, performance.ballet)
     @check_occasions(place, performance.occasions)
+    if performance.announced is some(pair) { @check_pair(place, pair[0], pair[1]) }
   }
 }
 

@@ -1,4 +1,4 @@
-import ./samples { day, giselle, pairing, two_pairs }
+import ./samples { announced, day, giselle, pairing, two_pairs }
 import ./season { Ballet, Dancer, Pairing, PastPerformance, Performance, Promise }
 
 fn messages(season: Season) -> List<Text> { find_mistakes(season).map(found => found.message()) }
@@ -63,5 +63,21 @@ test "the past comes before the earliest performance, wherever that's listed" {
   expect messages(season) == [
     "past[1]: isn't before the season's first performance",
     "past[2]: isn't before the season's first performance",
+  ]
+}
+
+test "an announced cast is two of the company's dancers, who needn't have rehearsed" {
+  var season = two_pairs([
+    announced(giselle(1), "Zoe", "Ben"),
+    announced(giselle(2), "Ana", "Ana"),
+    announced(giselle(3), "Ana", "Zed"),
+    announced(giselle(4), "Dev", "Ana"),
+  ])
+
+  season.former_dancers = ["Zed"]
+  expect messages(season) == [
+    `performances[0]: no dancer is named "Zoe"`,
+    "performances[1]: has one dancer in both roles",
+    `performances[2]: no dancer is named "Zed"`,
   ]
 }

@@ -14,6 +14,14 @@ pub fn giselle(number: Int, take occasions: List<Occasion> = []) -> Performance 
   Performance { date: day(number), ballet: "Giselle", occasions }
 }
 
+pub fn announced(
+  take performance: Performance,
+  take first: Name,
+  take second: Name,
+) -> Performance {
+  Performance { ..performance, announced: [first, second] }
+}
+
 pub fn pairing(take first: Name, take second: Name) -> Pairing {
   Pairing { ballet: "Giselle", dancers: [first, second] }
 }

@@ -52,7 +52,8 @@ pub data Performance {
   date: Date,
   ballet: Name,
   occasions: List<Occasion> = [],
-  prestige: u32? = none,  // Replaces the points of its occasions.
+  prestige: u32? = none,    // Replaces the points of its occasions.
+  announced: Pair? = none,  // The cast that the public has been told of.
 }
 
 // A contractual guarantee. If it names a ballet or an occasion, only those performances count.

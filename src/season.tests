@@ -1,4 +1,4 @@
-import ./samples { day, giselle }
+import ./samples { announced, day, giselle }
 
 const full_sample = """
   \{
@@ -47,4 +47,13 @@ test "a performance is worth its own prestige, or else that of its occasions" {
   expect prestige.of_performance(giselle(1, [:matinee])) == 1
   expect prestige.of_performance(giselle(1, [:premiere, :broadcast])) == 16
   expect prestige.of_performance(Performance { ..giselle(1, [:premiere]), prestige: 0 }) == 0
+}
+
+test "an announced cast is read from JSON, and has two names" {
+  source = full_sample.replace(`"occasions": ["premiere"]`, `"announced": ["Ana", "Ben"]`)
+  expect Season.from_json(source).performances == [announced(giselle(1), "Ana", "Ben")]
+  bad = each(`["Ana"]`, `["Ana", "Ben", "Cora"]`, `["Ana", null]`, `["Ana", " "]`)
+  expect Season.from_json(
+    source.replace(`"announced": ["Ana", "Ben"]`, `"announced": ` + bad)
+  ) fails json.Error { .. }
 }
