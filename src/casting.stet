@@ -5,8 +5,9 @@ pub module
 import json { Json }
 import ./aims { losses_of, no_casting_is_better, no_trade_is_better }
 import ./mistakes { Mistake, find_mistakes, is_consistent }
+import ./over { sheets_so_far }
 import ./promises { Outcome, accounts_for, settle }
-import ./rules { is_allowed, lists_each_performance }
+import ./rules { is_allowed, keeps_what_is_over, lists_each_performance }
 import ./search/board { Tally }
 import ./search/exhaustive { search_all }
 import ./search/local { search_nearby, secure_guarantees }
@@ -56,6 +57,7 @@ pub fn cast(season: Season, effort: Effort = default_effort) -> Casting fails In
   claim if succeeds {
     sheets = result.sheets
     is_allowed(season, sheets)
+      and keeps_what_is_over(season, sheets)
       and no_trade_is_better(season, sheets)
       and (not result.is_best or no_casting_is_better(season, sheets))
       and every at in 0..sheets.size { has_sound_understudies(season, sheets, at) }
@@ -101,9 +103,9 @@ fn sheets_for(season: Season, plan: Plan, picks: Picks) -> List<CastSheet> {
   claim shows(season, plan, picks, result)
 
   proof nights_are_performances(season, plan)
-  var sheets = season.performances.map(performance => CastSheet { performance, leads: none })
+  var sheets = sheets_so_far(season)
   for index, night in plan.nights {
-    invariant lists_each_performance(season, sheets)
+    invariant lists_each_performance(season, sheets) and keeps_what_is_over(season, sheets)
     invariant every at in 0..picks.size {
       shows_night(season, plan.nights[at], if at < index { picks[at] } else { none }, sheets)
     }

@@ -33,6 +33,12 @@ test "no casting of a season of six to twelve performances is better" (seed: u64
   expect_the_best_casting(model.medium_season(seed))
 }
 
+test "no casting of a season that's partly over is better" (seed: u64) {
+  set_time_limit(120s)
+  season = each(model.medium_season(seed), model.repertory_season(seed))
+  expect_the_best_casting(model.partly_over(season, seed))
+}
+
 test "no casting of a season of many ballets is better" (seed: u64) {
   expect_the_best_casting(model.repertory_season(seed))
 }

@@ -115,6 +115,23 @@ pub fn crowded_season(seed: u64) -> Season {
   season
 }
 
+// The same season partway through. What's over was danced by any two dancers, or not at all.
+pub fn partly_over(take season: Season, seed: u64) -> Season {
+  var rng = random.new(seed ^ 0x5eed)
+  today = season.performances[rng.below(season.performances.size)].date
+  season.today = if rng.chance(0.9) { today } else { today.plus_days(1) }
+  names = season.dancers.map(dancer => dancer.name)
+  for edit performance in season.performances {
+    if performance.date <= today and rng.chance(0.8) {
+      performance.announced = any_pair(edit rng, names)
+    }
+
+    if season.today == performance.date { performance.announced = none }
+  }
+
+  season
+}
+
 fn any_performance(edit rng: Rng, last_day: Int) -> Performance {
   Performance {
     date: day(rng.between(1, last_day)),
@@ -141,8 +158,17 @@ fn dates_taken(season: Season, name: Str, date: Date, ballet: Str?, role: Int) -
   date.through(date.plus_days(days) else panic("rests are short here"))
 }
 
+pub fn is_over(season: Season, performance: Performance) -> Bool {
+  performance.date < (season.today else day(-100_000))
+}
+
 pub fn is_allowed(season: Season, leads: Leads) -> Bool {
   for at, performance in season.performances {
+    if is_over(season, performance) {
+      if leads[at] != performance.announced { return false }
+      continue
+    }
+
     pair = leads[at] else continue
     if not season.pairings.has(Pairing { ballet: performance.ballet, dancers: pair }) {
       return false
@@ -152,7 +178,8 @@ pub fn is_allowed(season: Season, leads: Leads) -> Bool {
   season.dancers.all(dancer => is_rested(season, leads, dancer))
 }
 
-// Marks every date that's taken up. A date that's danced has to be marked by that appearance alone.
+// Marks every date that's taken up. A date that's still to be danced has to be marked by that
+// appearance alone.
 fn is_rested(season: Season, leads: Leads, dancer: Dancer) -> Bool {
   var marked = dancer.rest_periods.flat_map(period => period.from.through(period.to))
   for past in season.past {
@@ -165,16 +192,21 @@ fn is_rested(season: Season, leads: Leads, dancer: Dancer) -> Bool {
     pair = leads[at] else continue
     role = pair.find(dancer.name) else continue
     marked += dates_taken(season, dancer.name, performance.date, performance.ballet, role)
-    danced.push(performance.date)
+    if not is_over(season, performance) { danced.push(performance.date) }
   }
 
   danced.all(date => marked.count(mark => mark == date) == 1)
 }
 
+pub fn so_far(season: Season) -> Leads {
+  season.performances.map(one => if is_over(season, one) { one.announced } else { none })
+}
+
 // Casting one more performance never mends a broken rule, so those castings are dropped at once.
 pub fn allowed_castings(season: Season) -> List<Leads> {
-  var castings: List<Leads> = [season.performances.map(_ => none)]
-  for at in 0..season.performances.size {
+  var castings: List<Leads> = [so_far(season)]
+  for at, performance in season.performances {
+    if is_over(season, performance) { continue }
     castings = castings.flat_map(start => [start] + recastings(season, start, at))
   }
 

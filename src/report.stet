@@ -42,17 +42,20 @@ fn cast_sheet(season: Season, sheet: CastSheet) -> Text {
   var details: List<Text> = occasions.map(occasion => "{occasion}")
   details.push("prestige {season.prestige.of_performance(sheet.performance)}")
   title = replace_control_chars(ballet)
-  heading = "{weekdays[date.weekday() - 1]} {date}  {title} ({details.join(", ")})\n"
+  heading = "{weekdays[date.weekday() - 1]} {date}  {title} ({details.join(", ")})"
 
-  leads = sheet.leads else return "{heading}  NOT CAST\n"
+  leads = sheet.leads else return "{heading}\n  NOT CAST\n"
+  is_danced = season.is_over(sheet.performance)
   roles = season.ballets.first_where(one => one.name == ballet)?.roles
     else panic("the casting is for another season")
   var rows = List<List<Text>>()
   for at, role in roles {
-    rows.push(["  {role.name}", leads[at], cover(sheet.understudies[at])])
+    var row: List<Text> = ["  {role.name}", leads[at]]
+    if not is_danced { row.push(cover(sheet.understudies[at])) }
+    rows.push(row)
   }
 
-  heading + format_table(rows, [])
+  heading + (if is_danced { "  danced\n" } else { "\n" }) + format_table(rows, [])
 }
 
 fn cover(understudy: Understudy?) -> Text {

@@ -1,7 +1,7 @@
 import zone
 import ./casting { cast }
 import ./model
-import ./samples { day, giselle, two_pairs }
+import ./samples { announced, day, giselle, two_pairs }
 import ./season { Promise }
 
 fn report_on(season: Season) -> Text { describe(season, cast(season)) }
@@ -21,6 +21,15 @@ test "an uncast performance stands out" {
   report = report_on(two_pairs([Performance { date: day(1), ballet: "Manon" }]))
   expect report.contains("Manon (prestige 2)\n  NOT CAST\n")
   expect report.ends_with("Every promise is met.\n\n1 performance not cast.\n")
+}
+
+test "a performance that's over is marked if it was danced, and has no understudies" {
+  var season = two_pairs([announced(giselle(1), "Ana", "Dev"), giselle(2), giselle(3)])
+  season.today = day(3)
+  report = report_on(season)
+  expect report.contains("Giselle (prestige 2)  danced\n  Giselle   Ana\n  Albrecht  Dev\n\n")
+  expect report.contains("2027-03-02  Giselle (prestige 2)\n  NOT CAST\n")
+  expect report.contains("2027-03-03  Giselle (prestige 2)\n")
 }
 
 test "a shortfall isn't passed off as unavoidable if the search didn't finish" {

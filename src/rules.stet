@@ -33,6 +33,17 @@ spec fn role_rests(season: Season, name: Str, role: RoleIndex, days: Int) -> Boo
 
 spec fn days_from(start: Date, end: Date) -> Int { end.day_number() - start.day_number() }
 
+// Today's performances are still to come, and so are all those of a season with no `today`.
+pub spec fn is_over(season: Season, performance: Performance) -> Bool {
+  season.today is some(today) and days_from(performance.date, today) >= 1
+}
+
+pub spec fn keeps_what_is_over(season: Season, sheets: [CastSheet]) -> Bool {
+  every sheet in sheets {
+    not is_over(season, sheet.performance) or sheet.leads == sheet.performance.announced
+  }
+}
+
 // Whether a dancer who dances a role in `danced` is still resting from it on `date`.
 pub spec fn rests_after(
   season: Season,
@@ -73,6 +84,16 @@ pub spec fn rests_from(season: Season, name: Str, past: PastPerformance, date: D
   }
 }
 
+pub spec fn rests_after_over(season: Season, name: Str, date: Date) -> Bool {
+  any danced in season.performances { rests_from_over(season, name, danced, date) }
+}
+
+pub spec fn rests_from_over(season: Season, name: Str, danced: Performance, date: Date) -> Bool {
+  is_over(season, danced) and danced.announced is some(leads) and any role in 0..2 {
+    leads[role] == name and rests_after(season, name, danced, role, date)
+  }
+}
+
 // Whether dancing a role in `performance` would fall in the dancer's rest after `other`, or the
 // other way around.
 pub spec fn clashes_with(
@@ -106,9 +127,12 @@ pub spec fn is_free(
 }
 
 // Whether the leads at `at` have rehearsed that ballet together, and neither should be resting.
+// Those rules don't bind a performance that's over, whose leads have to be just as announced.
 pub spec fn leads_may_dance(season: Season, sheets: [CastSheet], at: Int) -> Bool {
   0 <= at < sheets.size
-    and if sheets[at].leads is some(leads) {
+    and if is_over(season, sheets[at].performance) {
+      sheets[at].leads == sheets[at].performance.announced
+    } else if sheets[at].leads is some(leads) {
       have_rehearsed(season, sheets[at].performance.ballet, leads)
         and is_free(season, sheets, at, leads[0], 0)
         and is_free(season, sheets, at, leads[1], 1)
@@ -123,7 +147,8 @@ pub spec fn is_allowed(season: Season, sheets: [CastSheet]) -> Bool {
     and every at in 0..sheets.size { leads_may_dance(season, sheets, at) }
 }
 
-// The harm that the rules on rest have to prevent, from the side of one dancer with two dates.
+// The harm that the rules on rest have to prevent, from the side of one dancer with two dates, of
+// which at least one is still to come.
 pub proof fn nobody_is_overworked(
   season: Season,
   sheets: [CastSheet],
@@ -134,6 +159,7 @@ pub proof fn nobody_is_overworked(
   require every at in 0..sheets.size { leads_may_dance(season, sheets, at) }
   require season.dancers.has(dancer)
   require 0 <= first < sheets.size, 0 <= second < sheets.size, first != second
+  require not is_over(season, sheets[second].performance)
   require sheets[first].is_danced_by(dancer.name), sheets[second].is_danced_by(dancer.name)
 
   // I'm never due on stage twice in a day, and I get all my days off in between.
@@ -147,6 +173,11 @@ pub fn keeps_the_rules(season: Season, sheets: [CastSheet]) -> Bool {
   claim result == every at in 0..sheets.size { leads_may_dance(season, sheets, at) }
 
   for at, sheet in sheets {
+    if season.is_over(sheet.performance) {
+      if sheet.leads != sheet.performance.announced { return false }
+      continue
+    }
+
     leads = sheet.leads else continue
     is_allowed = is_rehearsed(season, sheet.performance.ballet, leads)
       and can_dance(season, sheets, at, leads[0], 0)

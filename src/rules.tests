@@ -1,4 +1,4 @@
-import ./samples { danced_by, day, giselle, pairing, two_pairs }
+import ./samples { announced, danced_by, day, giselle, pairing, two_pairs }
 import ./season { PastPerformance, Period }
 
 // Whether Ana and Ben may dance Giselle on all these days.
@@ -60,4 +60,15 @@ test "a rest may be of any length" {
   var season = two_pairs([])
   season.dancers[0].rest_days = Int.max_value()
   expect allows(season, [1]) and not allows(season, [1, 2_000_000])
+}
+
+test "a performance that's over has to be as announced, whatever rules that broke" {
+  var season = Season { ..two_pairs([]), today: day(2) }
+  season.dancers[0].rest_periods = [Period { from: day(1), to: day(2) }]
+  over = announced(giselle(1), "Ana", "Dev")
+  expect keeps_the_rules(season, [danced_by(over, "Ana", "Dev"), danced_by(over, "Ana", "Dev")])
+  expect not keeps_the_rules(season, [danced_by(over, "Cora", "Dev")])
+  expect not keeps_the_rules(season, [CastSheet { performance: over, leads: none }])
+  expect not keeps_the_rules(season, [danced_by(giselle(1), "Cora", "Dev")])
+  expect not keeps_the_rules(season, [danced_by(announced(giselle(2), "Ana", "Ben"), "Ana", "Ben")])
 }

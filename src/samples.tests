@@ -1,5 +1,6 @@
 // Short ways for tests to build seasons and castings.
 import time { Date }
+import ./over { sheets_so_far }
 import ./search/plan { Plan }
 import ./search/score { Picks }
 import ./season { Ballet, Dancer, Name, Occasion, Pair, Pairing, Performance, Role, Season }
@@ -51,7 +52,7 @@ pub fn danced_by(take performance: Performance, take first: Name, take second: N
 
 // The leads of each performance, in the season's order.
 pub fn leads_of(season: Season, plan: Plan, picks: Picks) -> List<Pair?> {
-  var leads: List<Pair?> = season.performances.map(_ => none)
+  var leads: List<Pair?> = sheets_so_far(season).map(sheet => sheet.leads)
   for at, night in plan.nights {
     choice = picks[at] else continue
     leads[night.performance] = season.pairings[night.choices[choice].pairing].dancers

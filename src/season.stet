@@ -3,6 +3,7 @@ pub module
 
 import json { Json }
 import time { Date }
+import ./rules
 
 pub type Name = Text where not it.is_blank(), "can't be blank"
 pub type Count = Int where it >= 0
@@ -20,6 +21,7 @@ pub data Season {
   promises: List<Promise> = [],
   past: List<PastPerformance> = [],
   former_dancers: List<Name> = [],  // People who are named in `past`, and have left the company.
+  today: Date? = none,              // The performances before this date are over.
 }
 
 pub Season is Json
@@ -53,7 +55,7 @@ pub data Performance {
   ballet: Name,
   occasions: List<Occasion> = [],
   prestige: u32? = none,    // Replaces the points of its occasions.
-  announced: Pair? = none,  // The cast that the public has been told of.
+  announced: Pair? = none,  // The cast that's been announced, or who danced if it's over.
 }
 
 // A contractual guarantee. If it names a ballet or an occasion, only those performances count.
@@ -75,6 +77,12 @@ pub data PastPerformance {
 // An unknown field is refused, since a misspelled "rest_days" would otherwise drop someone's rest.
 pub fn Season.from_json(source: [u8]) -> Season fails json.Error {
   json.decode_strict<Season>(source)
+}
+
+pub fn Season.is_over(self, performance: Performance) -> Bool {
+  claim result == rules.is_over(self, performance)
+
+  @today is some(today) and performance.date < today
 }
 
 pub fn Prestige.of_occasion(self, occasion: Occasion) -> u32 {

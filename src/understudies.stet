@@ -1,5 +1,5 @@
 // Names an understudy for each role, once the leads are settled.
-import ./rules { RoleIndex, can_dance, have_rehearsed, is_allowed, is_free }
+import ./rules { RoleIndex, can_dance, have_rehearsed, is_allowed, is_free, is_over }
 import ./season { Name, Pair, Season }
 import ./sheet { CastSheet, Understudy }
 
@@ -14,6 +14,7 @@ spec fn could_go_on(
 ) -> Bool {
   pair: Pair = if role == 0 { [dancer, partner] } else { [partner, dancer] }
   0 <= at < sheets.size
+    and not is_over(season, sheets[at].performance)
     and sheets[at].leads is some(leads)
     and dancer != leads[0]
     and dancer != leads[1]
@@ -124,6 +125,7 @@ fn choose(
   claim is_sound(season, sheets, at, role, result)
 
   sheet = sheets[at]
+  if season.is_over(sheet.performance) { return none }
   leads = try sheet.leads
   candidates = season.pairings.filter(pairing => {
     pairing.ballet == sheet.performance.ballet

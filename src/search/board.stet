@@ -3,7 +3,7 @@ import ./counting {
   awarded, effect_of_award, gain, losses_from, losses_in, losses_with_nothing_cast,
 }
 import ./diary { Booking, Diary }
-import ./plan { Night, Plan }
+import ./plan { Night, Plan, Totals }
 import ./score { Picks, Rotation, Score, Solution, turn_weight }
 
 pub type Board {
@@ -57,10 +57,7 @@ pub fn Board.new(plan: Plan) -> Board {
       rotations: [Rotation { left_out: plan.dancer_count }; 3],
     },
     diaries: List.filled(plan.dancer_count, Diary()),
-    tally: Tally {
-      awarded: List.filled(plan.wanted.size, 0),
-      totals: List.filled(plan.dancer_count, Totals {}),
-    },
+    tally: Tally { awarded: List.filled(plan.wanted.size, 0), totals: plan.danced },
   }
 }
 
@@ -176,8 +173,6 @@ pub type Tally {
   awarded: List<Int>,    // For each promise.
   totals: List<Totals>,  // For each dancer.
 }
-
-data Totals { prestige: Int = 0, turns: [Int; 3] = [0; 3] }
 
 spec fn Tally.fits(self, plan: Plan) -> Bool {
   @awarded.size == plan.wanted.size and @totals.size == plan.dancer_count

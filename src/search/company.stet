@@ -2,7 +2,9 @@
 import time { DayNumber }
 import ../mistakes { is_consistent, names_are_unique }
 import ../promises { applies_to }
-import ../rules { RoleIndex, rest_is, rests_after_past, rests_from }
+import ../rules {
+  RoleIndex, is_over, rest_is, rests_after_over, rests_after_past, rests_from, rests_from_over,
+}
 import ../season { Dancer, Occasion, Pairing, Performance, Season }
 import ./meaning { are_choices_for, is_available, is_away, is_choice_for, is_lead_of }
 import ./plan { Choice, Lead }
@@ -13,12 +15,15 @@ pub type Company {
   role_rests: RoleRests,
   promises: List<List<Int>>,
   past: List<List<PastRest>>,
+  over: List<List<PastRest>>,  // After this season's performances that are over.
 }
   claim is_consistent(@season)
   claim are_ids_of(@season, @dancer_ids) and are_rests_of(@season, @role_rests)
   claim @promises.size == @season.dancers.size and @past.size == @season.dancers.size
   claim every id, dancer in @season.dancers { are_promises_to(@season, dancer.name, @promises[id]) }
   claim every id, dancer in @season.dancers { are_past_rests_of(@season, dancer.name, @past[id]) }
+  claim @over.size == @season.dancers.size
+  claim every id, dancer in @season.dancers { are_over_rests_of(@season, dancer.name, @over[id]) }
 
 type RoleRests = Map<Text, [Int; 2]>
 
@@ -55,6 +60,15 @@ spec fn are_past_rests_of(season: Season, name: Str, rests: [PastRest]) -> Bool 
   }
 }
 
+spec fn are_over_rests_of(season: Season, name: Str, rests: [PastRest]) -> Bool {
+  opaque
+  every performance in season.performances {
+    is_over(season, performance)
+      or rests_after_over(season, name, performance.date)
+        == any rest in rests { performance.date.day_number() - rest.day <= rest.rest_days }
+  }
+}
+
 pub fn Company.new(season: Season) -> Company {
   proved require is_consistent(season)
   claim result.season == season
@@ -66,6 +80,7 @@ pub fn Company.new(season: Season) -> Company {
     role_rests,
     promises: season.dancers.map(dancer => promises_to(season, dancer.name)),
     past: season.dancers.map(dancer => past_rests(season, role_rests, dancer)),
+    over: season.dancers.map(dancer => over_rests(season, role_rests, dancer)),
   }
 }
 
@@ -121,6 +136,29 @@ fn past_rests(season: Season, role_rests: RoleRests, dancer: Dancer) -> List<Pas
   rests
 }
 
+fn over_rests(season: Season, role_rests: RoleRests, dancer: Dancer) -> List<PastRest> {
+  proved require is_consistent(season), are_rests_of(season, role_rests), season.dancers.has(dancer)
+  claim are_over_rests_of(season, dancer.name, result)
+
+  var rests = List<PastRest>()
+  for at, danced in season.performances {
+    invariant every performance in season.performances {
+      is_over(season, performance)
+        or (any done in 0..at {
+          rests_from_over(season, dancer.name, season.performances[done], performance.date)
+        }) == any rest in rests { performance.date.day_number() - rest.day <= rest.rest_days }
+    }
+
+    if not season.is_over(danced) { continue }
+    leads = danced.announced else continue
+    role = leads.find(dancer.name) else continue
+    rest_days = rest_after(season, role_rests, dancer, danced.ballet, role)
+    rests.push(PastRest { day: danced.date.day_number(), rest_days })
+  }
+
+  rests
+}
+
 fn rest_after(
   season: Season,
   role_rests: RoleRests,
@@ -147,11 +185,13 @@ fn Company.lead(self, pairing: Pairing, role: RoleIndex) -> Lead {
 
 fn Company.is_resting(self, dancer: Int, performance: Performance) -> Bool {
   proved require 0 <= dancer < @season.dancers.size, @season.performances.has(performance)
+  proved require not is_over(@season, performance)
   claim result == is_away(@season, @season.dancers[dancer].name, performance)
 
   date = performance.date
   @season.dancers[dancer].rest_periods.any(period => period.from <= date <= period.to)
     or @past[dancer].any(past => date.day_number() - past.day <= past.rest_days)
+    or @over[dancer].any(over => date.day_number() - over.day <= over.rest_days)
 }
 
 // Those who have never had a turn are at the front, and those who had it last are at the back.
@@ -172,7 +212,7 @@ pub fn Company.queue_for(self, occasion: Occasion) -> List<Int> {
 }
 
 pub fn Company.choices_for(self, performance: Performance) -> List<Choice> {
-  proved require @season.performances.has(performance)
+  proved require @season.performances.has(performance), not is_over(@season, performance)
   claim are_choices_for(@season, performance, result)
 
   var choices = List<Choice>()
@@ -190,6 +230,7 @@ pub fn Company.choices_for(self, performance: Performance) -> List<Choice> {
 
 fn Company.choice_for(self, performance: Performance, index: Int) -> Choice? {
   proved require 0 <= index < @season.pairings.size, @season.performances.has(performance)
+  proved require not is_over(@season, performance)
   claim (result is not none) == is_available(@season, performance, @season.pairings[index])
   claim if result is some(choice) {
     choice.pairing == index and is_choice_for(@season, performance, choice)

@@ -2,10 +2,11 @@
 // known of the search over to the cast sheets.
 import ../aims { is_trade, losses_of, no_casting_is_better, no_trade_is_better }
 import ../mistakes { is_consistent, names_are_unique }
+import ../over { still_owed }
 import ../promises { appearances_toward, counts_toward }
 import ../rules {
-  RoleIndex, clashes_with, in_rest_period, is_allowed, leads_may_dance, lists_each_performance,
-  rest_is, rests_after, rests_after_past,
+  RoleIndex, clashes_with, in_rest_period, is_allowed, is_over, keeps_what_is_over, leads_may_dance,
+  lists_each_performance, rest_is, rests_after, rests_after_over, rests_after_past,
 }
 import ../season { Pairing, Performance, Promise, Season }
 import ../sheet { CastSheet }
@@ -18,13 +19,22 @@ import ./score { Picks }
 pub spec fn is_plan_of(season: Season, plan: Plan) -> Bool {
   is_permutation(
     plan.nights.map(night => night.performance),
-    range_list(0, season.performances.size),
+    to_come(season, season.performances.size),
   )
     and every night in plan.nights { is_night_of(season, night) }
     and plan.wanted.size == season.promises.size
     and every id, promise in season.promises {
-      plan.wanted[id] == min(promise.appearances, chances_for(plan.nights, id))
+      plan.wanted[id] == min(still_owed(season, promise), chances_for(plan.nights, id))
     }
+}
+
+// The positions of those of the first `count` performances that aren't over.
+pub spec fn to_come(season: Season, count: Int) -> [Int] {
+  range_list(0, count).filter(at => is_to_come(season, at))
+}
+
+spec fn is_to_come(season: Season, at: Int) -> Bool {
+  season.performances.get(at) is some(performance) and not is_over(season, performance)
 }
 
 // How many nights could count toward a promise.
@@ -34,6 +44,7 @@ pub spec fn chances_for(nights: [Night], id: Int) -> Int {
 
 pub spec fn is_night_of(season: Season, night: Night) -> Bool {
   season.performances.get(night.performance) is some(performance)
+    and not is_over(season, performance)
     and night.day == performance.date.day_number()
     and night.prestige == season.prestige.worth(performance)
     and are_choices_for(season, performance, night.choices)
@@ -60,7 +71,7 @@ pub spec fn is_choice_for(season: Season, performance: Performance, choice: Choi
     }
 }
 
-// Whether a pair could dance a performance, if they had no other this season.
+// Whether a pair could dance a performance, if they had no other to come.
 pub spec fn is_available(season: Season, performance: Performance, pairing: Pairing) -> Bool {
   pairing.ballet == performance.ballet
     and not is_away(season, pairing.dancers[0], performance)
@@ -68,7 +79,9 @@ pub spec fn is_available(season: Season, performance: Performance, pairing: Pair
 }
 
 pub spec fn is_away(season: Season, name: Str, performance: Performance) -> Bool {
-  in_rest_period(season, name, performance.date) or rests_after_past(season, name, performance.date)
+  in_rest_period(season, name, performance.date)
+    or rests_after_past(season, name, performance.date)
+    or rests_after_over(season, name, performance.date)
 }
 
 pub spec fn is_lead_of(season: Season, pairing: Pairing, role: RoleIndex, lead: Lead) -> Bool {
@@ -80,6 +93,7 @@ pub spec fn is_lead_of(season: Season, pairing: Pairing, role: RoleIndex, lead: 
 // Whether the sheets name the pairs that are picked.
 pub spec fn shows(season: Season, plan: Plan, picks: Picks, sheets: [CastSheet]) -> Bool {
   lists_each_performance(season, sheets)
+    and keeps_what_is_over(season, sheets)
     and picks.size == plan.nights.size
     and every at, night in plan.nights { shows_night(season, night, picks[at], sheets) }
 }
@@ -99,11 +113,12 @@ pub spec fn night_for(plan: Plan, at: Int) -> Int {
 
 pub proof fn nights_are_performances(season: Season, plan: Plan) {
   require is_plan_of(season, plan)
-  claim plan.nights.size == season.performances.size
   claim plan.nights.all_distinct(night => night.performance)
   claim every at in 0..season.performances.size {
-    0 <= night_for(plan, at) < plan.nights.size
-      and plan.nights[night_for(plan, at)].performance == at
+    if is_to_come(season, at) {
+      0 <= night_for(plan, at) < plan.nights.size
+        and plan.nights[night_for(plan, at)].performance == at
+    }
   }
 }
 

@@ -1,25 +1,30 @@
-// A season as the search sees it: nights in order of date, each with the pairs that could dance it.
-// Dancers and promises are known by their positions in the season.
+// A season as the search sees it: the nights to come in order of date, each with the pairs that
+// could dance it. Dancers and promises are known by their positions in the season.
 import time { DayNumber }
 import ../mistakes { is_consistent }
+import ../over { sheets_so_far }
+import ../promises { settle }
 import ../season { Occasion, Season }
+import ../shares { Share, shares_of }
 import ./company { Company }
 import ./counting { losses_from, losses_in }
-import ./meaning { chances_for, is_night_of, is_plan_of }
+import ./meaning { chances_for, is_night_of, is_plan_of, to_come }
 import ./score { Picks, Solution }
 
 pub type Plan {
   pub readonly nights: List<Night>,
   pub readonly dancer_count: Size,
-  // For each promise, how many of its appearances there are nights for. No casting gives the
-  // others.
+  // For each promise, how many of the appearances still owed there are nights for. No casting gives
+  // the others.
   pub readonly wanted: List<Int>,
   // For each occasion by rank, and each dancer, how many dancers have waited longer for a turn.
   pub readonly queues: List<List<Int>>,
+  pub readonly danced: List<Totals>,  // What each dancer had from the performances that are over.
 }
   claim every night in @nights { night.is_valid(@dancer_count, @wanted.size) }
   claim every count in @wanted { count >= 0 }
   claim @queues.size == 3 and every queue in @queues { queue.size == @dancer_count }
+  claim @danced.size == @dancer_count
 
 pub data Night {
   performance: Int,  // Its position in the season.
@@ -29,7 +34,7 @@ pub data Night {
   choices: List<Choice>,
 }
 
-// A rehearsed pair that neither a rest period nor the last season keeps from a night.
+// A rehearsed pair that neither a rest period nor what they have already danced keeps from a night.
 pub data Choice {
   pairing: Int,
   leads: [Lead; 2],
@@ -37,6 +42,9 @@ pub data Choice {
 }
 
 pub data Lead { dancer: Int, rest_days: Int }
+
+// One dancer's prestige, and turns at each occasion by rank.
+pub data Totals { prestige: Int, turns: [Int; 3] }
 
 pub spec fn Night.is_valid(self, dancer_count: Int, promise_count: Int) -> Bool {
   @prestige >= 0
@@ -110,11 +118,12 @@ pub fn Plan.new(season: Season) -> Plan {
   ranked = Occasion.all.sorted_by(occasion => -Int(season.prestige.of_occasion(occasion)))
   var nights = List<Night>()
   for index, performance in season.performances {
-    invariant nights.map(night => night.performance) == range_list(0, index)
+    invariant nights.map(night => night.performance) == to_come(season, index)
     invariant every night in nights {
       is_night_of(season, night) and every rank in night.occasions { 0 <= rank < 3 }
     }
 
+    if season.is_over(performance) { continue }
     nights.push(Night {
       performance: index,
       day: performance.date.day_number(),
@@ -128,12 +137,24 @@ pub fn Plan.new(season: Season) -> Plan {
   nights.sort_by(night => night.day)
   proof permutation_map(nights, unsorted, night => night.performance)
 
-  wanted = List.filled_by(
-    season.promises.size,
-    id => min(season.promises[id].appearances, count_chances(nights, id)),
-  )
+  so_far = sheets_so_far(season)
+  owed = settle(season.promises, so_far)
+  wanted = List.filled_by(owed.size, id => min(owed[id].missing, count_chances(nights, id)))
+  danced = shares_of(season, so_far).map(share => totals_of(share, ranked))
   queues = ranked.map(occasion => company.queue_for(occasion))
-  Plan { nights, dancer_count: season.dancers.size, wanted, queues }
+  Plan { nights, dancer_count: season.dancers.size, wanted, queues, danced }
+}
+
+fn totals_of(share: Share, ranked: [Occasion]) -> Totals {
+  proved require ranked.size == 3
+
+  turns = ranked.map(occasion => match occasion {
+    :premiere => share.premieres
+    :broadcast => share.broadcasts
+    :matinee => share.matinees
+  })
+
+  Totals { prestige: share.prestige, turns: [turns[0], turns[1], turns[2]] }
 }
 
 fn count_chances(nights: [Night], id: Int) -> Int {

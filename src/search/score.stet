@@ -1,5 +1,5 @@
 // How poor a casting is, or how much a change adds to that. Lower is better, and an earlier field
-// outweighs all that come after it.
+// outweighs all that come after it. What's over is the same in every casting, so it isn't scored.
 pub data Score {
   missing: Int = 0,                             // Promised appearances that weren't awarded.
   uncast: Int = 0,                              // Performances with no leads.
