@@ -1,12 +1,12 @@
-// The three aims that come before fairness, stated on the season and its cast sheets. Only claims
+// The four aims that come before fairness, stated on the season and its cast sheets. Only claims
 // use this.
 import ./promises { appearances_toward }
 import ./rules { is_allowed }
-import ./season { Season }
+import ./season { Pair, Performance, Season }
 import ./sheet { CastSheet }
 
 // What a casting fails to give. Each field outweighs those after it.
-pub spec data Losses { missing: Int, uncast: Int, uncast_prestige: Int }
+pub spec data Losses { missing: Int, uncast: Int, uncast_prestige: Int, changed: Int }
 
 pub spec fn losses_of(season: Season, sheets: [CastSheet]) -> Losses {
   Losses {
@@ -15,7 +15,15 @@ pub spec fn losses_of(season: Season, sheets: [CastSheet]) -> Losses {
     ),
     uncast: sheets.count(sheet => sheet.leads is none),
     uncast_prestige: sheets.sum(sheet => prestige_lost(season, sheet)),
+    changed: sheets.sum(sheet => roles_changed(sheet.performance, sheet.leads)),
   }
+}
+
+// An announced role is changed if someone else, or nobody, dances it.
+pub spec fn roles_changed(performance: Performance, leads: Pair?) -> Int {
+  announced = performance.announced else return 0
+  pair = leads else return 2
+  Int(pair[0] != announced[0]) + Int(pair[1] != announced[1])
 }
 
 spec fn prestige_lost(season: Season, sheet: CastSheet) -> Int {
@@ -25,7 +33,8 @@ spec fn prestige_lost(season: Season, sheet: CastSheet) -> Int {
 pub spec fn Losses.are_no_worse_than(self, other: Losses) -> Bool {
   if @missing != other.missing { return @missing < other.missing }
   if @uncast != other.uncast { return @uncast < other.uncast }
-  @uncast_prestige <= other.uncast_prestige
+  if @uncast_prestige != other.uncast_prestige { return @uncast_prestige < other.uncast_prestige }
+  @changed <= other.changed
 }
 
 pub spec fn no_casting_is_better(season: Season, sheets: [CastSheet]) -> Bool {

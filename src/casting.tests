@@ -1,7 +1,7 @@
 import time { Date }
 import ./model
 import ./sheet { Understudy }
-import ./samples { day, giselle, pairing, two_pairs }
+import ./samples { announced, day, giselle, pairing, two_pairs }
 import ./season {
   Ballet, Dancer, Occasion, Pair, Pairing, PastPerformance, Performance, Prestige, Promise,
 }
@@ -33,10 +33,10 @@ test "no casting of a season of six to twelve performances is better" (seed: u64
   expect_the_best_casting(model.medium_season(seed))
 }
 
-test "no casting of a season that's partly over is better" (seed: u64) {
+test "no casting of a season that's announced and partly over is better" (seed: u64) {
   set_time_limit(120s)
   season = each(model.medium_season(seed), model.repertory_season(seed))
-  expect_the_best_casting(model.partly_over(season, seed))
+  expect_the_best_casting(model.mid_season(season, seed))
 }
 
 test "no casting of a season of many ballets is better" (seed: u64) {
@@ -82,6 +82,16 @@ test "a long season has nothing needlessly uncast or withheld, even at the least
   season = model.crowded_season(seed)
   leads = cast(season, effort: 1).sheets.map(sheet => sheet.leads)
   expect model.is_allowed(season, leads)
+  expect model.needlessly_uncast(season, leads) is none
+  expect model.needlessly_withheld(season, leads) is none
+}
+
+test "a long season is recast with nothing needlessly changed, uncast or withheld" (seed: u64) {
+  set_time_limit(120s)
+  season = model.mid_season(model.crowded_season(seed), seed)
+  leads = cast(season, effort: 1).sheets.map(sheet => sheet.leads)
+  expect model.is_allowed(season, leads)
+  expect model.needlessly_changed(season, leads) is none
   expect model.needlessly_uncast(season, leads) is none
   expect model.needlessly_withheld(season, leads) is none
 }
@@ -297,4 +307,15 @@ test "in a long season, only the matinees give way" {
   for sheet in casting.sheets {
     expect (sheet.leads is none) == sheet.performance.occasions.has(:matinee)
   }
+}
+
+test "an announced cast is never changed for fairness" {
+  nights = [giselle(1, [:premiere]), giselle(3, [:premiere]), giselle(5)]
+  expect ballerinas(two_pairs(nights.map(night => announced(night, "Ana", "Ben")))) == "Ana Ana Ana"
+}
+
+test "a pair who swap roles change both, so it's better to replace one of them" {
+  var season = two_pairs([announced(giselle(1), "Ben", "Ana")])
+  season.pairings.push(pairing("Cora", "Ana"))
+  expect ballerinas(season) == "Cora"
 }

@@ -115,18 +115,20 @@ pub fn crowded_season(seed: u64) -> Season {
   season
 }
 
-// The same season partway through. What's over was danced by any two dancers, or not at all.
-pub fn partly_over(take season: Season, seed: u64) -> Season {
+// The same season with most casts announced, and usually partway through. They heed no rest, and
+// some haven't rehearsed.
+pub fn mid_season(take season: Season, seed: u64) -> Season {
   var rng = random.new(seed ^ 0x5eed)
-  today = season.performances[rng.below(season.performances.size)].date
-  season.today = if rng.chance(0.9) { today } else { today.plus_days(1) }
+  date = season.performances[rng.below(season.performances.size)].date
+  if rng.chance(0.8) { season.today = date.plus_days(rng.between(-2, 1)) }
   names = season.dancers.map(dancer => dancer.name)
   for edit performance in season.performances {
-    if performance.date <= today and rng.chance(0.8) {
-      performance.announced = any_pair(edit rng, names)
+    rehearsed = season.pairings.filter(pairing => pairing.ballet == performance.ballet)
+    performance.announced = match rng.below(5) {
+      0 => none
+      1 => any_pair(edit rng, names)
+      else => rehearsed[rng.below(rehearsed.size)].dancers
     }
-
-    if season.today == performance.date { performance.announced = none }
   }
 
   season
@@ -290,7 +292,36 @@ pub fn faults(season: Season, leads: Leads) -> List<Int> {
     performances_of(season, leads, dancer.name).sum(one => prestige_of(season, one)).pow(2)
   })
 
-  [total_missing(season, leads), uncast.size, uncast.sum()] + rotations + [unevenness]
+  [total_missing(season, leads), uncast.size, uncast.sum(), changed_roles(season, leads)]
+    + rotations
+    + [unevenness]
+}
+
+pub fn changed_roles(season: Season, leads: Leads) -> Int {
+  var count = 0
+  for at, performance in season.performances {
+    announced = performance.announced else continue
+    for role, name in announced {
+      if leads[at] is not some(pair) or pair[role] != name { count += 1 }
+    }
+  }
+
+  count
+}
+
+// Finds a performance whose announced pair could be put back, at no cost by the first three aims.
+pub fn needlessly_changed(season: Season, leads: Leads) -> Performance? {
+  for at, performance in season.performances {
+    if performance.announced is none or performance.announced == leads[at] { continue }
+    var restored = leads
+    restored[at] = performance.announced
+    if is_allowed(season, restored)
+        and faults(season, restored)[..3] <= faults(season, leads)[..3] {
+      return performance
+    }
+  }
+
+  none
 }
 
 // Finds a performance that would leave fewer appearances missing if it went to another pair.

@@ -54,6 +54,7 @@ pub fn Board.new(plan: Plan) -> Board {
       missing: plan.wanted.sum(),
       uncast: plan.nights.size,
       uncast_prestige: plan.nights.sum(night => night.prestige),
+      changed: plan.nights.sum(night => night.announced_roles),
       rotations: [Rotation { left_out: plan.dancer_count }; 3],
     },
     diaries: List.filled(plan.dancer_count, Diary()),
@@ -132,6 +133,7 @@ pub fn Board.cost(self, night: Int, choice: Int) -> Score {
   proved require @plan.offers(night, choice)
   claim result.missing == -gain(@plan, @picks, night, choice)
   claim result.uncast == -1 and result.uncast_prestige == -@plan.nights[night].prestige
+  claim result.changed == -@plan.nights[night].choices[choice].kept_roles
 
   @tally.cost(@plan, night, choice)
 }
@@ -189,10 +191,12 @@ pub fn Tally.cost(self, plan: Plan, night: Int, choice: Int) -> Score {
   }
 
   claim result.uncast == -1 and result.uncast_prestige == -plan.nights[night].prestige
+  claim result.changed == -plan.nights[night].choices[choice].kept_roles
 
   Night { prestige, occasions, choices, .. } = plan.nights[night]
   kept = choices[choice].promises.count(id => @awarded[id] < plan.wanted[id])
-  var cost = Score { missing: -kept, uncast: -1, uncast_prestige: -prestige }
+  changed = -choices[choice].kept_roles
+  var cost = Score { missing: -kept, uncast: -1, uncast_prestige: -prestige, changed }
   for lead in choices[choice].leads {
     totals = @totals[lead.dancer]
     for rank in occasions {

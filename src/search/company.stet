@@ -247,5 +247,11 @@ fn Company.choice_for(self, performance: Performance, index: Int) -> Choice? {
   promises = (@promises[first.dancer] + @promises[second.dancer]).filter(
     id => applies_to(@season.promises[id], performance)
   )
-  Choice { pairing: index, leads: [first, second], promises }
+  kept_roles = if performance.announced is some(announced) {
+    Int(announced[0] == pairing.dancers[0]) + Int(announced[1] == pairing.dancers[1])
+  } else {
+    0
+  }
+
+  Choice { pairing: index, leads: [first, second], promises, kept_roles }
 }

@@ -1,22 +1,29 @@
-// The first three parts of a Score, counted afresh from the picks. Only proofs use this.
+// The first four parts of a Score, counted afresh from the picks. Only proofs use this.
 import ../aims { Losses }
 import ./plan { Plan }
 import ./score { Picks, Score }
 
 pub spec fn losses_in(score: Score) -> Losses {
-  Losses { missing: score.missing, uncast: score.uncast, uncast_prestige: score.uncast_prestige }
+  Losses {
+    missing: score.missing,
+    uncast: score.uncast,
+    uncast_prestige: score.uncast_prestige,
+    changed: score.changed,
+  }
 }
 
 pub spec fn losses_from(plan: Plan, picks: Picks) -> Losses {
   opaque
 
   claim result.missing >= 0 and result.uncast >= 0 and result.uncast_prestige >= 0
+  claim result.changed >= 0
 
   nights = range_list(0, picks.size)
   Losses {
     missing: range_list(0, plan.wanted.size).sum(id => shortfall(plan, picks, id)),
     uncast: nights.count(night => is_uncast(picks, night)),
     uncast_prestige: nights.sum(night => prestige_lost(plan, picks, night)),
+    changed: nights.sum(night => roles_lost(plan, picks, night)),
   }
 }
 
@@ -26,6 +33,18 @@ pub spec fn is_uncast(picks: Picks, night: Int) -> Bool {
 
 pub spec fn prestige_lost(plan: Plan, picks: Picks, night: Int) -> Int {
   if is_uncast(picks, night) and night < plan.nights.size { plan.nights[night].prestige } else { 0 }
+}
+
+pub spec fn roles_lost(plan: Plan, picks: Picks, night: Int) -> Int {
+  claim result >= 0
+
+  if not (0 <= night < plan.nights.size) { return 0 }
+  announced = plan.nights[night].announced_roles
+  if picks.get(night) is some(some(choice)) and plan.offers(night, choice) {
+    announced - plan.nights[night].choices[choice].kept_roles
+  } else {
+    announced
+  }
 }
 
 pub spec fn shortfall(plan: Plan, picks: Picks, id: Int) -> Int {
@@ -58,6 +77,7 @@ pub proof fn losses_with_nothing_cast(plan: Plan, picks: Picks) {
     missing: plan.wanted.sum(),
     uncast: picks.size,
     uncast_prestige: plan.nights.sum(night => night.prestige),
+    changed: plan.nights.sum(night => night.announced_roles),
   }
 }
 
@@ -75,6 +95,8 @@ pub proof fn effect_of_award(plan: Plan, picks: Picks, night: Int, choice: Int) 
   claim losses_from(plan, after).uncast == losses_from(plan, picks).uncast - 1
   claim losses_from(plan, after).uncast_prestige
     == losses_from(plan, picks).uncast_prestige - plan.nights[night].prestige
+  claim losses_from(plan, after).changed
+    == losses_from(plan, picks).changed - plan.nights[night].choices[choice].kept_roles
 
   nights = range_list(0, picks.size)
   prove every id: Int {
@@ -96,6 +118,12 @@ pub proof fn effect_of_award(plan: Plan, picks: Picks, night: Int, choice: Int) 
     night,
     at => prestige_lost(plan, after, at),
     at => prestige_lost(plan, picks, at),
+  )
+  sum_differs_at(
+    nights,
+    night,
+    at => roles_lost(plan, after, at),
+    at => roles_lost(plan, picks, at),
   )
   count_members(ids, plan.wanted.size, id => shortfall(plan, picks, id) > 0)
 }

@@ -98,6 +98,7 @@ spec fn is_below(bound: Score, losses: Losses) -> Bool {
   bound.missing <= losses.missing
     and bound.uncast <= losses.uncast
     and bound.uncast_prestige <= losses.uncast_prestige
+    and bound.changed <= losses.changed
 }
 
 // No way to cast the nights from `first` on scores less than this. It supposes that each night gets
@@ -156,11 +157,18 @@ spec fn is_least_cost(board: Board, night: Int, count: Int, cost: Score) -> Bool
     and cost.missing <= 0
     and -1 <= cost.uncast <= 0
     and cost.uncast_prestige <= 0
+    and cost.changed <= 0
+    and if cost.uncast == 0 {
+      cost.uncast_prestige == 0 and cost.changed == 0
+    } else {
+      cost.uncast_prestige == -board.plan.nights[night].prestige
+    }
     and every choice in 0..count {
       not board.plan.has_room(board.picks, night, choice) or is_below(cost, Losses {
         missing: -gain(board.plan, board.picks, night, choice),
         uncast: -1,
         uncast_prestige: -board.plan.nights[night].prestige,
+        changed: -board.plan.nights[night].choices[choice].kept_roles,
       })
     }
 }

@@ -1,6 +1,6 @@
 // What a Plan and its picks mean in the season's own terms. Only proofs use this, to carry what's
 // known of the search over to the cast sheets.
-import ../aims { is_trade, losses_of, no_casting_is_better, no_trade_is_better }
+import ../aims { is_trade, losses_of, no_casting_is_better, no_trade_is_better, roles_changed }
 import ../mistakes { is_consistent, names_are_unique }
 import ../over { still_owed }
 import ../promises { appearances_toward, counts_toward }
@@ -10,7 +10,7 @@ import ../rules {
 }
 import ../season { Pairing, Performance, Promise, Season }
 import ../sheet { CastSheet }
-import ./counting { awarded, helps, is_uncast, losses_from, prestige_lost, shortfall }
+import ./counting { awarded, helps, is_uncast, losses_from, prestige_lost, roles_lost, shortfall }
 import ./exhaustive { is_unbeaten }
 import ./plan { Choice, Lead, Night, Plan }
 import ./rescue { no_trade_helps, traded }
@@ -47,6 +47,7 @@ pub spec fn is_night_of(season: Season, night: Night) -> Bool {
     and not is_over(season, performance)
     and night.day == performance.date.day_number()
     and night.prestige == season.prestige.worth(performance)
+    and night.announced_roles == roles_changed(performance, none)
     and are_choices_for(season, performance, night.choices)
 }
 
@@ -65,6 +66,8 @@ pub spec fn is_choice_for(season: Season, performance: Performance, choice: Choi
     and is_available(season, performance, pairing)
     and is_lead_of(season, pairing, 0, choice.leads[0])
     and is_lead_of(season, pairing, 1, choice.leads[1])
+    and choice.kept_roles
+      == roles_changed(performance, none) - roles_changed(performance, pairing.dancers)
     and choice.is_valid(season.dancers.size, season.promises.size)
     and every id, promise in season.promises {
       choice.promises.has(id) == counts_toward(promise, performance, pairing.dancers)

@@ -31,6 +31,7 @@ pub data Night {
   day: DayNumber,
   prestige: Int,
   occasions: List<Int>,  // By rank, where 0 is the most prestigious occasion.
+  announced_roles: Int,  // Both of them, or none.
   choices: List<Choice>,
 }
 
@@ -39,6 +40,7 @@ pub data Choice {
   pairing: Int,
   leads: [Lead; 2],
   promises: List<Int>,  // Those that it would count toward.
+  kept_roles: Int,      // The announced roles that it gives to those who were announced for them.
 }
 
 pub data Lead { dancer: Int, rest_days: Int }
@@ -49,7 +51,10 @@ pub data Totals { prestige: Int, turns: [Int; 3] }
 pub spec fn Night.is_valid(self, dancer_count: Int, promise_count: Int) -> Bool {
   @prestige >= 0
     and every rank in @occasions { 0 <= rank < 3 }
-    and every choice in @choices { choice.is_valid(dancer_count, promise_count) }
+    and 0 <= @announced_roles <= 2
+    and every choice in @choices {
+      choice.is_valid(dancer_count, promise_count) and 0 <= choice.kept_roles <= @announced_roles
+    }
 }
 
 pub spec fn Choice.is_valid(self, dancer_count: Int, promise_count: Int) -> Bool {
@@ -105,7 +110,7 @@ pub spec fn Plan.is_solved_by(self, solution: Solution) -> Bool {
   @allows(solution.picks) and losses_in(solution.score) == losses_from(self, solution.picks)
 }
 
-// Whatever a later casting gains in fairness, it mustn't be worse by the first three aims.
+// Whatever a later casting gains in fairness, it mustn't be worse by the first four aims.
 pub spec fn Plan.may_replace(self, earlier: Solution, later: Solution) -> Bool {
   @is_solved_by(later) and losses_in(later.score).are_no_worse_than(losses_in(earlier.score))
 }
@@ -129,6 +134,7 @@ pub fn Plan.new(season: Season) -> Plan {
       day: performance.date.day_number(),
       prestige: season.prestige.of_performance(performance),
       occasions: performance.occasions.filter_map(occasion => ranked.find(occasion)),
+      announced_roles: if performance.announced is none { 0 } else { 2 },
       choices: company.choices_for(performance),
     })
   }

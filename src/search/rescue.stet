@@ -1,4 +1,4 @@
-// Makes each trade that helps one of the first three aims. A trade gives one night to a pair, and
+// Makes each trade that helps one of the first four aims. A trade gives one night to a pair, and
 // gives up at most one other for it. The searches may overlook one in a large season, so this tries
 // them all.
 import ../aims { Losses }
@@ -49,7 +49,12 @@ pub fn rescue_nights(plan: Plan, edit best: Solution) {
 
   // One trade can make way for another, so this goes on until a pass makes none.
   loop {
-    decreases (board.score.missing, board.score.uncast, board.score.uncast_prestige)
+    decreases (
+      board.score.missing,
+      board.score.uncast,
+      board.score.uncast_prestige,
+      board.score.changed,
+    )
     invariant board.plan == plan and losses_in(board.score).are_no_worse_than(losses_in(best.score))
 
     before = board.score

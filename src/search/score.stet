@@ -1,9 +1,10 @@
 // How poor a casting is, or how much a change adds to that. Lower is better, and an earlier field
 // outweighs all that come after it. What's over is the same in every casting, so it isn't scored.
 pub data Score {
-  missing: Int = 0,                             // Promised appearances that weren't awarded.
-  uncast: Int = 0,                              // Performances with no leads.
-  uncast_prestige: Int = 0,                     // The total prestige of those performances.
+  missing: Int = 0,  // Promised appearances that weren't awarded.
+  uncast: Int = 0,  // Performances with no leads.
+  uncast_prestige: Int = 0,  // The total prestige of those performances.
+  changed: Int = 0,  // Announced roles that someone else, or nobody, dances.
   rotations: [Rotation; 3] = [Rotation {}; 3],  // The most prestigious occasion comes first.
   // The sum of the squares of the dancers' prestige, which is least when they all have the same.
   unevenness: i128 = 0,
@@ -23,12 +24,15 @@ pub Score is Ordered
 pub Rotation is Ordered
 
 // The parts that come before fairness.
-pub fn Score.losses(self) -> (Int, Int, Int) { (@missing, @uncast, @uncast_prestige) }
+pub fn Score.losses(self) -> (Int, Int, Int, Int) {
+  (@missing, @uncast, @uncast_prestige, @changed)
+}
 
 pub fn Score.add(edit self, other: Score) {
   @missing += other.missing
   @uncast += other.uncast
   @uncast_prestige += other.uncast_prestige
+  @changed += other.changed
   for rank, rotation in other.rotations {
     @rotations[rank].left_out += rotation.left_out
     @rotations[rank].repeats += rotation.repeats
@@ -42,6 +46,7 @@ pub fn Score.subtract(edit self, other: Score) {
   @missing -= other.missing
   @uncast -= other.uncast
   @uncast_prestige -= other.uncast_prestige
+  @changed -= other.changed
   for rank, rotation in other.rotations {
     @rotations[rank].left_out -= rotation.left_out
     @rotations[rank].repeats -= rotation.repeats
@@ -69,6 +74,7 @@ pub fn Stage.view(self, score: Score) -> Score {
     :guarantees => {}
     :rotation(last) => {
       heeded.uncast_prestige = score.uncast_prestige
+      heeded.changed = score.changed
       for rank in 0..=last { heeded.rotations[rank] = score.rotations[rank] }
     }
     :evenness => return score
