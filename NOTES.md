@@ -76,3 +76,6 @@ rearrangements too, but in a large season it may miss one.
 - A change's reason is the first that applies of `unrehearsed`, `rest` and `rearranged`. The rest
   between two performances that are both still to come counts as `rearranged`.
 - Publishing sets each performance's `announced` to its leads, or leaves it out if it's uncast.
+- The report lists the changes by date, after the cast sheets. When the search didn't finish, it
+  warns that more effort might do better beside any change, as it does beside a shortfall.
+- A performance that's over with no `announced` is printed, and counted, as not cast.

@@ -4,6 +4,7 @@ pub module
 
 import json { Json }
 import ./aims { losses_of, no_casting_is_better, no_trade_is_better }
+import ./changes { Change, changes_in, lists_each_change }
 import ./mistakes { Mistake, find_mistakes, is_consistent }
 import ./over { sheets_so_far }
 import ./promises { Outcome, accounts_for, settle }
@@ -24,10 +25,11 @@ import ./sheet { CastSheet }
 import ./understudies { has_sound_understudies, with_understudies }
 
 pub data Casting {
-  sheets: List<CastSheet>,  // One for each performance, in the season's order.
-  shares: List<Share>,      // One for each dancer, in the season's order.
-  promises: List<Outcome>,  // One for each promise, in the season's order.
-  is_best: Bool,            // Whether the search ruled out every better casting.
+  sheets: List<CastSheet>,     // One for each performance, in the season's order.
+  shares: List<Share>,         // One for each dancer, in the season's order.
+  promises: List<Outcome>,     // One for each promise, in the season's order.
+  is_best: Bool,               // Whether the search ruled out every better casting.
+  changes: List<Change> = [],  // One for each announced cast that changed, in the season's order.
 }
 
 pub Casting is Json
@@ -63,6 +65,7 @@ pub fn cast(season: Season, effort: Effort = default_effort) -> Casting fails In
       and every at in 0..sheets.size { has_sound_understudies(season, sheets, at) }
       and accounts_for(season.promises, sheets, result.promises)
       and shows_each_share(season, sheets, result.shares)
+      and lists_each_change(season, sheets, result.changes)
   }
 
   // Rotating and evening out never cost what was secured before they began.
@@ -95,7 +98,8 @@ pub fn cast(season: Season, effort: Effort = default_effort) -> Casting fails In
   }
 
   shares = shares_of(season, sheets)
-  Casting { sheets, shares, promises: settle(season.promises, sheets), is_best }
+  changes = changes_in(season, sheets)
+  Casting { sheets, shares, promises: settle(season.promises, sheets), is_best, changes }
 }
 
 fn sheets_for(season: Season, plan: Plan, picks: Picks) -> List<CastSheet> {

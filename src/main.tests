@@ -2,7 +2,7 @@
 import json
 import server/scenarios { CommandResult, run_command }
 import ./casting { Casting }
-import ./samples { giselle, two_pairs }
+import ./samples { announced, day, giselle, two_pairs }
 
 fn with_season(season: Season, scene: fn()) {
   scenarios.run(main, autostart: false, files: [("season.json", json.encode(season))], scene)
@@ -50,5 +50,26 @@ test "--json prints what the library returns" with scenarios {
     printed = run_command("season.json --json --effort 5").stdout
     expect json.decode<Casting>(printed) == cast(season, effort: 5)
     expect run_command("season.json --effort 0").exit_code == 2
+  })
+}
+
+test "--json lists each change, with null leads if it's uncast" with scenarios {
+  season = Season { ..two_pairs([announced(giselle(1), "Ana", "Ben")]), pairings: [] }
+  with_season(season, () => {
+    printed = json.parse(run_command("season.json --json").stdout)
+    performance =
+      `{"date":"2027-03-01","ballet":"Giselle","occasions":[],"announced":["Ana","Ben"]}`
+    expect printed.at("changes").json().words().list().join("")
+      == `[{"performance":`
+        + performance
+        + `,"announced":["Ana","Ben"],"leads":null,"reason":"unrehearsed"}]`
+  })
+}
+
+test "a wrong announced cast is refused, whether or not it's over" with scenarios {
+  performance = each(announced(giselle(1), "Zoe", "Ben"), announced(giselle(1), "Ana", "Ana"))
+  with_season(Season { ..two_pairs([performance]), today: day(each(1, 2)) }, () => {
+    result = run_command("season.json")
+    expect result.exit_code == 1 and result.stdout == ""
   })
 }

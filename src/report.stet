@@ -4,8 +4,9 @@ pub module
 import printf { replace_control_chars }
 import unicode { format_table }
 import ./casting { Casting }
+import ./changes { Change }
 import ./promises { Outcome }
-import ./season { Performance, Season }
+import ./season { Pair, Performance, Season }
 import ./shares { Share }
 import ./sheet { CastSheet, Understudy }
 
@@ -18,6 +19,10 @@ pub fn describe(season: Season, casting: Casting) -> Text {
     sections.push(cast_sheet(season, sheet))
   }
 
+  if season.performances.any(performance => performance.announced is not none) {
+    sections.push(change_table(casting.changes))
+  }
+
   sections.push(share_table(casting.shares))
   sections.push(promise_table(casting.promises))
 
@@ -26,7 +31,8 @@ pub fn describe(season: Season, casting: Casting) -> Text {
     sections.push("{uncast.with_noun("performance")} not cast.\n")
   }
 
-  if not casting.is_best and (uncast > 0 or casting.promises.any(one => one.missing > 0)) {
+  is_short = uncast > 0 or casting.promises.any(one => one.missing > 0)
+  if not casting.is_best and (is_short or not casting.changes.is_empty()) {
     sections.push("This is the best casting found. A search with more effort might do better.\n")
   }
 
@@ -62,6 +68,26 @@ fn cover(understudy: Understudy?) -> Text {
   named = understudy else return "no understudy"
   "understudy {named.dancer}, with {named.partner}"
 }
+
+fn change_table(changes: [Change]) -> Text {
+  if changes.is_empty() { return "Nothing changed in the announced casts.\n" }
+
+  var rows: List<List<Text>> = [["Changed cast", "Ballet", "Announced", "Now", "Reason"]]
+  for change in changes.sorted_by(change => running_order(change.performance)) {
+    Performance { date, ballet, occasions, .. } = change.performance
+    rows.push([
+      if occasions.has(:matinee) { "{date} matinee" } else { "{date}" },
+      ballet,
+      couple(change.announced),
+      if change.leads is some(leads) { couple(leads) } else { "NOT CAST" },
+      change.reason.name,
+    ])
+  }
+
+  format_table(rows, [])
+}
+
+fn couple(pair: Pair) -> Text { "{pair[0]} and {pair[1]}" }
 
 fn share_table(shares: [Share]) -> Text {
   var rows: List<List<Text>> = [

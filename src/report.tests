@@ -32,6 +32,17 @@ test "a performance that's over is marked if it was danced, and has no understud
   expect report.contains("2027-03-03  Giselle (prestige 2)\n")
 }
 
+test "the report lists the changes, or says that there are none" {
+  var season = two_pairs([announced(giselle(1), "Ana", "Ben")])
+  expect report_on(season).contains("\nNothing changed in the announced casts.\n")
+  season.performances[0].announced = ["Ana", "Dev"]
+  season.pairings = [season.pairings[0]]
+  expect report_on(season).contains(
+    "Changed cast  Ballet   Announced    Now          Reason\n"
+      + "2027-03-01    Giselle  Ana and Dev  Ana and Ben  unrehearsed\n"
+  )
+}
+
 test "a shortfall isn't passed off as unavoidable if the search didn't finish" {
   var season = two_pairs([giselle(1)])
   season.promises = [Promise { dancer: "Ana", appearances: 3, occasion: :premiere }]
@@ -47,6 +58,8 @@ test "a name can't send codes to the terminal" {
   season.ballets[1].name = "\u{1b}[2J"
   season.dancers[0].name = "\u{1b}[2J"
   season.pairings = []
+  season.performances[0].announced = ["\u{1b}[2J", "Ben"]
+  season.today = day(each(1, 2))
   expect not report_on(season).contains("\u{1b}")
 }
 
@@ -64,6 +77,10 @@ fn sheet_rows(season: Season, sheet: CastSheet) -> List<Text> {
   heading = "{day}|{night.ballet} ({occasions}prestige {model.prestige_of(season, night)})"
   leads = sheet.leads else return [heading, "NOT CAST"]
   roles = season.ballets.filter(ballet => ballet.name == night.ballet)[0].roles
+  if model.is_over(season, night) {
+    return ["{heading}|danced", "{roles[0].name}|{leads[0]}", "{roles[1].name}|{leads[1]}"]
+  }
+
   var rows: List<Text> = [heading]
   for role in 0..2 {
     rows.push(match sheet.understudies[role] {
@@ -73,6 +90,13 @@ fn sheet_rows(season: Season, sheet: CastSheet) -> List<Text> {
   }
 
   rows
+}
+
+fn change_row(change: Change) -> Text {
+  Change { performance, announced: before, leads, reason } = change
+  time = if performance.occasions.has(:matinee) { " matinee" } else { "" }
+  now: Text = if leads is some(pair) { pair.join(" and ") } else { "NOT CAST" }
+  "{performance.date}{time}|{performance.ballet}|{before.join(" and ")}|{now}|{reason}"
 }
 
 fn share_rows(shares: [Share]) -> List<Text> {
@@ -101,11 +125,11 @@ fn promise_rows(season: Season, leads: model.Leads) -> List<Text> {
 }
 
 test "a drawn season's report says all that its casting does, and no more" (seed: u64) {
-  season = model.small_season(seed)
+  season = each(model.small_season(seed), model.mid_season(model.small_season(seed), seed))
   casting = Casting { ..cast(season, effort: 1), is_best: each(true, false) }
   leads = casting.sheets.map(sheet => sheet.leads)
 
-  var expected: List<Text> = [season.name]
+  var expected: List<Text> = [season.name], changed = List<Text>()
   for date in day(1).through(day(9)) {
     for is_matinee in [true, false] {
       for sheet in casting.sheets {
@@ -113,14 +137,26 @@ test "a drawn season's report says all that its casting does, and no more" (seed
         if sheet.performance.occasions.has(:matinee) != is_matinee { continue }
         expected += sheet_rows(season, sheet)
       }
+
+      for change in casting.changes {
+        if change.performance.date != date { continue }
+        if change.performance.occasions.has(:matinee) != is_matinee { continue }
+        changed.push(change_row(change))
+      }
     }
+  }
+
+  if not changed.is_empty() {
+    expected += ["Changed cast|Ballet|Announced|Now|Reason"] + changed
+  } else if season.performances.any(night => night.announced is not none) {
+    expected.push("Nothing changed in the announced casts.")
   }
 
   expected += share_rows(casting.shares) + promise_rows(season, leads)
   uncast = leads.count(pair => pair is none)
   if uncast == 1 { expected.push("1 performance not cast.") }
   if uncast > 1 { expected.push("{uncast} performances not cast.") }
-  if not casting.is_best and model.faults(season, leads)[..2] != [0, 0] {
+  if not casting.is_best and model.faults(season, leads)[..4] != [0, 0, 0, 0] {
     expected.push("This is the best casting found. A search with more effort might do better.")
   }
 

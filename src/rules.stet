@@ -94,6 +94,13 @@ pub spec fn rests_from_over(season: Season, name: Str, danced: Performance, date
   }
 }
 
+// Whether a dancer has to rest during a performance, however those to come are cast.
+pub spec fn is_away(season: Season, name: Str, performance: Performance) -> Bool {
+  in_rest_period(season, name, performance.date)
+    or rests_after_past(season, name, performance.date)
+    or rests_after_over(season, name, performance.date)
+}
+
 // Whether dancing a role in `performance` would fall in the dancer's rest after `other`, or the
 // other way around.
 pub spec fn clashes_with(
@@ -206,6 +213,29 @@ pub fn can_dance(season: Season, sheets: [CastSheet], at: Int, name: Str, role: 
   }
 
   true
+}
+
+pub fn must_rest(season: Season, name: Str, performance: Performance) -> Bool {
+  claim result == is_away(season, name, performance)
+
+  has_rest_period(season, name, performance.date)
+    or is_recovering(season, name, performance.date)
+    or season.performances.any(danced => is_owed_rest(season, name, danced, performance.date))
+}
+
+fn is_owed_rest(season: Season, name: Str, danced: Performance, date: Date) -> Bool {
+  claim result == rests_from_over(season, name, danced, date)
+
+  if not season.is_over(danced) { return false }
+  leads = danced.announced else return false
+  days = time.days_between(danced.date, date)
+  for role in 0..2 {
+    if leads[role] != name { continue }
+    if needs_own_rest(season, name, days) { return true }
+    if needs_role_rest(season, danced.ballet, role, days) { return true }
+  }
+
+  false
 }
 
 fn has_rest_period(season: Season, name: Str, date: Date) -> Bool {

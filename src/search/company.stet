@@ -3,10 +3,11 @@ import time { DayNumber }
 import ../mistakes { is_consistent, names_are_unique }
 import ../promises { applies_to }
 import ../rules {
-  RoleIndex, is_over, rest_is, rests_after_over, rests_after_past, rests_from, rests_from_over,
+  RoleIndex, is_away, is_over, rest_is, rests_after_over, rests_after_past, rests_from,
+  rests_from_over,
 }
 import ../season { Dancer, Occasion, Pairing, Performance, Season }
-import ./meaning { are_choices_for, is_available, is_away, is_choice_for, is_lead_of }
+import ./meaning { are_choices_for, is_available, is_choice_for, is_lead_of }
 import ./plan { Choice, Lead }
 
 pub type Company {

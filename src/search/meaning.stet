@@ -5,8 +5,8 @@ import ../mistakes { is_consistent, names_are_unique }
 import ../over { still_owed }
 import ../promises { appearances_toward, counts_toward }
 import ../rules {
-  RoleIndex, clashes_with, in_rest_period, is_allowed, is_over, keeps_what_is_over, leads_may_dance,
-  lists_each_performance, rest_is, rests_after, rests_after_over, rests_after_past,
+  RoleIndex, clashes_with, is_allowed, is_away, is_over, keeps_what_is_over, leads_may_dance,
+  lists_each_performance, rest_is, rests_after,
 }
 import ../season { Pairing, Performance, Promise, Season }
 import ../sheet { CastSheet }
@@ -79,12 +79,6 @@ pub spec fn is_available(season: Season, performance: Performance, pairing: Pair
   pairing.ballet == performance.ballet
     and not is_away(season, pairing.dancers[0], performance)
     and not is_away(season, pairing.dancers[1], performance)
-}
-
-pub spec fn is_away(season: Season, name: Str, performance: Performance) -> Bool {
-  in_rest_period(season, name, performance.date)
-    or rests_after_past(season, name, performance.date)
-    or rests_after_over(season, name, performance.date)
 }
 
 pub spec fn is_lead_of(season: Season, pairing: Pairing, role: RoleIndex, lead: Lead) -> Bool {

@@ -1,0 +1,136 @@
+import ./casting { Casting, cast }
+import ./model
+import ./samples { announced, day, giselle, pairing, two_pairs }
+import ./season { Dancer, Occasion, Pairing, PastPerformance, Period, Promise }
+
+fn show(leads: Pair?) -> Text {
+  if leads is some(pair) { "{pair[0]}-{pair[1]}" } else { "nobody" }
+}
+
+fn casts(casting: Casting) -> Text { casting.sheets.map(sheet => show(sheet.leads)).join(" ") }
+
+// Each change, by its day of the month.
+fn changes(casting: Casting) -> List<Text> {
+  casting.changes.map(one => "{one.performance.date.day}: {show(one.leads)}, {one.reason}")
+}
+
+fn for_ana(number: Int, take occasions: List<Occasion> = []) -> Performance {
+  announced(giselle(number, occasions), "Ana", "Ben")
+}
+
+fn rest_from(first: Int, last: Int) -> List<Period> { [Period { from: day(first), to: day(last) }] }
+
+test "announced casts that can stand are no change" {
+  casting = cast(two_pairs([for_ana(1, [:premiere]), for_ana(3, [:premiere]), for_ana(5)]))
+  expect casts(casting) == "Ana-Ben Ana-Ben Ana-Ben"
+  expect casting.changes == []
+}
+
+test "a ballerina who's hurt is replaced, and her partner keeps the night" {
+  var season = Season { ..two_pairs([for_ana(1), for_ana(5)]), today: day(2) }
+  season.dancers.push(Dancer { name: "Emi" })
+  season.pairings.push(pairing("Emi", "Ben"))
+  season.promises = [Promise { dancer: "Ana", appearances: 2 }]
+  season.dancers[0].rest_periods = rest_from(2, 31)
+  casting = cast(season)
+  expect casts(casting) == "Ana-Ben Emi-Ben"
+  expect casting.sheets[0].understudies == [none, none]
+  expect casting.changes == [
+    Change {
+      performance: for_ana(5),
+      announced: ["Ana", "Ben"],
+      leads: ["Emi", "Ben"],
+      reason: :rest,
+    },
+  ]
+
+  expect (casting.promises[0].awarded, casting.promises[0].missing) == (1, 1)
+}
+
+test "rest follows a performance that broke the rules" {
+  var season =
+    two_pairs([announced(giselle(1), "Ana", "Dev"), announced(giselle(3), "Cora", "Dev")])
+  season.today = day(2)
+  season.dancers[0].rest_periods = rest_from(1, 1)
+  season.dancers[3].rest_days = 2
+  expect casts(cast(season)) == "Ana-Dev Ana-Ben"
+  expect changes(cast(season)) == ["3: Ana-Ben, rest"]
+}
+
+test "a guarantee takes the announced nights that are still to come" {
+  (today, expected, missing) = each(
+    (1, "1: Cora-Dev, rearranged; 3: Cora-Dev, rearranged", 0),
+    (2, "3: Cora-Dev, rearranged", 1),
+    (4, "", 2),
+  )
+
+  var season = Season { ..two_pairs([for_ana(1), for_ana(3)]), today: day(today) }
+  season.promises = [Promise { dancer: "Cora", appearances: 2 }]
+  casting = cast(season)
+  expect changes(casting).join("; ") == expected
+  expect casting.promises[0].missing == missing
+}
+
+test "a neighboring cast changes only to save a performance, or one of more prestige" {
+  var season = two_pairs([announced(giselle(3), "Cora", "Dev"), for_ana(4)])
+  season.dancers[0].rest_days = 1
+  season.dancers[2].rest_periods = rest_from(3, 3)
+  expect changes(cast(season)) == ["3: Ana-Ben, rest", "4: Cora-Dev, rearranged"]
+  season.dancers[2].rest_periods = rest_from(3, 4)
+  expect changes(cast(season)) == ["3: nobody, rest"]
+  season.performances[0].occasions = [:premiere]
+  expect changes(cast(season)) == ["3: Ana-Ben, rest", "4: nobody, rearranged"]
+}
+
+test "the rotation goes on from what's over, and casting an unannounced night is no change" {
+  var season = two_pairs([
+    for_ana(1, [:premiere]),
+    giselle(2),
+    Performance { ..giselle(5, [:premiere]), prestige: 12 },
+    announced(giselle(7), "Ana", "Dev"),
+  ])
+
+  season.today = day(3)
+  season.past = [
+    PastPerformance { date: day(-150), dancers: ["Cora", "Dev"], occasions: [:premiere] },
+  ]
+
+  expect casts(cast(season)) == "Ana-Ben nobody Cora-Dev Ana-Ben"
+  expect changes(cast(season)) == ["7: Ana-Ben, unrehearsed"]
+}
+
+test "the first reason that applies is given, and changes are in the season's order" {
+  var season = two_pairs([announced(giselle(2), "Ben", "Ana"), for_ana(1)])
+  season.dancers[1].rest_days = 2
+  season.past = [PastPerformance { date: day(0), dancers: ["Cora", "Ben"] }]
+  expect changes(cast(season)) == ["2: Cora-Dev, unrehearsed", "1: Cora-Dev, rest"]
+}
+
+test "a drawn season's changes are those that the model finds" (seed: u64) {
+  season = model.mid_season(model.small_season(seed), seed)
+  casting = cast(season, effort: 1)
+  var expected = List<Change>()
+  for at, performance in season.performances {
+    pair = performance.announced else continue
+    leads = casting.sheets[at].leads
+    if leads == some(pair) { continue }
+
+    // The pair has to rest if it couldn't dance even with nothing else to come.
+    var alone = model.so_far(season)
+    alone[at] = pair
+    reason: Reason = if not season.pairings.has(Pairing {
+      ballet: performance.ballet,
+      dancers: pair,
+    }) {
+      :unrehearsed
+    } else if model.is_allowed(season, alone) {
+      :rearranged
+    } else {
+      :rest
+    }
+
+    expected.push(Change { performance, announced: pair, leads, reason })
+  }
+
+  expect casting.changes == expected
+}
