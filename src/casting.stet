@@ -19,7 +19,7 @@ import ./search/meaning {
 import ./search/plan { Plan }
 import ./search/rescue { rescue_nights }
 import ./search/score { Picks, Score }
-import ./season { Season }
+import ./season { Performance, Season }
 import ./shares { Share, shares_of, shows_each_share }
 import ./sheet { CastSheet }
 import ./understudies { has_sound_understudies, with_understudies }
@@ -100,6 +100,21 @@ pub fn cast(season: Season, effort: Effort = default_effort) -> Casting fails In
   shares = shares_of(season, sheets)
   changes = changes_in(season, sheets)
   Casting { sheets, shares, promises: settle(season.promises, sheets), is_best, changes }
+}
+
+// The season with each performance's leads announced, which is the input for next time. The casting
+// has to be this season's.
+pub fn publish(season: Season, casting: Casting) -> Season {
+  require casting.sheets.size == season.performances.size
+  claim result == Season { ..season, performances: result.performances }
+  claim result.performances.size == season.performances.size
+  claim every at, performance in result.performances {
+    performance == Performance { ..season.performances[at], announced: casting.sheets[at].leads }
+  }
+
+  var published = season
+  for at, sheet in casting.sheets { published.performances[at].announced = sheet.leads }
+  published
 }
 
 fn sheets_for(season: Season, plan: Plan, picks: Picks) -> List<CastSheet> {

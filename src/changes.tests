@@ -1,4 +1,4 @@
-import ./casting { Casting, cast }
+import ./casting { Casting, cast, publish }
 import ./model
 import ./samples { announced, day, giselle, pairing, two_pairs }
 import ./season { Dancer, Occasion, Pairing, PastPerformance, Period, Promise }
@@ -97,6 +97,13 @@ test "the rotation goes on from what's over, and casting an unannounced night is
 
   expect casts(cast(season)) == "Ana-Ben nobody Cora-Dev Ana-Ben"
   expect changes(cast(season)) == ["7: Ana-Ben, unrehearsed"]
+
+  published = publish(season, cast(season))
+  expect published.performances.map(one => show(one.announced)).join(" ")
+    == "Ana-Ben nobody Cora-Dev Ana-Ben"
+  expect published.today == day(3)
+  expect casts(cast(published)) == "Ana-Ben nobody Cora-Dev Ana-Ben"
+  expect changes(cast(published)) == []
 }
 
 test "the first reason that applies is given, and changes are in the season's order" {

@@ -3,7 +3,7 @@ import cli
 import io
 import json
 import system
-import ./casting { Effort, cast, default_effort }
+import ./casting { Effort, cast, default_effort, publish }
 import ./report { describe }
 import ./season { Season }
 
@@ -11,8 +11,9 @@ import ./season { Season }
 data Options {
   file: cli.FileOrDash,             // the season as JSON, or - for standard input
   json: Bool,                       // print the casting as JSON
+  publish: Bool,                    // print the season as JSON, with its casts announced
   effort: Effort = default_effort,  // how long to search
-}
+} where not (json and publish), "--publish can't be used with --json"
 
 Options is cli.Cli { file as "SEASON" }
 
@@ -30,6 +31,8 @@ fn run(options: Options) {
 
   output = if options.json {
     json.pretty(json.encode(casting)) + "\n"
+  } else if options.publish {
+    publish(season, casting).to_json() + "\n"
   } else {
     describe(season, casting)
   }

@@ -73,3 +73,16 @@ test "a wrong announced cast is refused, whether or not it's over" with scenario
     expect result.exit_code == 1 and result.stdout == ""
   })
 }
+
+test "--publish prints the season with its casts announced, but not with --json" with scenarios {
+  season = Season { ..two_pairs([giselle(1), giselle(2)]), today: day(2) }
+  with_season(season, () => {
+    printed = run_command("season.json --publish").stdout
+    expect Season.from_json(printed) == publish(season, cast(season))
+    expect printed.count(`"announced"`) == 1
+    expect run_command("-", input: printed).stdout.contains("Nothing changed")
+
+    refused = run_command("season.json --publish --json")
+    expect refused.exit_code == 2 and refused.stdout == ""
+  })
+}

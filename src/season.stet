@@ -79,6 +79,8 @@ pub fn Season.from_json(source: [u8]) -> Season fails json.Error {
   json.decode_strict<Season>(source)
 }
 
+pub fn Season.to_json(self) -> Text { json.pretty(json.encode(self)) }
+
 pub fn Season.is_over(self, performance: Performance) -> Bool {
   claim result == rules.is_over(self, performance)
 

@@ -57,3 +57,7 @@ test "an announced cast is read from JSON, and has two names" {
     source.replace(`"announced": ["Ana", "Ben"]`, `"announced": ` + bad)
   ) fails json.Error { .. }
 }
+
+test "any season reads back from the JSON that it's written as" (season: Season) {
+  expect Season.from_json(season.to_json()) == season
+}
