@@ -1,4 +1,4 @@
-import ./casting { Casting, cast, publish }
+import ./casting { Casting, cast, default_effort, publish }
 import ./model
 import ./samples { announced, day, giselle, pairing, two_pairs }
 import ./season { Dancer, Occasion, Pairing, PastPerformance, Period, Promise }
@@ -111,6 +111,40 @@ test "the first reason that applies is given, and changes are in the season's or
   season.dancers[1].rest_days = 2
   season.past = [PastPerformance { date: day(0), dancers: ["Cora", "Ben"] }]
   expect changes(cast(season)) == ["2: Cora-Dev, unrehearsed", "1: Cora-Dev, rest"]
+}
+
+test "an injury in a long season changes only the nights that it costs" {
+  var season = two_pairs([])
+  season.pairings += [pairing("Emi", "Finn"), pairing("Gia", "Hugo")]
+  season.dancers =
+    season.pairings.flat_map(one => one.dancers.map(name => Dancer { name, rest_days: 1 }))
+  season.performances = List.filled_by(120, at => Performance {
+    ..giselle(at + 1),
+    announced: season.pairings[at % 4].dancers,
+  })
+
+  season.today = day(41)  // This is 10 April.
+  season.dancers[0].rest_periods = rest_from(41, 60)
+  casting = cast(season, each(1, default_effort))
+  expect changes(casting) == [10, 14, 18, 22, 26].map(number => "{number}: Emi-Finn, rest")
+  expect casting.changes.all(change => change.performance.date.month == 4)
+}
+
+test "a long season that's cast as it was published changes only for the first three aims" (
+  seed: u64,
+) {
+  set_time_limit(120s)
+  season = each(model.crowded_season(seed), model.mid_season(model.crowded_season(seed), seed))
+  first = cast(season, effort: 1)
+  published = publish(season, first)
+  second = cast(published, effort: 1)
+  before = first.sheets.map(sheet => sheet.leads)
+  after = second.sheets.map(sheet => sheet.leads)
+  if after == before {
+    expect second.changes == []
+  } else {
+    expect model.faults(published, after)[..3] < model.faults(published, before)[..3]
+  }
 }
 
 test "a drawn season's changes are those that the model finds" (seed: u64) {

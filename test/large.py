@@ -89,10 +89,14 @@ def crowd(seed, season):
     return season
 
 
-def cast(season, *options):
-    command = [os.environ["PROGRAM"], "-", "--json", *options]
+def run_on(season, *options):
+    command = [os.environ["PROGRAM"], "-", *options]
     run = subprocess.run(command, input=json.dumps(season), stdout=subprocess.PIPE, text=True, check=True)
     return json.loads(run.stdout)
+
+
+def cast(season, *options):
+    return run_on(season, "--json", *options)
 
 
 def check_rules(season, casting):
@@ -121,6 +125,7 @@ def expect_missing(expected, season, *options):
     assert all(sheet["leads"] for sheet in casting["sheets"]), "a performance isn't cast"
     missing = sum(outcome["missing"] for outcome in casting["promises"])
     assert missing == expected, f"{missing} appearances are missing, and not {expected}"
+    return casting
 
 
 def prestige_of(night):

@@ -3,7 +3,7 @@ import ./counting {
   awarded, effect_of_award, gain, losses_from, losses_in, losses_with_nothing_cast,
 }
 import ./diary { Booking, Diary }
-import ./plan { Night, Plan, Totals }
+import ./plan { Night, Plan, Totals, wishes }
 import ./score { Picks, Rotation, Score, Solution, turn_weight }
 
 pub type Board {
@@ -73,6 +73,25 @@ pub fn Board.of(plan: Plan, picks: Picks) -> Board {
     }
 
     if pick is some(choice) { board.award(night, choice) }
+  }
+
+  board
+}
+
+// Gives each night to its announced pair, unless an earlier night is in the way.
+pub fn Board.as_announced(plan: Plan) -> Board {
+  claim result.plan == plan
+  claim if plan.allows(wishes(plan)) { result.picks == wishes(plan) }
+
+  var board = Board(plan)
+  spec picks = wishes(plan)
+  for night in 0..plan.nights.size {
+    invariant board.plan == plan
+    invariant every later in night..picks.size { board.picks[later] is none }
+    invariant not plan.allows(picks) or every done in 0..night { board.picks[done] == picks[done] }
+
+    choice = plan.nights[night].announced_choice() else continue
+    if board.obstacle(night, choice) is none { board.award(night, choice) }
   }
 
   board

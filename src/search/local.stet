@@ -1,24 +1,36 @@
 // An iterated local search, for seasons that are too large to search in full. Each attempt jolts a
 // good casting, and then tries many small moves, undoing any that make it worse.
 import ./board { Board }
+import ./counting { losses_from, losses_in }
 import ./moves { Mover }
-import ./plan { Plan }
+import ./plan { Night, Plan, wishes }
 import ./rescue { rescue_nights }
 import ./score { Score, Solution, Stage }
 
 // These were chosen by trials on seasons like those in test/large.py.
 const jolts_per_attempt = 3
 const passes_per_attempt = 20
-const attempts_for_guarantees = 4  // For each attempt that another stage gets.
+const attempts_for_guarantees = 4  // For each attempt that a stage for fairness gets.
 
 const fairness_stages: List<Stage> = [:rotation(0), :rotation(1), :rotation(2), :evenness]
 
-// Keeps what promises it can, and casts what nights it can, with fairness only to break ties.
+// Keeps what promises it can, casts what nights it can, and keeps what announced roles it can, with
+// fairness only to break ties.
 pub fn secure_guarantees(plan: Plan, attempts: u32) -> Solution {
   claim plan.is_solved_by(result)
+  claim if plan.allows(wishes(plan)) {
+    losses_in(result.score).are_no_worse_than(losses_from(plan, wishes(plan)))
+  }
 
-  var best = Board(plan).solution()
-  run_stage(plan, :guarantees, Int(attempts) * attempts_for_guarantees, edit best)
+  count = Int(attempts) * attempts_for_guarantees
+  is_announced = plan.nights.any(night => night.announced_roles > 0)
+  var best = Board.as_announced(plan).solution()
+
+  // The stage for guarantees pays no heed to what's announced. So as much as possible is mended
+  // before it, and what it has changed for no gain is put back afterward.
+  if is_announced { run_stage(plan, :announcements, count, edit best) }
+  run_stage(plan, :guarantees, count, edit best)
+  if is_announced { run_stage(plan, :announcements, count, edit best) }
   best
 }
 
@@ -81,9 +93,19 @@ fn nights_to_work_on(board: Board, stage: Stage) -> List<Int> {
       uncast = board.vacancies()
       if uncast.is_empty() { all.filter(night => could_keep_promise(board, night)) } else { uncast }
     }
+    :announcements => all.filter(night => is_unsettled(board, night))
     :rotation(rank) => all.filter(night => nights[night].occasions.has(rank))
     :evenness => all
   }
+}
+
+// Whether another choice for a night might help one of the first four aims.
+fn is_unsettled(board: Board, night: Int) -> Bool {
+  proved require 0 <= night < board.picks.size
+
+  Night { choices, announced_roles, .. } = board.plan.nights[night]
+  choice = board.picks[night] else return not choices.is_empty()
+  choices[choice].kept_roles < announced_roles or could_keep_promise(board, night)
 }
 
 fn could_keep_promise(board: Board, night: Int) -> Bool {

@@ -4,8 +4,10 @@ import ../season { Promise }
 import ./exhaustive { search_all }
 
 test "on small seasons, it does as well as the exhaustive search" {
+  is_announced = each(false, true)
   for seed in 0..100 {
-    plan = Plan(model.small_season(u64(seed)))
+    season = model.small_season(u64(seed))
+    plan = Plan(if is_announced { model.mid_season(season, u64(seed)) } else { season })
     var best = Board(plan).solution()
     expect search_all(plan, edit best, 1_000_000)
     expect search_nearby(plan, 10).score == best.score

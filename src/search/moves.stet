@@ -60,7 +60,8 @@ pub fn Mover.shake(edit self, focus: [Int]) {
   @before = proof_only(@board.picks)
   is_focused = @rng.below(2) == 0
   night = if is_focused { focus[@rng.below(focus.size)] } else { @rng.below(@board.picks.size) }
-  if @stage is :guarantees and @rng.below(4) == 0 { @repack(night) } else { @displace(night) }
+  may_repack = @stage is :guarantees | :announcements
+  if may_repack and @rng.below(4) == 0 { @repack(night) } else { @displace(night) }
 }
 
 pub fn Mover.undo(edit self) {
@@ -200,7 +201,10 @@ fn Mover.cheapest(edit self, night: Int, may_displace: Bool) -> Int? {
   var cheapest: Int? = none, least = Score {}, ties = 0
   for choice in 0..@board.plan.nights[night].choices.size {
     if not may_displace and @board.obstacle(night, choice) is not none { continue }
-    cost = @stage.view(@board.cost(night, choice))
+
+    // Even a stage that ignores the announced casts leans toward them, so that it strays less.
+    whole = @board.cost(night, choice)
+    cost = Score { ..@stage.view(whole), changed: whole.changed }
     if cost > least { continue }
     ties = if cost < least { 1 } else { ties + 1 }
     least = cost

@@ -151,6 +151,13 @@ pub fn Plan.new(season: Season) -> Plan {
   Plan { nights, dancer_count: season.dancers.size, wanted, queues, danced }
 }
 
+// The announced pair for each night, where it's one of the choices. These picks may clash.
+pub spec fn wishes(plan: Plan) -> Picks { plan.nights.map(night => night.announced_choice()) }
+
+pub fn Night.announced_choice(self) -> Int? {
+  @choices.find_where(choice => choice.kept_roles == 2)
+}
+
 fn totals_of(share: Share, ranked: [Occasion]) -> Totals {
   proved require ranked.size == 3
 

@@ -63,20 +63,18 @@ pub data Solution { picks: Picks, score: Score }
 
 // The local search heeds more of the score in each stage. While the later parts are ignored, it can
 // move freely among castings that are equally good on the earlier ones.
-pub type Stage = guarantees | rotation(rank: Rank) | evenness
+pub type Stage = guarantees | announcements | rotation(rank: Rank) | evenness
 
 // An occasion's place by prestige, where 0 is the most prestigious.
 type Rank = Int where 0 <= it < 3
 
 pub fn Stage.view(self, score: Score) -> Score {
-  var heeded = Score { missing: score.missing, uncast: score.uncast }
+  Score { missing, uncast, uncast_prestige, changed, .. } = score
+  var heeded = Score { missing, uncast, uncast_prestige, changed }
   match self {
-    :guarantees => {}
-    :rotation(last) => {
-      heeded.uncast_prestige = score.uncast_prestige
-      heeded.changed = score.changed
-      for rank in 0..=last { heeded.rotations[rank] = score.rotations[rank] }
-    }
+    :guarantees => return Score { missing, uncast }
+    :announcements => {}
+    :rotation(last) => for rank in 0..=last { heeded.rotations[rank] = score.rotations[rank] }
     :evenness => return score
   }
 
