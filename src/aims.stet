@@ -1,7 +1,7 @@
 // The four aims that come before fairness, stated on the season and its cast sheets. Only claims
 // use this.
 import ./promises { appearances_toward }
-import ./rules { is_allowed }
+import ./rules { is_allowed, is_over, leads_may_dance }
 import ./season { Pair, Performance, Season }
 import ./sheet { CastSheet }
 
@@ -37,6 +37,10 @@ pub spec fn Losses.are_no_worse_than(self, other: Losses) -> Bool {
   @changed <= other.changed
 }
 
+pub spec fn Losses.are_less_by_three_aims(self, other: Losses) -> Bool {
+  not Losses { ..other, changed: 0 }.are_no_worse_than(Losses { ..self, changed: 0 })
+}
+
 pub spec fn no_casting_is_better(season: Season, sheets: [CastSheet]) -> Bool {
   every rival: List<CastSheet> {
     not is_allowed(season, rival)
@@ -45,13 +49,19 @@ pub spec fn no_casting_is_better(season: Season, sheets: [CastSheet]) -> Bool {
 }
 
 // Whether `rival` casts the performance at `at`, leaves the one at `given_up` uncast unless that's
-// the same one, and has all the others as they're cast in `sheets`.
-pub spec fn is_trade(sheets: [CastSheet], rival: [CastSheet], at: Int, given_up: Int) -> Bool {
+// the same one, and has all the others as they're cast in `sheets`. Both have to be still to come.
+pub spec fn is_trade(
+  season: Season,
+  sheets: [CastSheet],
+  rival: [CastSheet],
+  at: Int,
+  given_up: Int,
+) -> Bool {
   rival.size == sheets.size and every index, sheet in rival {
     if index == at {
-      sheet.leads is not none
+      sheet.leads is not none and not is_over(season, sheet.performance)
     } else if index == given_up {
-      sheet.leads is none
+      sheet.leads is none and not is_over(season, sheet.performance)
     } else {
       sheet.leads == sheets[index].leads
     }
@@ -62,7 +72,7 @@ pub spec fn no_trade_is_better(season: Season, sheets: [CastSheet]) -> Bool {
   every rival: List<CastSheet> {
     every at in 0..sheets.size {
       every given_up in 0..sheets.size {
-        not (is_allowed(season, rival) and is_trade(sheets, rival, at, given_up))
+        not (is_allowed(season, rival) and is_trade(season, sheets, rival, at, given_up))
           or losses_of(season, sheets).are_no_worse_than(losses_of(season, rival))
       }
     }
@@ -79,7 +89,7 @@ pub proof fn nothing_is_needlessly_lost(
 ) {
   require is_allowed(season, sheets), no_trade_is_better(season, sheets)
   require 0 <= at < sheets.size, 0 <= given_up < sheets.size
-  require is_allowed(season, rival), is_trade(sheets, rival, at, given_up)
+  require is_allowed(season, rival), is_trade(season, sheets, rival, at, given_up)
 
   spec missing = losses_of(season, sheets).missing
   spec is_lesser = season.prestige.worth(sheets[given_up].performance)
@@ -100,4 +110,61 @@ pub proof fn nothing_is_needlessly_lost(
   prove after.map(sheet => prestige_lost(season, sheet))
     == rival.map(sheet => prestige_lost(season, sheet))
   prove after.count(sheet => sheet.leads is none) == rival.count(sheet => sheet.leads is none)
+}
+
+// My announced pair is only taken off if putting us back would break a rule, or do worse by the
+// first three aims.
+pub proof fn no_pair_is_needlessly_taken_off(season: Season, sheets: [CastSheet], at: Int) {
+  require is_allowed(season, sheets), no_trade_is_better(season, sheets), 0 <= at < sheets.size
+
+  spec announced = sheets[at].performance.announced
+  spec restored = sheets.with_item_at(at, CastSheet { ..sheets[at], leads: announced })
+  claim if announced is not none
+      and sheets[at].leads != announced
+      and is_allowed(season, restored) {
+    losses_of(season, sheets).are_less_by_three_aims(losses_of(season, restored))
+  }
+
+  if announced is not none and sheets[at].leads != announced {
+    prove leads_may_dance(season, sheets, at)
+    prove is_trade(season, sheets, restored, at, at)
+    prove losses_of(season, restored).changed < losses_of(season, sheets).changed
+  }
+}
+
+pub spec fn is_as_announced(sheets: [CastSheet]) -> Bool {
+  every sheet in sheets { sheet.leads == sheet.performance.announced }
+}
+
+// Whether a casting is at least as good as the announced one, if that keeps the rules.
+pub spec fn is_no_worse_than_announced(season: Season, sheets: [CastSheet]) -> Bool {
+  every rival: List<CastSheet> {
+    not (is_allowed(season, rival) and is_as_announced(rival))
+      or losses_of(season, sheets).are_no_worse_than(losses_of(season, rival))
+  }
+}
+
+// If the announced casts keep the rules, then nobody is taken off or put on, except to do better by
+// the first three aims.
+pub proof fn announced_casts_stand(
+  season: Season,
+  sheets: [CastSheet],
+  announced: List<CastSheet>,
+) {
+  require is_allowed(season, sheets), is_no_worse_than_announced(season, sheets)
+  require is_allowed(season, announced), is_as_announced(announced)
+  claim is_as_announced(sheets)
+    or losses_of(season, sheets).are_less_by_three_aims(losses_of(season, announced))
+
+  prove losses_of(season, announced).changed == 0
+
+  if not losses_of(season, sheets).are_less_by_three_aims(losses_of(season, announced)) {
+    prove losses_of(season, sheets).changed <= 0
+    prove every sheet in sheets { roles_changed(sheet.performance, sheet.leads) == 0 }
+    prove every at in 0..sheets.size {
+      announced[at].leads is none or sheets[at].leads == announced[at].leads
+    }
+
+    prove losses_of(season, sheets).uncast == losses_of(season, announced).uncast
+  }
 }

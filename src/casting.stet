@@ -3,17 +3,20 @@
 pub module
 
 import json { Json }
-import ./aims { losses_of, no_casting_is_better, no_trade_is_better }
+import ./aims {
+  is_as_announced, is_no_worse_than_announced, losses_of, no_casting_is_better, no_trade_is_better,
+}
 import ./changes { Change, changes_in, lists_each_change }
 import ./mistakes { Mistake, find_mistakes, is_consistent }
 import ./over { sheets_so_far }
 import ./promises { Outcome, accounts_for, settle }
-import ./rules { is_allowed, keeps_what_is_over, lists_each_performance }
+import ./rules { is_allowed, keeps_what_is_over, leads_may_dance, lists_each_performance }
 import ./search/board { Tally }
+import ./search/counting { losses_from }
 import ./search/exhaustive { search_all }
 import ./search/local { search_nearby, secure_guarantees }
 import ./search/meaning {
-  allowed_picks_keep_the_rules, best_castings_agree, is_plan_of, losses_agree,
+  allowed_picks_keep_the_rules, announcements_agree, best_castings_agree, is_plan_of, losses_agree,
   nights_are_performances, shows, shows_night, trades_agree,
 }
 import ./search/plan { Plan }
@@ -61,6 +64,7 @@ pub fn cast(season: Season, effort: Effort = default_effort) -> Casting fails In
     is_allowed(season, sheets)
       and keeps_what_is_over(season, sheets)
       and no_trade_is_better(season, sheets)
+      and is_no_worse_than_announced(season, sheets)
       and (not result.is_best or no_casting_is_better(season, sheets))
       and every at in 0..sheets.size { has_sound_understudies(season, sheets, at) }
       and accounts_for(season.promises, sheets, result.promises)
@@ -89,6 +93,8 @@ pub fn cast(season: Season, effort: Effort = default_effort) -> Casting fails In
   proof best_castings_agree(season, plan, best.picks, sheets)
   proof losses_agree(season, plan, best.picks, sheets)
   spec secured = secure_guarantees(plan, effort).picks
+  prove losses_from(plan, best.picks).are_no_worse_than(losses_from(plan, secured))
+  proof announcements_agree(season, plan, best.picks, sheets)
   prove every draft: List<CastSheet> {
     if shows(season, plan, secured, draft) {
       losses_of(season, sheets).are_no_worse_than(losses_of(season, draft))
@@ -106,15 +112,37 @@ pub fn cast(season: Season, effort: Effort = default_effort) -> Casting fails In
 // has to be this season's.
 pub fn publish(season: Season, casting: Casting) -> Season {
   require casting.sheets.size == season.performances.size
-  claim result == Season { ..season, performances: result.performances }
-  claim result.performances.size == season.performances.size
-  claim every at, performance in result.performances {
-    performance == Performance { ..season.performances[at], announced: casting.sheets[at].leads }
-  }
+  claim announces(result, season, casting.sheets)
 
   var published = season
   for at, sheet in casting.sheets { published.performances[at].announced = sheet.leads }
   published
+}
+
+// Whether `published` announces the leads of these sheets, and is otherwise the same season.
+spec fn announces(published: Season, season: Season, sheets: [CastSheet]) -> Bool {
+  published == Season { ..season, performances: published.performances }
+    and published.performances.size == season.performances.size
+    and sheets.size == season.performances.size
+    and every at, performance in published.performances {
+      performance == Performance { ..season.performances[at], announced: sheets[at].leads }
+    }
+}
+
+// Published casts keep the rules, so `aims.announced_casts_stand` applies when they're cast again.
+pub proof fn published_casts_keep_the_rules(
+  published: Season,
+  season: Season,
+  sheets: [CastSheet],
+  announced: [CastSheet],
+) {
+  require is_allowed(season, sheets), announces(published, season, sheets)
+  require lists_each_performance(published, announced), is_as_announced(announced)
+  claim is_allowed(published, announced)
+
+  prove every at in 0..announced.size { leads_may_dance(published, announced, at) } by {
+    prove leads_may_dance(season, sheets, at)
+  }
 }
 
 fn sheets_for(season: Season, plan: Plan, picks: Picks) -> List<CastSheet> {

@@ -1,12 +1,13 @@
 // What a season says about each dancer, gathered by dancer, for making a Plan.
 import time { DayNumber }
+import ../aims { roles_changed }
 import ../mistakes { is_consistent, names_are_unique }
-import ../promises { applies_to }
+import ../promises { applies_to, counts_toward }
 import ../rules {
   RoleIndex, is_away, is_over, rest_is, rests_after_over, rests_after_past, rests_from,
   rests_from_over,
 }
-import ../season { Dancer, Occasion, Pairing, Performance, Season }
+import ../season { Dancer, Occasion, Pair, Pairing, Performance, Season }
 import ./meaning { are_choices_for, is_available, is_choice_for, is_lead_of }
 import ./plan { Choice, Lead }
 
@@ -245,14 +246,27 @@ fn Company.choice_for(self, performance: Performance, index: Int) -> Choice? {
     return none
   }
 
-  promises = (@promises[first.dancer] + @promises[second.dancer]).filter(
-    id => applies_to(@season.promises[id], performance)
-  )
-  kept_roles = if performance.announced is some(announced) {
-    Int(announced[0] == pairing.dancers[0]) + Int(announced[1] == pairing.dancers[1])
-  } else {
-    0
+  promises = @promises_kept(first.dancer, second.dancer, performance)
+  kept_roles = roles_kept(performance, pairing.dancers)
+  Choice { pairing: index, leads: [first, second], promises, kept_roles }
+}
+
+fn Company.promises_kept(self, first: Int, second: Int, performance: Performance) -> List<Int> {
+  spec dancers = @season.dancers
+  proved require 0 <= first < dancers.size, 0 <= second < dancers.size
+  proved require dancers[first].name != dancers[second].name
+  claim result.all_distinct(id => id) and every id in result { 0 <= id < @season.promises.size }
+  claim every id, promise in @season.promises {
+    result.has(id)
+      == counts_toward(promise, performance, [dancers[first].name, dancers[second].name])
   }
 
-  Choice { pairing: index, leads: [first, second], promises, kept_roles }
+  (@promises[first] + @promises[second]).filter(id => applies_to(@season.promises[id], performance))
+}
+
+fn roles_kept(performance: Performance, pair: Pair) -> Int {
+  claim result == roles_changed(performance, none) - roles_changed(performance, pair)
+
+  announced = performance.announced else return 0
+  Int(announced[0] == pair[0]) + Int(announced[1] == pair[1])
 }

@@ -1,18 +1,21 @@
 // What a Plan and its picks mean in the season's own terms. Only proofs use this, to carry what's
 // known of the search over to the cast sheets.
-import ../aims { is_trade, losses_of, no_casting_is_better, no_trade_is_better, roles_changed }
+import ../aims {
+  is_as_announced, is_no_worse_than_announced, is_trade, losses_of, no_casting_is_better,
+  no_trade_is_better, roles_changed,
+}
 import ../mistakes { is_consistent, names_are_unique }
-import ../over { still_owed }
+import ../over { already_danced, prestige_missed, still_owed, was_danced_toward, was_missed }
 import ../promises { appearances_toward, counts_toward }
 import ../rules {
-  RoleIndex, clashes_with, is_allowed, is_away, is_over, keeps_what_is_over, leads_may_dance,
-  lists_each_performance, rest_is, rests_after,
+  RoleIndex, clashes_with, is_allowed, is_away, is_free, is_over, keeps_what_is_over,
+  leads_may_dance, lists_each_performance, rest_is, rests_after, rests_from_over,
 }
 import ../season { Pairing, Performance, Promise, Season }
 import ../sheet { CastSheet }
 import ./counting { awarded, helps, is_uncast, losses_from, prestige_lost, roles_lost, shortfall }
 import ./exhaustive { is_unbeaten }
-import ./plan { Choice, Lead, Night, Plan }
+import ./plan { Choice, Lead, Night, Plan, wishes }
 import ./rescue { no_trade_helps, traded }
 import ./score { Picks }
 
@@ -49,6 +52,18 @@ pub spec fn is_night_of(season: Season, night: Night) -> Bool {
     and night.prestige == season.prestige.worth(performance)
     and night.announced_roles == roles_changed(performance, none)
     and are_choices_for(season, performance, night.choices)
+}
+
+pub proof fn night_is_valid(season: Season, night: Night) {
+  require is_night_of(season, night), every rank in night.occasions { 0 <= rank < 3 }
+  claim night.is_valid(season.dancers.size, season.promises.size)
+
+  prove every choice in night.choices {
+    choice.is_valid(season.dancers.size, season.promises.size)
+      and 0 <= choice.kept_roles <= night.announced_roles
+  } by {
+    unfold is_choice_for(season, season.performances[night.performance], choice)
+  }
 }
 
 // Whether these are all the pairs that could dance a performance, and no others.
@@ -126,6 +141,25 @@ spec fn costs_rest(season: Season, sheet: CastSheet, other: CastSheet) -> Bool {
       or clashes_with(season, leads[1], sheet.performance, 1, other))
 }
 
+// What the sheet says of a night that's cast.
+proof fn sheet_of_pick(season: Season, plan: Plan, picks: Picks, sheets: [CastSheet], night: Int) {
+  require is_plan_of(season, plan), shows(season, plan, picks, sheets), 0 <= night < picks.size
+
+  spec at = plan.nights[night].performance
+  claim is_to_come(season, at)
+    and plan.nights[night].day == sheets[at].performance.date.day_number()
+  claim if picks[night] is some(pick) {
+    plan.offers(night, pick)
+      and season.pairings.get(plan.nights[night].choices[pick].pairing) is some(pairing)
+      and sheets[at].leads == some(pairing.dancers)
+      and is_available(season, sheets[at].performance, pairing)
+      and is_lead_of(season, pairing, 0, plan.nights[night].choices[pick].leads[0])
+      and is_lead_of(season, pairing, 1, plan.nights[night].choices[pick].leads[1])
+  } else {
+    sheets[at].leads is none
+  }
+}
+
 // The plan's test for a clash between two nights is the same as the rules'.
 proof fn clash_is_lost_rest(
   season: Season,
@@ -145,6 +179,18 @@ proof fn clash_is_lost_rest(
   }
 
   names_are_unique(season)
+  sheet_of_pick(season, plan, picks, sheets, night)
+  sheet_of_pick(season, plan, picks, sheets, other)
+}
+
+// Whoever would lose rest to a performance that's over is away, and so isn't among the choices.
+proof fn away_is_lost_rest(season: Season, sheets: [CastSheet], at: Int, other: Int) {
+  require lists_each_performance(season, sheets), keeps_what_is_over(season, sheets)
+  require is_to_come(season, at), 0 <= other < sheets.size, not is_to_come(season, other)
+  claim if sheets[at].leads is some(leads) and costs_rest(season, sheets[at], sheets[other]) {
+    is_away(season, leads[0], sheets[at].performance)
+      or is_away(season, leads[1], sheets[at].performance)
+  }
 }
 
 pub proof fn allowed_picks_keep_the_rules(
@@ -158,11 +204,17 @@ pub proof fn allowed_picks_keep_the_rules(
   claim every at in 0..sheets.size { leads_may_dance(season, sheets, at) } by {
     nights_are_performances(season, plan)
     night = night_for(plan, at)
-    if sheets[at].leads is not none {
+    if is_to_come(season, at) and sheets[at].leads is not none {
+      sheet_of_pick(season, plan, picks, sheets, night)
       prove every index, other in sheets {
         index == at or not costs_rest(season, sheets[at], other)
       } by {
-        clash_is_lost_rest(season, plan, picks, sheets, night, night_for(plan, index))
+        if is_to_come(season, index) {
+          clash_is_lost_rest(season, plan, picks, sheets, night, night_for(plan, index))
+          prove index == at or not costs_rest(season, sheets[at], other)
+        } else {
+          away_is_lost_rest(season, sheets, at, index)
+        }
       }
     }
   }
@@ -170,26 +222,37 @@ pub proof fn allowed_picks_keep_the_rules(
 
 // The promised appearances that no casting could give. The search leaves them out of its score.
 pub spec fn out_of_reach(season: Season, plan: Plan) -> Int {
-  season.promises.sum(promise => promise.appearances) - plan.wanted.sum()
+  season.promises.sum(promise => still_owed(season, promise)) - plan.wanted.sum()
 }
 
-// A total over the sheets is the same when it's taken night by night.
+// A total over the sheets is what's over, plus the same total taken night by night.
 proof fn sum_by_nights(
   season: Season,
   plan: Plan,
   sheets: [CastSheet],
   of_sheet: fn(CastSheet) -> Int,
   of_night: fn(Int) -> Int,
+  if_over: fn(Performance) -> Int,
 ) {
   require is_plan_of(season, plan), sheets.size == season.performances.size
   require every at, night in plan.nights { of_night(at) == of_sheet(sheets[night.performance]) }
-  claim range_list(0, plan.nights.size).sum(of_night) == sheets.sum(of_sheet)
+  require every at, performance in season.performances {
+    if_over(performance) == if is_over(season, performance) { of_sheet(sheets[at]) } else { 0 }
+  }
+
+  claim season.performances.sum(if_over) + range_list(0, plan.nights.size).sum(of_night)
+    == sheets.sum(of_sheet)
 
   order = plan.nights.map(night => night.performance)
   all = range_list(0, sheets.size)
   terms = sheets.map(of_sheet)
-  permutation_sum(order, all, at => terms.get(at) else 0)
+  permutation_sum(order, to_come(season, sheets.size), at => terms.get(at) else 0)
   prove order.map(at => terms.get(at) else 0) == range_list(0, plan.nights.size).map(of_night)
+  coming = all.map(at => if is_to_come(season, at) { terms.get(at) else 0 } else { 0 })
+  prove to_come(season, sheets.size).sum(at => terms.get(at) else 0) == coming.sum()
+  over = season.performances.map(if_over)
+  prove every at in 0..terms.size { terms[at] == over[at] + coming[at] }
+  prove terms.sum() == over.sum() + coming.sum()
 }
 
 proof fn awards_agree(
@@ -202,8 +265,9 @@ proof fn awards_agree(
 ) {
   require is_plan_of(season, plan), shows(season, plan, picks, sheets)
   require 0 <= id < season.promises.size, promise == season.promises[id]
-  claim awarded(plan, picks, id) == appearances_toward(promise, sheets)
-  claim awarded(plan, picks, id) <= chances_for(plan.nights, id)
+  claim already_danced(season, promise) + awarded(plan, picks, id)
+    == appearances_toward(promise, sheets)
+  claim 0 <= awarded(plan, picks, id) <= chances_for(plan.nights, id)
 
   sum_by_nights(
     season,
@@ -211,6 +275,7 @@ proof fn awards_agree(
     sheets,
     sheet => Int(sheet.leads is some(leads) and counts_toward(promise, sheet.performance, leads)),
     night => Int(helps(plan, picks, night, id)),
+    performance => Int(was_danced_toward(season, promise, performance)),
   )
 }
 
@@ -219,8 +284,11 @@ pub proof fn losses_agree(season: Season, plan: Plan, picks: Picks, sheets: [Cas
 
   spec counted = losses_from(plan, picks)
   claim losses_of(season, sheets).missing == counted.missing + out_of_reach(season, plan)
-  claim losses_of(season, sheets).uncast == counted.uncast
-  claim losses_of(season, sheets).uncast_prestige == counted.uncast_prestige
+  claim losses_of(season, sheets).uncast
+    == counted.uncast + season.performances.count(one => was_missed(season, one))
+  claim losses_of(season, sheets).uncast_prestige
+    == counted.uncast_prestige + season.performances.sum(one => prestige_missed(season, one))
+  claim losses_of(season, sheets).changed == counted.changed
 
   sum_by_nights(
     season,
@@ -228,6 +296,7 @@ pub proof fn losses_agree(season: Season, plan: Plan, picks: Picks, sheets: [Cas
     sheets,
     sheet => Int(sheet.leads is none),
     night => Int(is_uncast(picks, night)),
+    performance => Int(was_missed(season, performance)),
   )
   sum_by_nights(
     season,
@@ -235,14 +304,23 @@ pub proof fn losses_agree(season: Season, plan: Plan, picks: Picks, sheets: [Cas
     sheets,
     sheet => if sheet.leads is none { season.prestige.worth(sheet.performance) } else { 0 },
     night => prestige_lost(plan, picks, night),
+    performance => prestige_missed(season, performance),
+  )
+  sum_by_nights(
+    season,
+    plan,
+    sheets,
+    sheet => roles_changed(sheet.performance, sheet.leads),
+    night => roles_lost(plan, picks, night),
+    _ => 0,
   )
   ids = range_list(0, plan.wanted.size)
   missing = season.promises.map(
     promise => max(promise.appearances - appearances_toward(promise, sheets), 0)
   )
-  promised = season.promises.map(promise => promise.appearances)
+  owed = season.promises.map(promise => still_owed(season, promise))
   short = ids.map(id => shortfall(plan, picks, id))
-  prove every id in 0..ids.size { missing[id] + plan.wanted[id] == short[id] + promised[id] } by {
+  prove every id in 0..ids.size { missing[id] + plan.wanted[id] == short[id] + owed[id] } by {
     awards_agree(season, plan, picks, sheets, id, season.promises[id])
   }
 }
@@ -271,6 +349,44 @@ spec fn pick_for(season: Season, night: Night, sheets: [CastSheet], near: Int?) 
   )
 }
 
+proof fn allowed_leads_are_a_choice(season: Season, night: Night, sheets: [CastSheet]) {
+  require is_night_of(season, night), is_allowed(season, sheets)
+  claim if sheets[night.performance].leads is some(leads) {
+    any choice in night.choices {
+      season.pairings.get(choice.pairing) is some(pairing) and pairing.dancers == leads
+    }
+  }
+
+  sheet = sheets[night.performance]
+  prove leads_may_dance(season, sheets, night.performance)
+  if sheet.leads is some(leads) {
+    prove every role in 0..2 { not is_away(season, leads[role], sheet.performance) } by {
+      prove is_free(season, sheets, night.performance, leads[role], role)
+      prove every at, danced in season.performances {
+        not rests_from_over(season, leads[role], danced, sheet.performance.date)
+      } by {
+        prove leads_may_dance(season, sheets, at)
+      }
+    }
+  }
+}
+
+// A night whose sheet is as announced shows its announced choice.
+proof fn announced_choice_is_shown(season: Season, night: Night, sheets: [CastSheet]) {
+  require is_night_of(season, night), is_allowed(season, sheets), is_as_announced(sheets)
+  claim shows_night(season, night, night.announced_choice(), sheets)
+
+  allowed_leads_are_a_choice(season, night, sheets)
+  performance = season.performances[night.performance]
+  prove sheets[night.performance].leads == performance.announced
+  prove every choice in night.choices {
+    season.pairings.get(choice.pairing) is some(pairing)
+      and (choice.kept_roles == 2) == (performance.announced == some(pairing.dancers))
+  } by {
+    unfold is_choice_for(season, performance, choice)
+  }
+}
+
 // The search can reach every casting that the rules allow.
 proof fn allowed_sheets_can_be_picked(
   season: Season,
@@ -284,7 +400,10 @@ proof fn allowed_sheets_can_be_picked(
   claim shows(season, plan, picks, sheets) and plan.allows(picks)
 
   nights_are_performances(season, plan)
-  prove every at, night in plan.nights { shows_night(season, night, picks[at], sheets) }
+  prove keeps_what_is_over(season, sheets)
+  prove every at, night in plan.nights { shows_night(season, night, picks[at], sheets) } by {
+    allowed_leads_are_a_choice(season, night, sheets)
+  }
 
   prove every night in 0..picks.size {
     every other in 0..picks.size {
@@ -306,7 +425,7 @@ pub proof fn trades_agree(season: Season, plan: Plan, picks: Picks, sheets: [Cas
   prove every rival: List<CastSheet> {
     every at in 0..sheets.size {
       every given_up in 0..sheets.size {
-        if is_allowed(season, rival) and is_trade(sheets, rival, at, given_up) {
+        if is_allowed(season, rival) and is_trade(season, sheets, rival, at, given_up) {
           losses_of(season, sheets).are_no_worse_than(losses_of(season, rival))
         }
       }
@@ -336,5 +455,30 @@ pub proof fn best_castings_agree(season: Season, plan: Plan, picks: Picks, sheet
   } by {
     allowed_sheets_can_be_picked(season, plan, rival, picks)
     losses_agree(season, plan, picks_for(season, plan, rival, picks), rival)
+  }
+}
+
+pub proof fn announcements_agree(season: Season, plan: Plan, picks: Picks, sheets: [CastSheet]) {
+  require is_consistent(season), is_plan_of(season, plan), shows(season, plan, picks, sheets)
+  require not plan.allows(wishes(plan))
+    or losses_from(plan, picks).are_no_worse_than(losses_from(plan, wishes(plan)))
+  claim is_no_worse_than_announced(season, sheets)
+
+  losses_agree(season, plan, picks, sheets)
+  prove every rival: List<CastSheet> {
+    if is_allowed(season, rival) and is_as_announced(rival) {
+      losses_of(season, sheets).are_no_worse_than(losses_of(season, rival))
+    }
+  } by {
+    allowed_sheets_can_be_picked(season, plan, rival, wishes(plan))
+    found = picks_for(season, plan, rival, wishes(plan))
+    prove every at, night in plan.nights {
+      shows_night(season, night, wishes(plan)[at], rival)
+    } by {
+      announced_choice_is_shown(season, night, rival)
+    }
+
+    prove found == wishes(plan)
+    losses_agree(season, plan, wishes(plan), rival)
   }
 }

@@ -8,7 +8,7 @@ import ../season { Occasion, Season }
 import ../shares { Share, shares_of }
 import ./company { Company }
 import ./counting { losses_from, losses_in }
-import ./meaning { chances_for, is_night_of, is_plan_of, to_come }
+import ./meaning { chances_for, is_night_of, is_plan_of, night_is_valid, to_come }
 import ./score { Picks, Solution }
 
 pub type Plan {
@@ -137,6 +137,10 @@ pub fn Plan.new(season: Season) -> Plan {
       announced_roles: if performance.announced is none { 0 } else { 2 },
       choices: company.choices_for(performance),
     })
+  }
+
+  prove every night in nights { night.is_valid(season.dancers.size, season.promises.size) } by {
+    night_is_valid(season, night)
   }
 
   spec unsorted = nights
