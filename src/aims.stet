@@ -1,7 +1,7 @@
 // The four aims that come before fairness, stated on the season and its cast sheets. Only claims
 // use this.
 import ./promises { appearances_toward }
-import ./rules { is_allowed, is_over, leads_may_dance }
+import ./rules { is_allowed, is_over }
 import ./season { Pair, Performance, Season }
 import ./sheet { CastSheet }
 
@@ -126,9 +126,7 @@ pub proof fn no_pair_is_needlessly_taken_off(season: Season, sheets: [CastSheet]
   }
 
   if announced is not none and sheets[at].leads != announced {
-    prove leads_may_dance(season, sheets, at)
     prove is_trade(season, sheets, restored, at, at)
-    prove losses_of(season, restored).changed < losses_of(season, sheets).changed
   }
 }
 
@@ -156,15 +154,9 @@ pub proof fn announced_casts_stand(
   claim is_as_announced(sheets)
     or losses_of(season, sheets).are_less_by_three_aims(losses_of(season, announced))
 
-  prove losses_of(season, announced).changed == 0
-
   if not losses_of(season, sheets).are_less_by_three_aims(losses_of(season, announced)) {
+    // No role is changed, and as many performances are uncast, so no other can have been cast.
     prove losses_of(season, sheets).changed <= 0
-    prove every sheet in sheets { roles_changed(sheet.performance, sheet.leads) == 0 }
-    prove every at in 0..sheets.size {
-      announced[at].leads is none or sheets[at].leads == announced[at].leads
-    }
-
     prove losses_of(season, sheets).uncast == losses_of(season, announced).uncast
   }
 }

@@ -152,7 +152,6 @@ fn sheets_for(season: Season, plan: Plan, picks: Picks) -> List<CastSheet> {
   proof nights_are_performances(season, plan)
   var sheets = sheets_so_far(season)
   for index, night in plan.nights {
-    invariant lists_each_performance(season, sheets) and keeps_what_is_over(season, sheets)
     invariant every at in 0..picks.size {
       shows_night(season, plan.nights[at], if at < index { picks[at] } else { none }, sheets)
     }

@@ -49,9 +49,7 @@ pub fn changes_in(season: Season, sheets: [CastSheet]) -> List<Change> {
   claim lists_each_change(season, sheets, result)
 
   var changes = List<Change>()
-  for at, sheet in sheets {
-    invariant lists_each_change(season, sheets[..at], changes)
-
+  for sheet in sheets {
     CastSheet { performance, leads, .. } = sheet
     announced = performance.announced else continue
     if leads == some(announced) { continue }

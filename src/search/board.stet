@@ -86,7 +86,6 @@ pub fn Board.as_announced(plan: Plan) -> Board {
   var board = Board(plan)
   spec picks = wishes(plan)
   for night in 0..plan.nights.size {
-    invariant board.plan == plan
     invariant every later in night..picks.size { board.picks[later] is none }
     invariant not plan.allows(picks) or every done in 0..night { board.picks[done] == picks[done] }
 

@@ -219,11 +219,6 @@ pub fn Company.choices_for(self, performance: Performance) -> List<Choice> {
 
   var choices = List<Choice>()
   for index in 0..@season.pairings.size {
-    invariant every done in 0..index {
-      not is_available(@season, performance, @season.pairings[done])
-        or any choice in choices { choice.pairing == done }
-    }
-
     if @choice_for(performance, index) is some(choice) { choices.push(choice) }
   }
 

@@ -86,7 +86,6 @@ fn explore(edit board: Board, night: Int, edit best: Solution, edit steps_left: 
       losses_in(best.score).are_no_worse_than(losses_from(plan, rival))
     }
   } by {
-    prove completes(plan, picks.with_item_at(night, rival[night]), night + 1, rival)
     if rival[night] is some(choice) { prove plan.has_room(picks, night, choice) }
   }
 

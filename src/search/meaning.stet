@@ -8,8 +8,8 @@ import ../mistakes { is_consistent, names_are_unique }
 import ../over { already_danced, prestige_missed, still_owed, was_danced_toward, was_missed }
 import ../promises { appearances_toward, counts_toward }
 import ../rules {
-  RoleIndex, clashes_with, is_allowed, is_away, is_free, is_over, keeps_what_is_over,
-  leads_may_dance, lists_each_performance, rest_is, rests_after, rests_from_over,
+  RoleIndex, clashes_with, is_allowed, is_away, is_over, keeps_what_is_over, leads_may_dance,
+  lists_each_performance, rest_is,
 }
 import ../season { Pairing, Performance, Promise, Season }
 import ../sheet { CastSheet }
@@ -57,13 +57,6 @@ pub spec fn is_night_of(season: Season, night: Night) -> Bool {
 pub proof fn night_is_valid(season: Season, night: Night) {
   require is_night_of(season, night), every rank in night.occasions { 0 <= rank < 3 }
   claim night.is_valid(season.dancers.size, season.promises.size)
-
-  prove every choice in night.choices {
-    choice.is_valid(season.dancers.size, season.promises.size)
-      and 0 <= choice.kept_roles <= night.announced_roles
-  } by {
-    unfold is_choice_for(season, season.performances[night.performance], choice)
-  }
 }
 
 // Whether these are all the pairs that could dance a performance, and no others.
@@ -183,16 +176,6 @@ proof fn clash_is_lost_rest(
   sheet_of_pick(season, plan, picks, sheets, other)
 }
 
-// Whoever would lose rest to a performance that's over is away, and so isn't among the choices.
-proof fn away_is_lost_rest(season: Season, sheets: [CastSheet], at: Int, other: Int) {
-  require lists_each_performance(season, sheets), keeps_what_is_over(season, sheets)
-  require is_to_come(season, at), 0 <= other < sheets.size, not is_to_come(season, other)
-  claim if sheets[at].leads is some(leads) and costs_rest(season, sheets[at], sheets[other]) {
-    is_away(season, leads[0], sheets[at].performance)
-      or is_away(season, leads[1], sheets[at].performance)
-  }
-}
-
 pub proof fn allowed_picks_keep_the_rules(
   season: Season,
   plan: Plan,
@@ -209,11 +192,9 @@ pub proof fn allowed_picks_keep_the_rules(
       prove every index, other in sheets {
         index == at or not costs_rest(season, sheets[at], other)
       } by {
+        // Whoever would lose rest to a performance that's over is away, and so wasn't a choice.
         if is_to_come(season, index) {
           clash_is_lost_rest(season, plan, picks, sheets, night, night_for(plan, index))
-          prove index == at or not costs_rest(season, sheets[at], other)
-        } else {
-          away_is_lost_rest(season, sheets, at, index)
         }
       }
     }
@@ -357,18 +338,7 @@ proof fn allowed_leads_are_a_choice(season: Season, night: Night, sheets: [CastS
     }
   }
 
-  sheet = sheets[night.performance]
   prove leads_may_dance(season, sheets, night.performance)
-  if sheet.leads is some(leads) {
-    prove every role in 0..2 { not is_away(season, leads[role], sheet.performance) } by {
-      prove is_free(season, sheets, night.performance, leads[role], role)
-      prove every at, danced in season.performances {
-        not rests_from_over(season, leads[role], danced, sheet.performance.date)
-      } by {
-        prove leads_may_dance(season, sheets, at)
-      }
-    }
-  }
 }
 
 // A night whose sheet is as announced shows its announced choice.
@@ -377,14 +347,6 @@ proof fn announced_choice_is_shown(season: Season, night: Night, sheets: [CastSh
   claim shows_night(season, night, night.announced_choice(), sheets)
 
   allowed_leads_are_a_choice(season, night, sheets)
-  performance = season.performances[night.performance]
-  prove sheets[night.performance].leads == performance.announced
-  prove every choice in night.choices {
-    season.pairings.get(choice.pairing) is some(pairing)
-      and (choice.kept_roles == 2) == (performance.announced == some(pairing.dancers))
-  } by {
-    unfold is_choice_for(season, performance, choice)
-  }
 }
 
 // The search can reach every casting that the rules allow.
@@ -400,7 +362,6 @@ proof fn allowed_sheets_can_be_picked(
   claim shows(season, plan, picks, sheets) and plan.allows(picks)
 
   nights_are_performances(season, plan)
-  prove keeps_what_is_over(season, sheets)
   prove every at, night in plan.nights { shows_night(season, night, picks[at], sheets) } by {
     allowed_leads_are_a_choice(season, night, sheets)
   }

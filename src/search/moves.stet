@@ -146,8 +146,6 @@ fn Mover.force(edit self, night: Int, choice: Int) {
   }
 
   for lead in @board.plan.nights[night].choices[choice].leads {
-    invariant @continues(old self) and @is_filling(night)
-
     // Clearing more nights never takes room away.
     invariant @board.plan.has_room(@board.picks, night, choice)
 

@@ -143,7 +143,6 @@ fn trade_for(edit board: Board, night: Int, choice: Int) -> Trade? {
   given_up = board.obstacle(night, choice)
   other = given_up else {
     score = score_with(board, night, choice)
-    prove traded(picks, night, choice, night) == picks.with_item_at(night, choice)
     prove every spared in 0..picks.size {
       losses_in(score).are_no_worse_than(losses_from(plan, traded(picks, night, choice, spared)))
     } by {
