@@ -2,7 +2,7 @@
 
 A library, with a small command, that divides a ballet season's leading performances among rehearsed
 pairs. It gives a cast sheet with understudies for each performance, each dancer's share, and any
-promise that's left unmet.
+promise that's left unmet. In mid-season it recasts around what's been danced and announced.
 
 ## The command
 
@@ -10,9 +10,11 @@ promise that's left unmet.
     tmp/main examples/spring.json              # prints what's in examples/spring.txt
     tmp/main examples/spring.json --json       # the same casting, for other programs
     tmp/main - --effort 200 < examples/spring.json
+    tmp/main examples/spring.json --publish    # the season, with those casts announced
 
 It exits with 0 when it prints a casting, even one with unmet promises. It exits with 1 for mistakes
-in the season, 2 for a wrong option or a file that can't be read, and 3 if output was lost.
+in the season, 2 for a wrong option (such as `--publish` with `--json`) or a file that can't be
+read, and 3 if output was lost.
 
 ## The library
 
@@ -34,7 +36,8 @@ fn main() {
 ```
 
 In ballet/casting/report, `describe(season, casting)` gives the text that the command prints.
-[test/caller.sh](test/caller.sh) has a longer example.
+`publish(season, casting)`, beside `cast`, gives the published Season, and its `to_json()` writes
+it. [test/caller.sh](test/caller.sh) has a longer example.
 
 ## What the office enters
 
@@ -46,11 +49,12 @@ In ballet/casting/report, `describe(season, casting)` gives the text that the co
 | `dancers` | `name`, [`rest_days`] off after each appearance, and [`rest_periods`], each `from` one date `to` another, inclusive. |
 | `ballets` | `name` and two `roles`, each with a `name` and the [`rest_days`] that follow it. |
 | `pairings` | A `ballet` and two `dancers` who have rehearsed it, in the order of its roles. |
-| `performances` | `date`, `ballet`, [`occasions`] (any of `premiere`, `broadcast` and `matinee`), and a [`prestige`] that replaces the sum of its occasions'. |
+| `performances` | `date`, `ballet`, [`occasions`] (any of `premiere`, `broadcast` and `matinee`), a [`prestige`] that replaces the sum of its occasions', and the two dancers who are [`announced`], in the order of the roles. |
 | [`prestige`] | Points for a `premiere` (10), a `broadcast` (6), a `matinee` (1) and an `ordinary` evening (2), as whole numbers below 2³². |
 | [`promises`] | `dancer`, `appearances`, and the [`ballet`] or [`occasion`] that they have to be in. |
 | [`past`] | Earlier performances: `date`, two `dancers`, [`occasions`], and the [`ballet`] if it's one of `ballets`. |
 | [`former_dancers`] | Names in `past` of people who have left. |
+| [`today`] | The performances before this date are over. |
 
 ## How dates are awarded
 
@@ -59,27 +63,53 @@ Each aim outweighs all those below it.
 1. Leave as few promised appearances missing as possible.
 2. Leave as few performances uncast as possible.
 3. Leave the least total prestige uncast, by the figures on the cast sheets.
-4. Rotate each occasion, starting with the most prestigious. Turns are spread over as many dancers
+4. Change as few announced roles as possible. A role is changed if someone else, or nobody, dances
+   it.
+5. Rotate each occasion, starting with the most prestigious. Turns are spread over as many dancers
    as possible, and the best go to those who have waited longest since their last one.
-5. Even out the season's total prestige.
+6. Even out the season's total prestige.
 
 A season of up to a dozen performances is usually searched in full, and `is_best` says when no
-casting is better by the five aims. A larger one gets the best casting that a local search finds,
-which takes about 4 seconds for 150 performances and 45 for 2,000. **That may miss an appearance that
-another casting would give,** mostly when rests leave no room at all, or leave more prestige uncast.
-The report warns of this beside any shortfall, but not when the rotation or the shares could have
-been fairer. `--effort` (50 by default) searches for longer. The same input always gives the same
-casting.
+casting is better by the six aims. A larger one gets the best casting that a local search finds,
+which takes about 4 seconds for 150 performances and 45 for 2,000. **That may miss an appearance
+that another casting would give,** mostly when rests leave no room at all, leave more prestige
+uncast, or change more roles than it has to. The report warns of this beside any shortfall or
+change, but not when the rotation or the shares could have been fairer. `--effort` (50 by default)
+searches for longer, and a recasting can take up to three times as long. The same input always gives
+the same casting.
 
-At any size and effort, no *trade* would do better by the first three aims. A trade gives one
-performance to a rehearsed pair, leaves at most one other uncast for it, and changes nothing else. So
-a performance is never left uncast if a pair could dance it, with no more promised appearances
-missing, by giving up nothing or only one performance of less prestige. Nor is a dancer left short
-when handing over one performance would leave fewer appearances missing in all.
+At any size and effort, no *trade* would do better by the first four aims. A trade gives one
+performance to a rehearsed pair, leaves at most one other uncast for it, and changes nothing else.
+Both have to be still to come. So such a performance is never left uncast if a pair could dance it,
+with no more promised appearances missing, by giving up nothing or only one performance of less
+prestige. Nor is a dancer left short when handing over one performance would leave fewer appearances
+missing in all.
+
+## Recasting in mid-season
+
+1. Save what `--publish` prints, in a new file. Each performance's `announced` is then its leads.
+2. When someone is hurt, add their rest period to that file, and set `today`. If someone else went
+   on in a performance that's over, correct its `announced`.
+3. Cast it, and ring the dancers whose casts changed. Then publish it again, with the same effort.
+
+A performance that's over keeps its `announced` as its leads, whatever rules they broke, or stays
+uncast if it has none. It counts toward promises, turns and shares, and the usual rest follows it.
+It has no understudies, and its printed sheet says "danced".
+
+The casting's `changes` has an entry for each announced cast that changed, in the season's order,
+and the report lists them by date. Each has the `performance`, the `announced` pair, the new `leads`
+(null if it's uncast), and the first `reason` that applies:
+
+| Reason | Means |
+|-|-|
+| `unrehearsed` | The announced pair isn't among that ballet's pairings. |
+| `rest` | One of them is in a rest period, or resting after a performance that's over or in `past`. |
+| `rearranged` | Anything else, such as keeping a guarantee or saving another performance. |
 
 ## What's proved and what's tested
 
-**Proved** of `cast`, for every season and effort (the claims are in src/casting.stet):
+**Proved** of `cast`, for every season and effort (the claims are in src/casting.stet and
+src/aims.stet):
 - It refuses a season just when that uses a name that it doesn't declare, repeats a dancer, ballet,
   pairing, promise or one performance's occasion, has a dancer in both roles, or has a past
   performance that isn't before the season. It takes the unicode library's word on which names look
@@ -87,33 +117,46 @@ when handing over one performance would leave fewer appearances missing in all.
 - Otherwise it finishes, with a cast sheet for each performance. It can't panic, except in the
   functions that add up totals, which only hundreds of millions of performances could overflow, or
   by running out of stack in the exhaustive search. Memory and time aren't covered.
-- The leads have rehearsed that ballet together in those roles, and neither is in a rest period or
-  resting after another appearance, even one of last season's.
-- Each promise is met, or is reported with the exact number of appearances missing from those sheets.
+- A performance that's over has exactly its announced leads, or none, and no understudies.
+- The leads of any other have rehearsed that ballet together in those roles, and neither is in a
+  rest period or resting after another appearance, even one that's over or last season's.
+- Each promise is met, or is reported with the exact number of appearances missing from those
+  sheets.
 - Nobody understudies a performance that they dance in. Calling on any one understudy, with the
   partner who's named, keeps the rules on partners and rest. Calling on a second may not, since one
-  dancer may cover two performances on the same day. A role has no understudy only if no rehearsed
-  pair could go on, with the other performances as they're cast.
+  dancer may cover two performances on the same day. A role to come has no understudy only if no
+  rehearsed pair could go on, with the other performances as they're cast.
 - Each dancer's counts and prestige are what the sheets give.
-- No trade would do better by the first three aims.
-- When `is_best` is true, no casting at all is better by the first three aims.
-- Rotating and evening out never make the first three aims worse than they were in the search's own
-  first draft. That doesn't say how good the draft is: in a large season, a longer rearrangement than
-  a trade may still keep more promises.
+- `changes` has each announced cast that changed, and no other, with the right reason.
+- No trade would do better by the first four aims. So an announced pair is only taken off if putting
+  them back, with all else as cast, would break a rule or do worse by the first three.
+- If the announced casts keep the rules, every performance is cast just as announced, unless the
+  casting is better by the first three aims.
+- When `is_best` is true, no casting at all is better by the first four aims.
+- Rotating and evening out never make the first four aims worse than they were in the search's own
+  first draft. That doesn't say how good the draft is: in a large season, a longer rearrangement
+  than a trade may still keep more promises, or change fewer roles.
+
+`publish` is proved to change nothing but each `announced`, and the casts that it announces from
+`cast` are proved to keep the rules. So casting a Season just as it was published changes nothing,
+unless that does better by the first three aims. Its trip through JSON is only tested.
 
 Those aims count the missing appearances of all dancers together. When promises conflict, nothing is
 proved about whose goes short.
 
 For sheets that someone has changed by hand, `rules.keeps_the_rules` is proved to say whether their
-leads keep the rules on partners and rest. It doesn't look at understudies or promises, or notice a
-sheet that's left out, and a change by hand doesn't update the understudies, shares or outcomes.
+leads keep the rules on partners and rest, or are as announced if the performance is over. It
+doesn't look at understudies or promises, or notice a sheet that's left out, and a change by hand
+doesn't update the understudies, shares, outcomes or changes.
 
 **Only tested:**
-- The rotation and the evenness (aims 4 and 5), and that `is_best` is right about them and is true
-  for a small season. Drawn seasons of up to 12 performances are compared with a plain model that
-  tries every casting.
+- The rotation and the evenness (aims 5 and 6), with the turns that are over, and that `is_best` is
+  right about them and is true for a small season. Drawn seasons of up to 12 performances are
+  compared with a plain model that tries every casting.
 - How near a large season comes to the best. test/large.py casts seasons of up to 1,020 performances
   whose least shortfall is known, and checks a crowded one of 1,530 for needlessly uncast nights.
+  test/recast.py recasts a season of 144 whose fewest changes are known, and slow/recast_huge.py,
+  which the gate doesn't run, one of 1,020.
 - Which understudy is preferred, and which mistakes are listed when a season is refused.
 - Use from another project.
 - Reading and writing JSON, the command, and the printed report with its percentages. Each drawn
