@@ -26,6 +26,9 @@ exempt from any rule.
     as cast, would keep rules 1 and 2 and be no worse by the first three aims.
 13. Casting a season just as it was published changes nothing, unless that does better by the first
     three aims.
+14. Announcing understudies never changes who leads.
+15. If a season is cast just as it was published, and its leads stay the same, so do all its
+    understudies, and the partners who are named with them.
 
 In rules 7 and 10, all the other performances stay as they're cast. The search looks for longer
 rearrangements too, but in a large season it may miss one.
@@ -62,11 +65,18 @@ rearrangements too, but in a large season it may miss one.
 - Each understudy is judged against the leads as printed. Standing by needs no rest, so one dancer
   may cover two nearby performances, even a day's matinee and its evening, and can't be counted on
   for the second after dancing the first. The sheets don't point that out.
-- An understudy who can partner the other lead is preferred, and then the one who, together with
-  their partner, has stood by least. The leads are never changed to make room for an understudy, so
-  a role may have none.
-- An announced name has to be in `dancers`, even for a performance that's over, and one dancer can't
-  be announced for both roles.
+- A role's announced understudy is its first choice, even on a night whose leads were recast. Next
+  is someone who can partner the other lead, and then the one who, together with their partner, has
+  stood by least. Those two preferences also choose an announced understudy's partner. The leads are
+  never changed to make room for an understudy, so a role may have none.
+- Rules 3, 6 and 11 outrank an announcement. An announced understudy who now leads that night, or
+  couldn't go on with any rehearsed partner, is passed over as if the role had no announcement.
+  Neither `changes` nor the report points that out.
+- Who has stood by least is counted role by role, over the performances that are entered earlier in
+  the season and are still to come. An announced understudy's nights count in just that way, so a
+  later one doesn't spare them an earlier night.
+- An announced name, of a lead or an understudy, has to be in `dancers`, even for a performance
+  that's over. One dancer can't be announced to lead in both roles, but may be to cover both.
 - A performance that's over counts toward promises, this season's turns and the shares. It doesn't
   move anyone in the queue, which only `past` sets.
 - After the first three aims, and before the rotation, as few announced roles change as possible. A
@@ -75,7 +85,9 @@ rearrangements too, but in a large season it may miss one.
   then the shares decide which.
 - A change's reason is the first that applies of `unrehearsed`, `rest` and `rearranged`. The rest
   between two performances that are both still to come counts as `rearranged`.
-- Publishing sets each performance's `announced` to its leads, or leaves it out if it's uncast.
+- Publishing sets each performance's `announced` to its leads, or leaves it out if it's uncast. It
+  sets `announced_understudies` to those on its sheet, with null for a role that has none, or leaves
+  it out if neither has one, as when the performance is over.
 - The report lists the changes by date, after the cast sheets. When the search didn't finish, it
   warns that more effort might do better beside any change, as it does beside a shortfall.
 - A performance that's over with no `announced` is printed, and counted, as not cast.
