@@ -2,7 +2,7 @@
 import json
 import server/scenarios { CommandResult, run_command }
 import ./casting { Casting }
-import ./samples { announced, day, giselle, two_pairs }
+import ./samples { announced, covered, day, giselle, two_pairs }
 
 fn with_season(season: Season, scene: fn()) {
   scenarios.run(main, autostart: false, files: [("season.json", json.encode(season))], scene)
@@ -71,6 +71,19 @@ test "a wrong announced cast is refused, whether or not it's over" with scenario
   with_season(Season { ..two_pairs([performance]), today: day(each(1, 2)) }, () => {
     result = run_command("season.json")
     expect result.exit_code == 1 and result.stdout == ""
+  })
+}
+
+test "wrong announced understudies are refused, whether or not they're over" with scenarios {
+  season = Season { ..two_pairs([covered(giselle(1), ["Cora", "Dev"])]), today: day(each(1, 2)) }
+  bad = each(`["Zoe","Dev"]`, `["Cora"]`, `["Cora","Dev","Ana"]`, `[]`, `[null]`, `["Cora"," "]`)
+  field = `"announced_understudies":`
+  with_season(season, () => {
+    expect run_command("season.json").exit_code == 0
+    result =
+      run_command("-", input: json.encode(season).replace(field + `["Cora","Dev"]`, field + bad))
+    expect result.exit_code == 1 and result.stdout == ""
+    expect result.stderr.contains("performances[0]")
   })
 }
 

@@ -3,7 +3,9 @@
 pub module
 
 import unicode
-import ./season { Name, Occasion, Pair, Pairing, PastPerformance, Performance, Promise, Season }
+import ./season {
+  Covers, Name, Occasion, Pair, Pairing, PastPerformance, Performance, Promise, Season,
+}
 
 pub data Mistake {
   place: Text,  // As a path in the JSON, such as pairings[3].
@@ -71,6 +73,11 @@ spec fn is_valid_performance(season: Season, performance: Performance) -> Bool {
   ballet_names(season).has(performance.ballet)
     and performance.occasions.all_distinct(one => one)
     and (performance.announced is not some(pair) or is_valid_pair(season, pair))
+    and (performance.announced_understudies is not some(covers) or are_valid_covers(season, covers))
+}
+
+spec fn are_valid_covers(season: Season, covers: Covers) -> Bool {
+  every cover in covers { cover is not some(name) or dancer_names(season).has(name) }
 }
 
 spec fn are_valid_promises(season: Season, promises: [Promise]) -> Bool {
@@ -188,6 +195,7 @@ fn Review.check_performances(edit self, season: Season) {
     @check_ballet(place, performance.ballet)
     @check_occasions(place, performance.occasions)
     if performance.announced is some(pair) { @check_pair(place, pair[0], pair[1]) }
+    if performance.announced_understudies is some(covers) { @check_covers(place, covers) }
   }
 }
 
@@ -245,6 +253,12 @@ fn Review.check_ballet(edit self, place: Str, name: Str) {
 fn Review.check_pair(edit self, place: Str, first: Str, second: Str) {
   @check_dancer(place, first)
   if first == second { @note(place, :own_partner) } else { @check_dancer(place, second) }
+}
+
+fn Review.check_covers(edit self, place: Str, covers: Covers) {
+  for cover in covers {
+    if cover is some(name) { @check_dancer(place, name) }
+  }
 }
 
 fn Review.check_occasions(edit self, place: Str, occasions: [Occasion]) {

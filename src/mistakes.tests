@@ -1,4 +1,4 @@
-import ./samples { announced, day, giselle, pairing, two_pairs }
+import ./samples { announced, covered, day, giselle, pairing, two_pairs }
 import ./season { Ballet, Dancer, Pairing, PastPerformance, Performance, Promise }
 
 fn messages(season: Season) -> List<Text> { find_mistakes(season).map(found => found.message()) }
@@ -80,4 +80,18 @@ test "an announced cast is two of the company's dancers, who needn't have rehear
     "performances[1]: has one dancer in both roles",
     `performances[2]: no dancer is named "Zed"`,
   ]
+}
+
+test "an announced understudy is one of the company's dancers, and may cover both roles" {
+  var season = two_pairs([
+    covered(giselle(1), ["Zoe", "Dev"]),
+    covered(giselle(2), [none, "Zed"]),
+    covered(giselle(3), ["Cora", "Cora"]),
+    covered(giselle(4), [none, none]),
+    covered(announced(giselle(5), "Ana", "Ben"), ["Ben", "Ana"]),
+  ])
+
+  season.former_dancers = ["Zed"]
+  expect messages(season)
+    == [`performances[0]: no dancer is named "Zoe"`, `performances[1]: no dancer is named "Zed"`]
 }

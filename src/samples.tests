@@ -3,7 +3,7 @@ import time { Date }
 import ./over { sheets_so_far }
 import ./search/plan { Plan }
 import ./search/score { Picks }
-import ./season { Ballet, Dancer, Name, Occasion, Pair, Pairing, Performance, Role, Season }
+import ./season { Ballet, Covers, Dancer, Name, Occasion, Pair, Pairing, Performance, Role, Season }
 import ./sheet { CastSheet }
 
 // Day 1 is 1 March 2027.
@@ -21,6 +21,10 @@ pub fn announced(
   take second: Name,
 ) -> Performance {
   Performance { ..performance, announced: [first, second] }
+}
+
+pub fn covered(take performance: Performance, take covers: Covers) -> Performance {
+  Performance { ..performance, announced_understudies: covers }
 }
 
 pub fn pairing(take first: Name, take second: Name) -> Pairing {

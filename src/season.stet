@@ -11,6 +11,9 @@ pub type Count = Int where it >= 0
 // Two dancers, in the order of their ballet's roles.
 pub type Pair = [Name; 2]
 
+// Who stands by for each of a ballet's roles, if anyone. One dancer may cover both.
+pub type Covers = [Name?; 2]
+
 pub data Season {
   name: Name,
   prestige: Prestige = Prestige {},
@@ -56,6 +59,7 @@ pub data Performance {
   occasions: List<Occasion> = [],
   prestige: u32? = none,    // Replaces the points of its occasions.
   announced: Pair? = none,  // The cast that's been announced, or who danced if it's over.
+  announced_understudies: Covers? = none,
 }
 
 // A contractual guarantee. If it names a ballet or an occasion, only those performances count.

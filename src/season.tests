@@ -1,4 +1,4 @@
-import ./samples { announced, day, giselle }
+import ./samples { announced, covered, day, giselle }
 
 const full_sample = """
   \{
@@ -56,6 +56,12 @@ test "an announced cast is read from JSON, and has two names" {
   expect Season.from_json(
     source.replace(`"announced": ["Ana", "Ben"]`, `"announced": ` + bad)
   ) fails json.Error { .. }
+}
+
+test "announced understudies are read from JSON, with null for a role that has none" {
+  source =
+    full_sample.replace(`"occasions": ["premiere"]`, `"announced_understudies": [null, "Ana"]`)
+  expect Season.from_json(source).performances == [covered(giselle(1), [none, "Ana"])]
 }
 
 test "any season reads back from the JSON that it's written as" (season: Season) {
