@@ -7,6 +7,7 @@ import ./season {
   Ballet, Dancer, Name, Occasion, Pair, Pairing, PastPerformance, Performance, Period, Promise,
   Role, Season,
 }
+import ./sheet { Understudy }
 
 // The leads of each performance, in the season's order.
 pub type Leads = List<Pair?>
@@ -131,6 +132,37 @@ pub fn mid_season(take season: Season, seed: u64) -> Season {
     }
   }
 
+  season
+}
+
+// The same season with most understudies announced. Some of them lead, rest or haven't rehearsed.
+pub fn with_announced_understudies(take season: Season, seed: u64) -> Season {
+  var rng = random.new(seed ^ 0xc0fe)
+  names = season.dancers.map(dancer => dancer.name)
+  for edit performance in season.performances {
+    if rng.chance(0.2) { continue }
+
+    // One of the positions is past the end, which gives a null.
+    performance.announced_understudies = [
+      names.get(rng.below(names.size + 1)),
+      names.get(rng.below(names.size + 1)),
+    ]
+  }
+
+  season
+}
+
+// Many pairs have rehearsed and the dates are far apart, so there are understudies to choose from.
+pub fn well_rehearsed_season(seed: u64) -> Season {
+  var season = medium_season(seed), rng = random.new(seed ^ 0xba11)
+  for _ in 0..12 {
+    season.pairings.push_unique(Pairing {
+      ballet: ballet_names[rng.below(2)],
+      dancers: any_pair(edit rng),
+    })
+  }
+
+  for edit performance in season.performances { performance.date = day(rng.between(1, 40)) }
   season
 }
 
@@ -362,4 +394,42 @@ pub fn needlessly_uncast(season: Season, leads: Leads) -> Performance? {
   }
 
   none
+}
+
+// Each performance's understudies, for these leads.
+pub fn understudies(season: Season, leads: Leads) -> List<[Understudy?; 2]> {
+  var all = List<[Understudy?; 2]>(), stood_by = List<Name>()
+  for at in 0..leads.size {
+    both = [understudy(season, leads, at, 0, stood_by), understudy(season, leads, at, 1, stood_by)]
+    stood_by += both.filter_map(one => one?.dancer)
+    all.push(both)
+  }
+
+  all
+}
+
+// Each preference in turn narrows down the pairs who could go on, unless it would leave none.
+fn understudy(season: Season, leads: Leads, at: Int, role: Int, stood_by: [Name]) -> Understudy? {
+  performance = season.performances[at]
+  if is_over(season, performance) { return none }
+  cast = try leads[at]
+  var pairs = recastings(season, leads, at)
+    .filter_map(changed => changed[at])
+    .filter(pair => not cast.has(pair[role]) and not pair.has(cast[role]))
+  if performance.announced_understudies is some(names) and names[role] is some(name) {
+    narrow(edit pairs, pair => pair[role] == name)
+  }
+
+  narrow(edit pairs, pair => pair.has(cast[1 - role]))
+  least = try pairs.map(pair => stood_by.count(name => pair.has(name))).min()
+  narrow(edit pairs, pair => stood_by.count(name => pair.has(name)) == least)
+  first = try season.pairings.first_where(one => {
+    one.ballet == performance.ballet and pairs.has(one.dancers)
+  })
+
+  Understudy { dancer: first.dancers[role], partner: first.dancers[1 - role] }
+}
+
+fn narrow(edit pairs: List<Pair>, is_preferred: fn(Pair) -> Bool) {
+  if pairs.any(pair => is_preferred(pair)) { pairs.retain(pair => is_preferred(pair)) }
 }

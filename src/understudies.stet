@@ -112,8 +112,9 @@ proof fn stays_sound(
   claim is_sound(season, b, at, role, understudy)
 }
 
-// Prefers someone who can dance with the other lead, who then keeps the night. After that it
-// prefers those with the fewest duties, which gives both roles to the same pair if it can.
+// Prefers the announced understudy, and next someone who can dance with the other lead, who then
+// keeps the night. After that it prefers those with the fewest duties, which gives both roles to
+// the same pair if it can.
 fn choose(
   season: Season,
   sheets: [CastSheet],
@@ -135,9 +136,11 @@ fn choose(
       and can_dance(season, sheets, at, pairing.dancers[1 - role], 1 - role)
   })
 
+  announced = sheet.performance.announced_understudies else [none, none]
   chosen = try candidates.min_by(pairing => {
+    is_unannounced = announced[role] != some(pairing.dancers[role])
     replaces_both = pairing.dancers[1 - role] != leads[1 - role]
-    (replaces_both, pairing.dancers.sum(name => duties.get(name) else 0))
+    (is_unannounced, replaces_both, pairing.dancers.sum(name => duties.get(name) else 0))
   })
 
   Understudy { dancer: chosen.dancers[role], partner: chosen.dancers[1 - role] }

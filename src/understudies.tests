@@ -1,5 +1,7 @@
-import ./samples { danced_by, day, giselle, pairing, two_pairs }
-import ./season { Dancer, Period }
+import ./casting { Casting, cast }
+import ./model
+import ./samples { announced, covered, danced_by, day, giselle, pairing, two_pairs }
+import ./season { Covers, Dancer, Performance, Period }
 
 // Ana and Ben dance on each of these days.
 fn ana_and_ben(days: [Int]) -> List<CastSheet> {
@@ -52,4 +54,103 @@ test "the duty is shared" {
 
 test "an uncast performance has no understudies" {
   expect covers(two_pairs([]), [CastSheet { performance: giselle(1), leads: none }]) == ["-, -"]
+}
+
+fn for_ana(number: Int, take covers: Covers? = none) -> Performance {
+  Performance { ..announced(giselle(number), "Ana", "Ben"), announced_understudies: covers }
+}
+
+// Emi has rehearsed with Finn, and Gia with nobody.
+fn three_pairs(take performances: List<Performance>) -> Season {
+  var season = two_pairs(performances)
+  season.dancers += [Dancer { name: "Emi" }, Dancer { name: "Finn" }, Dancer { name: "Gia" }]
+  season.pairings.push(pairing("Emi", "Finn"))
+  season
+}
+
+fn covers_in(casting: Casting) -> List<Text> {
+  casting.sheets.map(sheet => sheet.understudies.map(one => describe(one)).join(", "))
+}
+
+const cora_and_dev = "Cora with Dev, Dev with Cora"
+const emi_and_finn = "Emi with Finn, Finn with Emi"
+
+test "announced understudies keep their nights, however often they have stood by" {
+  casting = cast(three_pairs([1, 3, 5].map(number => for_ana(number, ["Emi", "Finn"]))))
+  expect covers_in(casting) == [emi_and_finn, emi_and_finn, emi_and_finn]
+  expect casting.shares.map(share => share.understudies) == [0, 0, 0, 0, 3, 3, 0]
+  expect casting.changes == []
+}
+
+test "an announced understudy comes before someone who can partner the other lead" {
+  var season = three_pairs([for_ana(1, ["Cora", none])])
+  season.pairings[2] = pairing("Gia", "Ben")
+  expect covers_in(cast(season)) == [cora_and_dev]
+  season.performances = [for_ana(1, [none, none])]
+  expect covers_in(cast(season)) == ["Gia with Ben, Dev with Cora"]
+}
+
+test "an announced understudy partners the other lead if they can" {
+  var season = three_pairs([for_ana(1, ["Cora", "Dev"])])
+  season.pairings.push(pairing("Cora", "Ben"))
+  expect covers_in(cast(season)) == ["Cora with Ben, Dev with Cora"]
+}
+
+test "an announced understudy's partner is otherwise the one who has stood by least" {
+  var season = three_pairs([for_ana(1, ["Cora", "Dev"]), for_ana(3, ["Cora", "Dev"])])
+  season.pairings.push(pairing("Cora", "Finn"))
+  expect covers_in(cast(season)) == [cora_and_dev, "Cora with Finn, Dev with Cora"]
+}
+
+test "announced nights count toward who has stood by least" {
+  season =
+    three_pairs([for_ana(1, ["Cora", "Dev"]), for_ana(3, ["Cora", "Dev"]), for_ana(5), for_ana(7)])
+  expect covers_in(cast(season)) == [cora_and_dev, cora_and_dev, emi_and_finn, emi_and_finn]
+}
+
+test "announced understudies keep a night whose leads are recast" {
+  var season = three_pairs([for_ana(3, ["Emi", "Finn"])])
+  season.pairings.push(pairing("Gia", "Ben"))
+  season.dancers[0].rest_periods = [Period { from: day(3), to: day(3) }]
+  casting = cast(season)
+  expect casting.sheets[0].leads == ["Gia", "Ben"]
+  expect casting.changes.map(change => change.reason) == [:rest]
+  expect covers_in(casting) == [emi_and_finn]
+}
+
+test "one dancer may be announced to cover both roles, with no leads announced" {
+  var season = three_pairs([covered(giselle(1), ["Emi", "Emi"])])
+  season.pairings.push(pairing("Gia", "Emi"))
+  sheets = [danced_by(season.performances[0], "Ana", "Ben")]
+  expect covers(season, sheets) == ["Emi with Finn, Emi with Gia"]
+}
+
+test "an announced understudy who leads, or hasn't rehearsed the role, is passed over" {
+  name = each("Ana", "Ben", "Gia", "Finn")
+  expect covers_in(cast(three_pairs([for_ana(1, [name, "Finn"])])))
+    == ["Cora with Dev, Finn with Emi"]
+}
+
+test "an announced understudy is passed over if they or their only partner must rest" {
+  var season = three_pairs([for_ana(1, ["Emi", "Finn"])])
+  season.dancers[each(4, 5)].rest_periods = [Period { from: day(1), to: day(1) }]
+  expect covers_in(cast(season)) == [cora_and_dev]
+}
+
+test "a performance that's over has no understudies, whoever was announced" {
+  casting = cast(Season { ..three_pairs([for_ana(1, ["Cora", "Dev"]), for_ana(3)]), today: day(2) })
+  expect covers_in(casting) == ["-, -", cora_and_dev]
+}
+
+test "announcing understudies changes no leads, and they're chosen as in the model" (seed: u64) {
+  set_time_limit(120s)
+  drawn = model.well_rehearsed_season(seed)
+  plain = each(drawn, model.mid_season(drawn, seed))
+  season = model.with_announced_understudies(plain, seed)
+  before = cast(plain, effort: 1).sheets
+  after = cast(season, effort: 1).sheets
+  leads = before.map(sheet => sheet.leads)
+  expect after.map(sheet => sheet.leads) == leads
+  expect before.map(sheet => sheet.understudies) == model.understudies(plain, leads)
+  expect after.map(sheet => sheet.understudies) == model.understudies(season, leads)
 }
