@@ -22,10 +22,10 @@ import ./search/meaning {
 import ./search/plan { Plan }
 import ./search/rescue { rescue_nights }
 import ./search/score { Picks, Score }
-import ./season { Performance, Season }
+import ./season { Covers, Performance, Season }
 import ./shares { Share, shares_of, shows_each_share }
 import ./sheet { CastSheet }
-import ./understudies { has_sound_understudies, with_understudies }
+import ./understudies { announces_understudies, has_sound_understudies, with_understudies }
 
 pub data Casting {
   sheets: List<CastSheet>,     // One for each performance, in the season's order.
@@ -108,24 +108,34 @@ pub fn cast(season: Season, effort: Effort = default_effort) -> Casting fails In
   Casting { sheets, shares, promises: settle(season.promises, sheets), is_best, changes }
 }
 
-// The season with each performance's leads announced, which is the input for next time. The casting
-// has to be this season's.
+// The season with each performance's leads and understudies announced, which is the input for next
+// time. The casting has to be this season's.
 pub fn publish(season: Season, casting: Casting) -> Season {
   require casting.sheets.size == season.performances.size
   claim announces(result, season, casting.sheets)
 
   var published = season
-  for at, sheet in casting.sheets { published.performances[at].announced = sheet.leads }
+  for at, sheet in casting.sheets {
+    covers: Covers = [sheet.understudies[0]?.dancer, sheet.understudies[1]?.dancer]
+    edit performance = published.performances[at]
+    performance.announced = sheet.leads
+    performance.announced_understudies = if covers == [none, none] { none } else { covers }
+  }
+
   published
 }
 
-// Whether `published` announces the leads of these sheets, and is otherwise the same season.
+// Whether `published` announces who's on these sheets, and is otherwise the same season.
 spec fn announces(published: Season, season: Season, sheets: [CastSheet]) -> Bool {
   published == Season { ..season, performances: published.performances }
     and published.performances.size == season.performances.size
     and sheets.size == season.performances.size
     and every at, performance in published.performances {
-      performance == Performance { ..season.performances[at], announced: sheets[at].leads }
+      performance == Performance {
+        ..season.performances[at],
+        announced: sheets[at].leads,
+        announced_understudies: performance.announced_understudies,
+      } and announces_understudies(performance, sheets[at])
     }
 }
 

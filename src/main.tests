@@ -2,7 +2,8 @@
 import json
 import server/scenarios { CommandResult, run_command }
 import ./casting { Casting }
-import ./samples { announced, covered, day, giselle, two_pairs }
+import ./samples { announced, covered, day, giselle, pairing, two_pairs }
+import ./season { Dancer, Period }
 
 fn with_season(season: Season, scene: fn()) {
   scenarios.run(main, autostart: false, files: [("season.json", json.encode(season))], scene)
@@ -97,5 +98,18 @@ test "--publish prints the season with its casts announced, but not with --json"
 
     refused = run_command("season.json --publish --json")
     expect refused.exit_code == 2 and refused.stdout == ""
+  })
+}
+
+test "--publish announces understudies, with null for a role that has none" with scenarios {
+  var season = two_pairs([1, 3].map(number => announced(giselle(number), "Ana", "Ben")))
+  season.dancers.push(Dancer { name: "Gia", rest_periods: [Period { from: day(3), to: day(3) }] })
+  season.pairings[1] = pairing("Gia", "Ben")
+  with_season(season, () => {
+    printed = run_command("season.json --publish").stdout
+    expect printed.count("announced_understudies") == 1
+    covers = json.parse(printed).at("performances").item(0).at("announced_understudies").json()
+    expect covers.words().list().join("") == `["Gia",null]`
+    expect run_command("-", input: printed) == run_command("season.json")
   })
 }

@@ -1,6 +1,6 @@
 // Names an understudy for each role, once the leads are settled.
 import ./rules { RoleIndex, can_dance, have_rehearsed, is_allowed, is_free, is_over }
-import ./season { Name, Pair, Season }
+import ./season { Name, Pair, Performance, Season }
 import ./sheet { CastSheet, Understudy }
 
 // Whether `dancer` could take over a role at `at`, and dance it with `partner`.
@@ -64,6 +64,19 @@ pub proof fn an_understudy_can_go_on(
   require sheets[at].understudies[role] == some(named)
   claim not sheets[at].is_danced_by(named.dancer)
   claim is_allowed(season, sheets.with_item_at(at, with_called_on(sheets[at], role, named)))
+}
+
+// Whether a performance announces just this sheet's understudies, or nothing if it has none.
+pub spec fn announces_understudies(performance: Performance, sheet: CastSheet) -> Bool {
+  is_covered = any understudy in sheet.understudies { understudy is not none }
+  covers = performance.announced_understudies else return not is_covered
+  is_covered and every role in 0..2 {
+    if sheet.understudies[role] is some(named) {
+      covers[role] == some(named.dancer)
+    } else {
+      covers[role] is none
+    }
+  }
 }
 
 pub spec fn have_same_leads(a: [CastSheet], b: [CastSheet]) -> Bool {

@@ -1,4 +1,4 @@
-import ./casting { Casting, cast }
+import ./casting { Casting, cast, publish }
 import ./model
 import ./samples { announced, covered, danced_by, day, giselle, pairing, two_pairs }
 import ./season { Covers, Dancer, Performance, Period }
@@ -153,4 +153,34 @@ test "announcing understudies changes no leads, and they're chosen as in the mod
   expect after.map(sheet => sheet.leads) == leads
   expect before.map(sheet => sheet.understudies) == model.understudies(plain, leads)
   expect after.map(sheet => sheet.understudies) == model.understudies(season, leads)
+}
+
+test "publishing announces the understudies on each sheet, and no others" {
+  var season = three_pairs([for_ana(1, ["Cora", "Dev"]), for_ana(3, ["Gia", "Finn"])])
+  season.today = day(2)
+  published = publish(season, cast(season))
+  expect published.performances == [for_ana(1), for_ana(3, ["Cora", "Finn"])]
+}
+
+test "an injury to a lead doesn't reshuffle the understudies of later nights" {
+  season = three_pairs([1, 3, 5, 7].map(number => for_ana(number)))
+  var published = publish(season, cast(season))
+  published.dancers[0].rest_periods = [Period { from: day(1), to: day(1) }]
+  published.today = day(each(1, 2))
+  expect covers_in(cast(published))[1..] == [emi_and_finn, cora_and_dev, emi_and_finn]
+}
+
+test "a drawn season that's cast as it was published keeps its understudies and their partners" (
+  seed: u64,
+) {
+  set_time_limit(120s)
+  drawn = model.well_rehearsed_season(seed)
+  season = each(drawn, model.with_announced_understudies(model.mid_season(drawn, seed), seed))
+  first = cast(season, effort: 1)
+  second = cast(Season.from_json(publish(season, first).to_json()), effort: 1)
+  if second.sheets.map(sheet => sheet.leads) == first.sheets.map(sheet => sheet.leads) {
+    expect covers_in(second) == covers_in(first)
+  } else {
+    expect not first.is_best
+  }
 }
