@@ -7,7 +7,7 @@ import ./aims {
   is_as_announced, is_no_worse_than_announced, losses_of, no_casting_is_better, no_trade_is_better,
 }
 import ./changes { Change, changes_in, lists_each_change }
-import ./mistakes { Mistake, find_mistakes, is_consistent }
+import ./mistakes { Mistake, find_mistakes, is_consistent, is_valid_performance }
 import ./over { sheets_so_far }
 import ./promises { Outcome, accounts_for, settle }
 import ./rules { is_allowed, keeps_what_is_over, leads_may_dance, lists_each_performance }
@@ -25,7 +25,10 @@ import ./search/score { Picks, Score }
 import ./season { Covers, Performance, Season }
 import ./shares { Share, shares_of, shows_each_share }
 import ./sheet { CastSheet }
-import ./understudies { announces_understudies, has_sound_understudies, with_understudies }
+import ./understudies {
+  announced_understudies_stand, announces_understudies, has_first_choices, has_sound_understudies,
+  with_understudies,
+}
 
 pub data Casting {
   sheets: List<CastSheet>,     // One for each performance, in the season's order.
@@ -67,6 +70,7 @@ pub fn cast(season: Season, effort: Effort = default_effort) -> Casting fails In
       and is_no_worse_than_announced(season, sheets)
       and (not result.is_best or no_casting_is_better(season, sheets))
       and every at in 0..sheets.size { has_sound_understudies(season, sheets, at) }
+      and every at in 0..sheets.size { has_first_choices(season, sheets, at) }
       and accounts_for(season.promises, sheets, result.promises)
       and shows_each_share(season, sheets, result.shares)
       and lists_each_change(season, sheets, result.changes)
@@ -153,6 +157,49 @@ pub proof fn published_casts_keep_the_rules(
   prove every at in 0..announced.size { leads_may_dance(published, announced, at) } by {
     prove leads_may_dance(season, sheets, at)
   }
+}
+
+// What's published is never refused.
+pub proof fn published_season_is_consistent(
+  published: Season,
+  season: Season,
+  sheets: [CastSheet],
+) {
+  require is_consistent(season), is_allowed(season, sheets), announces(published, season, sheets)
+  require every at in 0..sheets.size { has_sound_understudies(season, sheets, at) }
+  claim is_consistent(published)
+
+  prove every at, performance in published.performances {
+    is_valid_performance(published, performance)
+  } by {
+    prove leads_may_dance(season, sheets, at)
+    prove has_sound_understudies(season, sheets, at)
+  }
+}
+
+// If a season is cast just as it was published, and its leads stay the same, so do all its
+// understudies and their partners. The two castings needn't have the same effort.
+pub proof fn published_understudies_stay(season: Season, effort: Effort, later_effort: Effort) {
+  require is_consistent(season)
+
+  spec casting = cast(season, effort)
+  spec first = casting.sheets
+  spec published = publish(season, casting)
+  claim is_consistent(published)
+    and if keeps_leads(first, cast(published, later_effort).sheets) {
+      cast(published, later_effort).sheets.map(sheet => sheet.understudies)
+        == first.map(sheet => sheet.understudies)
+    }
+
+  published_season_is_consistent(published, season, first)
+  second = cast(published, later_effort).sheets
+  if keeps_leads(first, second) {
+    announced_understudies_stand(season, first, published, second, first.size)
+  }
+}
+
+spec fn keeps_leads(first: [CastSheet], second: [CastSheet]) -> Bool {
+  second.map(sheet => sheet.leads) == first.map(sheet => sheet.leads)
 }
 
 fn sheets_for(season: Season, plan: Plan, picks: Picks) -> List<CastSheet> {

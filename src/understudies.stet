@@ -1,6 +1,6 @@
 // Names an understudy for each role, once the leads are settled.
 import ./rules { RoleIndex, can_dance, have_rehearsed, is_allowed, is_free, is_over }
-import ./season { Name, Pair, Performance, Season }
+import ./season { Name, Pair, Pairing, Performance, Season }
 import ./sheet { CastSheet, Understudy }
 
 // Whether `dancer` could take over a role at `at`, and dance it with `partner`.
@@ -47,6 +47,96 @@ pub spec fn has_sound_understudies(season: Season, sheets: [CastSheet], at: Int)
     and is_sound(season, sheets, at, 1, sheets[at].understudies[1])
 }
 
+spec fn is_announced(sheet: CastSheet, role: RoleIndex, dancer: Name) -> Bool {
+  sheet.performance.announced_understudies is some(covers) and covers[role] == some(dancer)
+}
+
+spec fn roles_covered(sheet: CastSheet, name: Str) -> Int {
+  Int(sheet.understudies[0] is some(first) and first.dancer == name)
+    + Int(sheet.understudies[1] is some(second) and second.dancer == name)
+}
+
+spec fn duties_in(sheets: [CastSheet], name: Str) -> Int {
+  sheets.sum(sheet => roles_covered(sheet, name))
+}
+
+// Whether `pair` is strictly preferred to `other` for covering a role, after the `earlier` sheets.
+spec fn is_preferred(
+  sheet: CastSheet,
+  earlier: [CastSheet],
+  role: RoleIndex,
+  pair: Pair,
+  other: Pair,
+) -> Bool {
+  is_wanted = is_announced(sheet, role, pair[role])
+  if is_wanted != is_announced(sheet, role, other[role]) { return is_wanted }
+  leads = sheet.leads else return false
+  keeps_lead = pair[1 - role] == leads[1 - role]
+  if keeps_lead != (other[1 - role] == leads[1 - role]) { return keeps_lead }
+  duties_in(earlier, pair[0]) + duties_in(earlier, pair[1])
+    < duties_in(earlier, other[0]) + duties_in(earlier, other[1])
+}
+
+// The pairings that could take over a role, in the season's order.
+spec fn candidates_for(season: Season, sheets: [CastSheet], at: Int, role: RoleIndex) -> [Pairing] {
+  season.pairings.filter(pairing => is_candidate(season, sheets, at, role, pairing))
+}
+
+spec fn is_candidate(
+  season: Season,
+  sheets: [CastSheet],
+  at: Int,
+  role: RoleIndex,
+  pairing: Pairing,
+) -> Bool {
+  could_go_on(season, sheets, at, role, pairing.dancers[role], pairing.dancers[1 - role])
+    and pairing.ballet == sheets[at].performance.ballet
+}
+
+// Whether no candidate is preferred to this understudy and partner. A tie goes to the first.
+spec fn is_first_choice(
+  season: Season,
+  sheets: [CastSheet],
+  at: Int,
+  role: RoleIndex,
+  earlier: [CastSheet],
+  understudy: Understudy?,
+) -> Bool {
+  sheet = sheets.get(at) else return false
+  candidates = candidates_for(season, sheets, at, role)
+  named = understudy else return candidates.size == 0
+  any index, chosen in candidates {
+    chosen.dancers[role] == named.dancer
+      and chosen.dancers[1 - role] == named.partner
+      and every other in candidates {
+        not is_preferred(sheet, earlier, role, other.dancers, chosen.dancers)
+      }
+      and every other in candidates[..index] {
+        is_preferred(sheet, earlier, role, chosen.dancers, other.dancers)
+      }
+  }
+}
+
+pub spec fn has_first_choices(season: Season, sheets: [CastSheet], at: Int) -> Bool {
+  0 <= at < sheets.size
+    and is_first_choice(season, sheets, at, 0, sheets[..at], sheets[at].understudies[0])
+    and is_first_choice(season, sheets, at, 1, sheets[..at], sheets[at].understudies[1])
+}
+
+// If I was announced, and could go on with anyone, then I keep the night.
+pub proof fn an_announced_understudy_keeps_the_night(
+  season: Season,
+  sheets: [CastSheet],
+  at: Int,
+  role: RoleIndex,
+  dancer: Name,
+  partner: Name,
+) {
+  require has_first_choices(season, sheets, at), is_announced(sheets[at], role, dancer)
+  require could_go_on(season, sheets, at, role, dancer, partner)
+  claim sheets[at].understudies[role] is some(named) and named.dancer == dancer
+}
+
 spec fn with_called_on(sheet: CastSheet, role: RoleIndex, named: Understudy) -> CastSheet {
   pair: Pair = if role == 0 { [named.dancer, named.partner] } else { [named.partner, named.dancer] }
   CastSheet { ..sheet, leads: pair }
@@ -88,12 +178,19 @@ pub spec fn have_same_leads(a: [CastSheet], b: [CastSheet]) -> Bool {
 pub fn with_understudies(season: Season, sheets: [CastSheet]) -> List<CastSheet> {
   claim have_same_leads(result, sheets)
   claim every at in 0..result.size { has_sound_understudies(season, result, at) }
+  claim every at in 0..result.size { has_first_choices(season, result, at) }
 
   var covered = List<CastSheet>(), duties = Map<Text, Int>()
   for at, sheet in sheets {
     invariant every done in 0..at {
       is_sound(season, sheets, done, 0, covered[done].understudies[0])
         and is_sound(season, sheets, done, 1, covered[done].understudies[1])
+    }
+
+    invariant every name: Text { (duties.get(name) else 0) == duties_in(covered, name) }
+    invariant every done in 0..at {
+      is_first_choice(season, sheets, done, 0, covered[..done], covered[done].understudies[0])
+        and is_first_choice(season, sheets, done, 1, covered[..done], covered[done].understudies[1])
     }
 
     understudies = [choose(season, sheets, at, 0, duties), choose(season, sheets, at, 1, duties)]
@@ -109,7 +206,98 @@ pub fn with_understudies(season: Season, sheets: [CastSheet]) -> List<CastSheet>
     stays_sound(season, sheets, covered, at, 1, covered[at].understudies[1])
   }
 
+  prove every at in 0..covered.size { has_first_choices(season, covered, at) } by {
+    same_candidates(season, sheets, season, covered, at, 0)
+    same_candidates(season, sheets, season, covered, at, 1)
+  }
+
   covered
+}
+
+// Whether two castings have the same company, dates and leads, whoever was announced for them.
+pub spec fn are_cast_alike(
+  season: Season,
+  sheets: [CastSheet],
+  other: Season,
+  others: [CastSheet],
+) -> Bool {
+  other == Season { ..season, performances: other.performances }
+    and sheets.size == others.size
+    and every at, sheet in sheets {
+      others[at].performance.date == sheet.performance.date
+        and others[at].performance.ballet == sheet.performance.ballet
+        and others[at].leads == sheet.leads
+    }
+}
+
+proof fn same_candidates(
+  season: Season,
+  sheets: [CastSheet],
+  other: Season,
+  others: [CastSheet],
+  at: Int,
+  role: RoleIndex,
+) {
+  require are_cast_alike(season, sheets, other, others)
+  claim candidates_for(season, sheets, at, role) == candidates_for(other, others, at, role)
+
+  prove every pairing in season.pairings {
+    is_candidate(season, sheets, at, role, pairing)
+      == is_candidate(other, others, at, role, pairing)
+  } by {
+    equally_free(season, sheets, other, others, at, pairing.dancers[role], role)
+    equally_free(season, sheets, other, others, at, pairing.dancers[1 - role], 1 - role)
+  }
+
+  filter_same(
+    season.pairings,
+    pairing => is_candidate(season, sheets, at, role, pairing),
+    pairing => is_candidate(other, others, at, role, pairing),
+  )
+}
+
+proof fn equally_free(
+  season: Season,
+  sheets: [CastSheet],
+  other: Season,
+  others: [CastSheet],
+  at: Int,
+  name: Str,
+  role: RoleIndex,
+) {
+  require are_cast_alike(season, sheets, other, others)
+  claim is_free(season, sheets, at, name, role) == is_free(other, others, at, name, role)
+}
+
+// If the first `count` sheets' understudies are announced, then choosing again gives the same ones.
+pub proof fn announced_understudies_stand(
+  season: Season,
+  first: [CastSheet],
+  published: Season,
+  second: [CastSheet],
+  count: Int,
+) {
+  require are_cast_alike(season, first, published, second), 0 <= count <= first.size
+  require every at, sheet in first {
+    has_first_choices(season, first, at)
+      and has_first_choices(published, second, at)
+      and announces_understudies(second[at].performance, sheet)
+  }
+
+  claim every at in 0..count { second[at].understudies == first[at].understudies }
+
+  if count > 0 {
+    last = count - 1
+    announced_understudies_stand(season, first, published, second, last)
+    prove every name: Text {
+      duties_in(first[..last], name) == duties_in(second[..last], name)
+    }
+
+    same_candidates(season, first, published, second, last, 0)
+    same_candidates(season, first, published, second, last, 1)
+    prove second[last].understudies[0] == first[last].understudies[0]
+    prove second[last].understudies[1] == first[last].understudies[1]
+  }
 }
 
 // Whether an understudy is sound depends on the leads, and not on the other understudies.
@@ -137,6 +325,11 @@ fn choose(
 ) -> Understudy? {
   require 0 <= at < sheets.size
   claim is_sound(season, sheets, at, role, result)
+  claim every earlier: List<CastSheet> {
+    if every name: Text { (duties.get(name) else 0) == duties_in(earlier, name) } {
+      is_first_choice(season, sheets, at, role, earlier, result)
+    }
+  }
 
   sheet = sheets[at]
   if season.is_over(sheet.performance) { return none }
@@ -149,6 +342,7 @@ fn choose(
       and can_dance(season, sheets, at, pairing.dancers[1 - role], 1 - role)
   })
 
+  prove candidates == candidates_for(season, sheets, at, role)
   announced = sheet.performance.announced_understudies else [none, none]
   chosen = try candidates.min_by(pairing => {
     is_unannounced = announced[role] != some(pairing.dancers[role])
