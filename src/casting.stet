@@ -7,7 +7,7 @@ import ./aims {
   is_as_announced, is_no_worse_than_announced, losses_of, no_casting_is_better, no_trade_is_better,
 }
 import ./changes { Change, changes_in, lists_each_change }
-import ./mistakes { Mistake, find_mistakes, is_consistent, is_valid_performance }
+import ./mistakes { Mistake, find_mistakes, is_consistent }
 import ./over { sheets_so_far }
 import ./promises { Outcome, accounts_for, settle }
 import ./rules { is_allowed, keeps_what_is_over, leads_may_dance, lists_each_performance }
@@ -168,13 +168,6 @@ pub proof fn published_season_is_consistent(
   require is_consistent(season), is_allowed(season, sheets), announces(published, season, sheets)
   require every at in 0..sheets.size { has_sound_understudies(season, sheets, at) }
   claim is_consistent(published)
-
-  prove every at, performance in published.performances {
-    is_valid_performance(published, performance)
-  } by {
-    prove leads_may_dance(season, sheets, at)
-    prove has_sound_understudies(season, sheets, at)
-  }
 }
 
 // If a season is cast just as it was published, and its leads stay the same, so do all its

@@ -69,7 +69,7 @@ spec fn is_valid_pair(season: Season, pair: Pair) -> Bool {
   dancer_names(season).has(pair[0]) and dancer_names(season).has(pair[1]) and pair[0] != pair[1]
 }
 
-pub spec fn is_valid_performance(season: Season, performance: Performance) -> Bool {
+spec fn is_valid_performance(season: Season, performance: Performance) -> Bool {
   ballet_names(season).has(performance.ballet)
     and performance.occasions.all_distinct(one => one)
     and (performance.announced is not some(pair) or is_valid_pair(season, pair))
