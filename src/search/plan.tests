@@ -1,3 +1,4 @@
+import ../model
 import ../samples { day, giselle, two_pairs }
 import ../season { PastPerformance, Performance, Period, Promise }
 
@@ -32,4 +33,11 @@ test "a promise wants no more appearances than there are nights for" {
   expect plan.wanted == [2, 3, 1]
   expect plan.nights[0].choices.map(choice => choice.promises) == [[0, 1], [2]]
   expect plan.nights[1].choices.map(choice => choice.promises) == [[0, 1], []]
+}
+
+// The search is given only the plan, so this holds for the leads at any effort.
+test "announcing understudies doesn't change the plan" (seed: u64) {
+  drawn = each(model.repertory_season(seed), model.crowded_season(seed))
+  season = each(drawn, model.mid_season(drawn, seed))
+  expect Plan(model.with_announced_understudies(season, seed)) == Plan(season)
 }
