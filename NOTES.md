@@ -67,8 +67,9 @@ rearrangements too, but in a large season it may miss one.
   for the second after dancing the first. The sheets don't point that out.
 - A role's announced understudy is its first choice, even on a night whose leads were recast. Next
   is someone who can partner the other lead, and then the one who, together with their partner, has
-  stood by least. Those two preferences also choose an announced understudy's partner. The leads are
-  never changed to make room for an understudy, so a role may have none.
+  stood by least. Those two preferences also choose an announced understudy's partner. A tie goes to
+  the pairing that's entered first. The leads are never changed to make room for an understudy, so a
+  role may have none.
 - Rules 3, 6 and 11 outrank an announcement. An announced understudy who now leads that night, or
   couldn't go on with any rehearsed partner, is passed over as if the role had no announcement.
   Neither `changes` nor the report points that out.

@@ -49,7 +49,7 @@ it. [test/caller.sh](test/caller.sh) has a longer example.
 | `dancers` | `name`, [`rest_days`] off after each appearance, and [`rest_periods`], each `from` one date `to` another, inclusive. |
 | `ballets` | `name` and two `roles`, each with a `name` and the [`rest_days`] that follow it. |
 | `pairings` | A `ballet` and two `dancers` who have rehearsed it, in the order of its roles. |
-| `performances` | `date`, `ballet`, [`occasions`] (any of `premiere`, `broadcast` and `matinee`), a [`prestige`] that replaces the sum of its occasions', and the two dancers who are [`announced`], in the order of the roles. |
+| `performances` | `date`, `ballet`, [`occasions`] (any of `premiere`, `broadcast` and `matinee`), a [`prestige`] that replaces the sum of its occasions', the two dancers who are [`announced`], and two [`announced_understudies`], each a name or null. Both are in the order of the roles. |
 | [`prestige`] | Points for a `premiere` (10), a `broadcast` (6), a `matinee` (1) and an `ordinary` evening (2), as whole numbers below 2³². |
 | [`promises`] | `dancer`, `appearances`, and the [`ballet`] or [`occasion`] that they have to be in. |
 | [`past`] | Earlier performances: `date`, two `dancers`, [`occasions`], and the [`ballet`] if it's one of `ballets`. |
@@ -87,7 +87,8 @@ missing in all.
 
 ## Recasting in mid-season
 
-1. Save what `--publish` prints, in a new file. Each performance's `announced` is then its leads.
+1. Save what `--publish` prints, in a new file. Each performance's `announced` is then its leads,
+   and its `announced_understudies` are those on its sheet, or are left out if it has none.
 2. When someone is hurt, add their rest period to that file, and set `today`. If someone else went
    on in a performance that's over, correct its `announced`.
 3. Cast it, and ring the dancers whose casts changed. Then publish it again, with the same effort.
@@ -106,12 +107,18 @@ and the report lists them by date. Each has the `performance`, the `announced` p
 | `rest` | One of them is in a rest period, or resting after a performance that's over or in `past`. |
 | `rearranged` | Anything else, such as keeping a guarantee or saving another performance. |
 
+An announced understudy is the first choice for that role, even on a night whose leads were recast.
+They're only passed over if they now lead that night, or couldn't go on with any rehearsed partner
+within the rules on rest. Their partner, and any other understudy, is chosen as usual: first so that
+the other lead keeps the night, and then by who has stood by least. `changes` is about leads alone,
+so compare the sheets to see which understudies to ring.
+
 ## What's proved and what's tested
 
-**Proved** of `cast`, for every season and effort (the claims are in src/casting.stet and
-src/aims.stet):
+**Proved** of `cast`, for every season and effort (the claims are in src/casting.stet,
+src/aims.stet and src/understudies.stet):
 - It refuses a season just when that uses a name that it doesn't declare, repeats a dancer, ballet,
-  pairing, promise or one performance's occasion, has a dancer in both roles, or has a past
+  pairing, promise or one performance's occasion, has a dancer leading in both roles, or has a past
   performance that isn't before the season. It takes the unicode library's word on which names look
   the same.
 - Otherwise it finishes, with a cast sheet for each performance. It can't panic, except in the
@@ -126,6 +133,9 @@ src/aims.stet):
   partner who's named, keeps the rules on partners and rest. Calling on a second may not, since one
   dancer may cover two performances on the same day. A role to come has no understudy only if no
   rehearsed pair could go on, with the other performances as they're cast.
+- An announced understudy who could go on with any partner keeps the night. Each understudy and
+  partner is the first choice by the announcement, then by keeping the other lead, and then by who
+  has stood by least on the sheets before.
 - Each dancer's counts and prestige are what the sheets give.
 - `changes` has each announced cast that changed, and no other, with the right reason.
 - No trade would do better by the first four aims. So an announced pair is only taken off if putting
@@ -137,9 +147,11 @@ src/aims.stet):
   first draft. That doesn't say how good the draft is: in a large season, a longer rearrangement
   than a trade may still keep more promises, or change fewer roles.
 
-`publish` is proved to change nothing but each `announced`, and the casts that it announces from
-`cast` are proved to keep the rules. So casting a Season just as it was published changes nothing,
-unless that does better by the first three aims. Its trip through JSON is only tested.
+`publish` is proved to set each `announced` and `announced_understudies` from the sheets, and to
+change nothing else. The casts that it announces from `cast` are proved to keep the rules. So
+casting a Season just as it was published changes nothing, unless that does better by the first
+three aims. It's never refused, and if all its leads stay the same, so do all its understudies and
+their partners, at any effort. Its trip through JSON is only tested.
 
 Those aims count the missing appearances of all dancers together. When promises conflict, nothing is
 proved about whose goes short.
@@ -157,7 +169,9 @@ doesn't update the understudies, shares, outcomes or changes.
   whose least shortfall is known, and checks a crowded one of 1,530 for needlessly uncast nights.
   test/recast.py recasts a season of 144 whose fewest changes are known, and slow/recast_huge.py,
   which the gate doesn't run, one of 1,020.
-- Which understudy is preferred, and which mistakes are listed when a season is refused.
+- That announcing understudies never changes who leads. Drawn seasons are checked to give the search
+  the very same input with and without them, and large ones to get the same leads.
+- Which mistakes are listed when a season is refused.
 - Use from another project.
 - Reading and writing JSON, the command, and the printed report with its percentages. Each drawn
   season's report is compared with its casting, cell by cell.
