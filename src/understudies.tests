@@ -178,9 +178,7 @@ test "a drawn season that's cast as it was published keeps its understudies and 
   season = each(drawn, model.with_announced_understudies(model.mid_season(drawn, seed), seed))
   first = cast(season, effort: 1)
   second = cast(Season.from_json(publish(season, first).to_json()), effort: 1)
-  if second.sheets.map(sheet => sheet.leads) == first.sheets.map(sheet => sheet.leads) {
-    expect covers_in(second) == covers_in(first)
-  } else {
-    expect not first.is_best
-  }
+  keeps_leads = second.sheets.map(sheet => sheet.leads) == first.sheets.map(sheet => sheet.leads)
+  expect keeps_leads or not first.is_best
+  if keeps_leads { expect covers_in(second) == covers_in(first) }
 }
