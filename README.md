@@ -117,49 +117,58 @@ so compare the sheets to see which understudies to ring.
 
 **Proved** of `cast`, for every season and effort (the claims are in src/casting.stet,
 src/aims.stet and src/understudies.stet):
-- It refuses a season just when that uses a name that it doesn't declare, repeats a dancer, ballet,
-  pairing, promise or one performance's occasion, has a dancer leading in both roles, or has a past
-  performance that isn't before the season. It takes the unicode library's word on which names look
-  the same.
-- Otherwise it finishes, with a cast sheet for each performance. It can't panic, except in the
-  functions that add up totals, which only hundreds of millions of performances could overflow, or
-  by running out of stack in the exhaustive search. Memory and time aren't covered.
+- It refuses a season just when the season uses a name that it doesn't declare, repeats a dancer,
+  ballet, pairing, promise or one performance's occasion, has a dancer leading in both roles, or has
+  a past performance that isn't before the season. It takes the unicode library's word on which
+  names look the same.
+- Otherwise it finishes, with a cast sheet for each performance. It can only crash by overflowing a
+  total, which would take hundreds of millions of performances, or by running out of stack or
+  memory. How long it takes isn't proved.
 - A performance that's over has exactly its announced leads, or none, and no understudies.
 - The leads of any other have rehearsed that ballet together in those roles, and neither is in a
   rest period or resting after another appearance, even one that's over or last season's.
-- Each promise is met, or is reported with the exact number of appearances missing from those
-  sheets.
-- Nobody understudies a performance that they dance in. Calling on any one understudy, with the
-  partner who's named, keeps the rules on partners and rest. Calling on a second may not, since one
-  dancer may cover two performances on the same day. A role to come has no understudy only if no
-  rehearsed pair could go on, with the other performances as they're cast.
-- An announced understudy who could go on with any partner keeps the night. Each understudy and
-  partner is the first choice by the announcement, then by keeping the other lead, and then by who
-  has stood by least on the sheets before.
-- Each dancer's counts and prestige are what the sheets give.
-- `changes` has each announced cast that changed, and no other, with the right reason.
+- Each promise is met, or is reported with the exact number of appearances missing.
+- Each dancer's counts and prestige are what the sheets give. So nights as an understudy drop out of
+  the shares once they're over.
+- `changes` has each performance whose announced leads changed, and no other, with the right reason.
+
+Of its understudies:
+- Nobody understudies a performance that they dance in.
+- Calling on any one understudy, with the partner who's named, keeps the rules on partners and rest.
+  Calling on a second may not, since one dancer may cover two performances on the same day.
+- A role to come has no understudy only if nobody else, apart from the other lead, could go on in it
+  with a rehearsed partner, and with the other performances as they're cast.
+- An announced understudy keeps the night if they aren't leading in it, and have a rehearsed partner
+  with whom they could go on. Their partner may change, even if only `today` has.
+- After the announcement, the choice goes to a pair that keeps the other lead, and then to the pair
+  that has stood by least. That counts only the performances that are entered earlier in the season,
+  whatever their dates, and are still to come.
+
+Of how well it meets the aims:
+- When `is_best` is true, no casting at all is better by the first four aims.
 - No trade would do better by the first four aims. So an announced pair is only taken off if putting
   them back, with all else as cast, would break a rule or do worse by the first three.
-- If the announced casts keep the rules, every performance is cast just as announced, unless the
-  casting is better by the first three aims.
-- When `is_best` is true, no casting at all is better by the first four aims.
-- Rotating and evening out never make the first four aims worse than they were in the search's own
-  first draft. That doesn't say how good the draft is: in a large season, a longer rearrangement
-  than a trade may still keep more promises, or change fewer roles.
+- If the announced leads all keep the rules, every performance is cast just as announced, unless the
+  casting is better by the first three aims. This says nothing once an injury rules out an announced
+  pair, or a performance with no `announced` gets cast.
+- The search first drafts a casting by the first four aims. Rotating and evening out never leave it
+  worse by those aims.
 
-`publish` is proved to set each `announced` and `announced_understudies` from the sheets, and to
-change nothing else. The casts that it announces from `cast` are proved to keep the rules. So
-casting a Season just as it was published changes nothing, unless that does better by the first
-three aims. It's never refused, and if all its leads stay the same, so do all its understudies and
-their partners, at any effort. Its trip through JSON is only tested.
+When `is_best` is false, a longer rearrangement than a trade may still keep more promises, cast more
+performances or change fewer roles. And the aims count the missing appearances of all dancers
+together, so when promises conflict, nothing is proved about whose goes short.
 
-Those aims count the missing appearances of all dancers together. When promises conflict, nothing is
-proved about whose goes short.
+**Proved** of `publish`, given a season and its own casting:
+- It sets each `announced` and `announced_understudies` from the sheets, and changes nothing else.
+- The published season is never refused, and its announced leads keep the rules.
+- Casting it again, with nothing edited and at any effort, changes no lead, unless that does better
+  by the first three aims. If no lead changes, nor does any understudy or their partner.
 
-For sheets that someone has changed by hand, `rules.keeps_the_rules` is proved to say whether their
-leads keep the rules on partners and rest, or are as announced if the performance is over. It
-doesn't look at understudies or promises, or notice a sheet that's left out, and a change by hand
-doesn't update the understudies, shares, outcomes or changes.
+**Proved** of `rules.keeps_the_rules`, for sheets that someone has changed by hand: it says whether
+their leads keep the rules on partners and rest, or are as announced if the performance is over. It
+doesn't look at understudies or promises. Nor does it notice a sheet that's left out, or a
+performance that has been moved in the season but not on its sheet. A change by hand doesn't update
+the understudies, shares, outcomes or changes.
 
 **Only tested:**
 - The rotation and the evenness (aims 5 and 6), with the turns that are over, and that `is_best` is
@@ -173,5 +182,5 @@ doesn't update the understudies, shares, outcomes or changes.
   the very same input with and without them, and large ones to get the same leads.
 - Which mistakes are listed when a season is refused.
 - Use from another project.
-- Reading and writing JSON, the command, and the printed report with its percentages. Each drawn
-  season's report is compared with its casting, cell by cell.
+- Reading and writing JSON, including a published season, the command, and the printed report with
+  its percentages. Each drawn season's report is compared with its casting, cell by cell.
