@@ -52,7 +52,7 @@ it. [test/caller.sh](test/caller.sh) has a longer example.
 | `performances` | `date`, `ballet`, [`occasions`] (any of `premiere`, `broadcast` and `matinee`), a [`prestige`] that replaces the sum of its occasions', the two dancers who are [`announced`], and two [`announced_understudies`], each a name or null. Both are in the order of the roles. |
 | [`prestige`] | Points for a `premiere` (10), a `broadcast` (6), a `matinee` (1) and an `ordinary` evening (2), as whole numbers below 2³². |
 | [`promises`] | `dancer`, `appearances`, and the [`ballet`] or [`occasion`] that they have to be in. |
-| [`past`] | Earlier performances: `date`, two `dancers`, [`occasions`], and the [`ballet`] if it's one of `ballets`. |
+| [`past`] | Earlier performances: `date`, two `dancers`, [`occasions`], a [`prestige`] that replaces what its occasions are worth this season, and the [`ballet`] if it's one of `ballets`. |
 | [`former_dancers`] | Names in `past` of people who have left. |
 | [`today`] | The performances before this date are over. |
 

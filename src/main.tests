@@ -3,7 +3,7 @@ import json
 import server/scenarios { CommandResult, run_command }
 import ./casting { Casting }
 import ./samples { announced, covered, day, giselle, pairing, two_pairs }
-import ./season { Dancer, Period }
+import ./season { Dancer, PastPerformance, Period }
 
 fn with_season(season: Season, scene: fn()) {
   scenarios.run(main, autostart: false, files: [("season.json", json.encode(season))], scene)
@@ -111,5 +111,17 @@ test "--publish announces understudies, with null for a role that has none" with
     covers = json.parse(printed).at("performances").item(0).at("announced_understudies").json()
     expect covers.words().list().join("") == `["Gia",null]`
     expect run_command("-", input: printed) == run_command("season.json")
+  })
+}
+
+test "--publish keeps a past performance's prestige, and gives none to the others" with scenarios {
+  plain = PastPerformance { date: day(-300), dancers: ["Ana", "Ben"], occasions: [:premiere] }
+  season = Season {
+    ..two_pairs([giselle(1)]),
+    past: [PastPerformance { ..plain, prestige: 20 }, plain],
+  }
+
+  with_season(season, () => {
+    expect Season.from_json(run_command("season.json --publish").stdout).past == season.past
   })
 }

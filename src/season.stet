@@ -76,6 +76,7 @@ pub data PastPerformance {
   dancers: Pair,
   ballet: Name? = none,
   occasions: List<Occasion> = [],
+  prestige: u32? = none,  // Replaces the points that its occasions have this season.
 }
 
 // An unknown field is refused, since a misspelled "rest_days" would otherwise drop someone's rest.
@@ -115,7 +116,14 @@ pub spec fn Prestige.worth(self, performance: Performance) -> Int {
 pub fn Prestige.of_performance(self, performance: Performance) -> Int {
   claim result == @worth(performance)
 
-  if performance.prestige is some(points) { return points }
-  if performance.occasions.is_empty() { return @ordinary }
-  performance.occasions.sum(occasion => Int(@of_occasion(occasion)))
+  if performance.prestige is some(points) { points } else { @of_occasions(performance.occasions) }
+}
+
+pub fn Prestige.of_past(self, past: PastPerformance) -> Int {
+  if past.prestige is some(points) { points } else { @of_occasions(past.occasions) }
+}
+
+fn Prestige.of_occasions(self, occasions: [Occasion]) -> Int {
+  if occasions.is_empty() { return @ordinary }
+  occasions.sum(occasion => Int(@of_occasion(occasion)))
 }

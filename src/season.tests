@@ -31,6 +31,7 @@ test "a value that makes no sense is refused" {
     (`"rest_days": 2`, `"rest_days": -1`),
     (`"appearances": 1`, `"appearances": -1`),
     (`"premiere": 20`, `"premiere": -20`),
+    (`"Ana", "Zed"]`, `"Ana", "Zed"], "prestige": -20`),
     ("2027-03-06", "2027-03-03"),
     ("2027-03-01", "2027-02-30"),
     (`["Ana", "Ben"]`, `["Ana"]`),
@@ -47,6 +48,17 @@ test "a performance is worth its own prestige, or else that of its occasions" {
   expect prestige.of_performance(giselle(1, [:matinee])) == 1
   expect prestige.of_performance(giselle(1, [:premiere, :broadcast])) == 16
   expect prestige.of_performance(Performance { ..giselle(1, [:premiere]), prestige: 0 }) == 0
+}
+
+test "a past performance is worth its own prestige, or else what its occasions are this season" {
+  (fields, worth) = each(
+    (`"occasions": ["premiere", "broadcast"]`, 26),
+    (`"occasions": ["premiere"], "prestige": 7`, 7),
+    (`"occasions": ["premiere"], "prestige": 0`, 0),
+  )
+
+  season = Season.from_json(full_sample.replace(`"Ana", "Zed"]`, `"Ana", "Zed"], ` + fields))
+  expect season.prestige.of_past(season.past[0]) == worth
 }
 
 test "an announced cast is read from JSON, and has two names" {
