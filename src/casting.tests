@@ -3,7 +3,7 @@ import ./model
 import ./sheet { Understudy }
 import ./samples { announced, day, giselle, pairing, two_pairs }
 import ./season {
-  Ballet, Dancer, Occasion, Pair, Pairing, PastPerformance, Performance, Prestige, Promise,
+  Ballet, Dancer, Name, Occasion, Pair, Pairing, PastPerformance, Performance, Prestige, Promise,
 }
 
 // The dancer in the first role of each performance, or - if it's uncast.
@@ -142,6 +142,60 @@ test "opening night goes to those who have waited longest" {
   expect ballerinas(season) == "Cora Ana"
   season.past += [past_premiere(-100, "Cora", "Dev"), past_premiere(-900, "Cora", "Dev")]
   expect ballerinas(season) == "Ana Cora"
+}
+
+fn premiere_worth(number: Int, prestige: u32) -> Performance {
+  Performance { ..giselle(number, [:premiere]), prestige }
+}
+
+test "the best opening night goes to those who didn't have the last one" {
+  opening = each(giselle(1, [:premiere, :broadcast]), premiere_worth(1, 20))
+  var season = two_pairs([opening, giselle(30, [:premiere])])
+  season.past = [
+    PastPerformance {
+      ..past_premiere(-364, "Ana", "Ben"),
+      occasions: opening.occasions,
+      prestige: opening.prestige,
+    },
+    past_premiere(-335, "Cora", "Dev"),
+  ]
+
+  expect ballerinas(season) == "Cora Ana"
+}
+
+test "among those who have had no turn as good, the last turn of any worth decides" {
+  var season = two_pairs([premiere_worth(1, 20)])
+  season.past = [past_premiere(-364, "Ana", "Ben"), past_premiere(-335, "Cora", "Dev")]
+  expect ballerinas(season) == "Ana"
+  season.past[0].prestige = 20
+  expect ballerinas(season) == "Cora"
+}
+
+// The ballerina of the first performance in each of `count` seasons with the same calendar. Each
+// season's casts are added to the next one's past.
+fn openers(take season: Season, count: Int) -> List<Name> {
+  var names = List<Name>()
+  for _ in 0..count {
+    for at, sheet in cast(season, effort: 1).sheets {
+      Performance { date, occasions, prestige, .. } = sheet.performance
+      dancers = sheet.leads else panic("rest is no obstacle in these seasons")
+      if at == 0 { names.push(dancers[0]) }
+      season.past.push(PastPerformance { date, dancers, occasions, prestige })
+      season.performances[at].date = Date { ..date, year: date.year + 1 }
+    }
+  }
+
+  names
+}
+
+test "three couples open three seasons, and then the next three in the same order" {
+  var season =
+    two_pairs([premiere_worth(1, 20), giselle(10, [:premiere]), giselle(20, [:premiere])])
+  season.dancers += [Dancer { name: "Emi" }, Dancer { name: "Finn" }]
+  season.pairings.push(pairing("Emi", "Finn"))
+  names = openers(season, 6)
+  expect names[..3].sorted() == ["Ana", "Cora", "Emi"]
+  expect names[3..] == names[..3]
 }
 
 test "matinees are taken in turn even if they're worth no points" {
