@@ -1,3 +1,4 @@
+import random
 import time { Date }
 import ./model
 import ./sheet { Understudy }
@@ -57,7 +58,7 @@ test "no other casting gives a turn to more dancers" {
   }
 }
 
-test "a pair with no turn is never passed over for two who had theirs more recently" {
+test "a pair with no turn is never passed over for two who have waited less for one as good" {
   for seed in 0..500 {
     season = model.repertory_season(u64(seed))
     sheets = cast(season, effort: 1).sheets
@@ -68,7 +69,8 @@ test "a pair with no turn is never passed over for two who had theirs more recen
         if ballet != sheet.performance.ballet { continue }
         if dancers.any(name => sheets.any(other => other.is_danced_by(name))) { continue }
         expect not dancers.all(waiting => leads.all(lead => {
-          model.last_turn(season, waiting, occasion) < model.last_turn(season, lead, occasion)
+          model.waiting_since(season, waiting, occasion, sheet.performance)
+            < model.waiting_since(season, lead, occasion, sheet.performance)
         }))
       }
     }
@@ -196,6 +198,22 @@ test "three couples open three seasons, and then the next three in the same orde
   names = openers(season, 6)
   expect names[..3].sorted() == ["Ana", "Cora", "Emi"]
   expect names[3..] == names[..3]
+}
+
+// This only looks at who opens, so that it doesn't depend on how the queue is worked out.
+test "no couple has the best night of an occasion two seasons running" (seed: u64) {
+  set_time_limit(120s)
+  var rng = random.new(seed), season = Season { ..two_pairs([]), dancers: [], pairings: [] }
+  for number in 0..rng.between(2, 5) {
+    season.pairings.push(pairing("Ballerina {number}", "Danseur {number}"))
+  }
+
+  season.dancers = season.pairings.flat_map(one => one.dancers.map(name => Dancer { name }))
+  occasion = Occasion.all[rng.below(3)]
+  season.performances = List.filled_by(rng.between(1, 5), at => giselle(1 + 7 * at, [occasion]))
+  season.performances[0].prestige = season.prestige.of_occasion(occasion) + u32(rng.between(1, 30))
+  names = openers(season, 6)
+  for year in 1..names.size { expect names[year] != names[year - 1] }
 }
 
 test "matinees are taken in turn even if they're worth no points" {

@@ -55,6 +55,7 @@ pub fn small_season(seed: u64) -> Season {
       dancers: any_pair(edit rng),
       ballet: ballet_names.get(rng.below(3)),
       occasions: any_occasions(edit rng),
+      prestige: if rng.chance(0.3) { u32(rng.below(20)) } else { none },
     })
   }
 
@@ -95,8 +96,12 @@ pub fn repertory_season(seed: u64) -> Season {
   }
 
   for year in 1..=rng.below(4) {
-    dancers = any_pair(edit rng, names)
-    season.past.push(PastPerformance { date: day(-365 * year), dancers, occasions: [occasion] })
+    season.past.push(PastPerformance {
+      date: day(-365 * year),
+      dancers: any_pair(edit rng, names),
+      occasions: [occasion],
+      prestige: if rng.chance(0.3) { u32(rng.below(12)) } else { none },
+    })
   }
 
   season
@@ -288,20 +293,39 @@ fn points_for(season: Season, occasion: Occasion) -> Int {
   [season.prestige.premiere, season.prestige.broadcast, season.prestige.matinee][Int(occasion)]
 }
 
-pub fn last_turn(season: Season, name: Name, occasion: Occasion) -> Date {
-  turns = season.past.filter(past => past.dancers.has(name) and past.occasions.has(occasion))
+// The date of a dancer's last past turn that was worth at least `least`.
+pub fn last_turn(season: Season, name: Name, occasion: Occasion, least: Int = 0) -> Date {
+  turns = season.past.filter(past => {
+    worth = past.prestige else past.occasions.sum(one => points_for(season, one))
+    past.dancers.has(name) and past.occasions.has(occasion) and worth >= least
+  })
+
   turns.map(past => past.date).max() else day(-100_000)
+}
+
+// In the queue for a performance, whoever has the earlier dates is ahead.
+pub fn waiting_since(
+  season: Season,
+  name: Name,
+  occasion: Occasion,
+  performance: Performance,
+) -> (Date, Date) {
+  (
+    last_turn(season, name, occasion, prestige_of(season, performance)),
+    last_turn(season, name, occasion),
+  )
 }
 
 fn rotation_faults(season: Season, leads: Leads, occasion: Occasion) -> List<Int> {
   var left_out = 0, repeats = 0, queue_jumps = 0
   for dancer in season.dancers {
-    since = last_turn(season, dancer.name, occasion)
-    ahead = season.dancers.count(other => last_turn(season, other.name, occasion) < since)
     turns = performances_of(season, leads, dancer.name).filter(one => one.occasions.has(occasion))
     if turns.is_empty() { left_out += 1 }
     for earlier_turns, turn in turns {
       repeats += earlier_turns
+      since = waiting_since(season, dancer.name, occasion, turn)
+      ahead =
+        season.dancers.count(other => waiting_since(season, other.name, occasion, turn) < since)
       points = prestige_of(season, turn)
       queue_jumps += if points == 0 { ahead } else { 2 * ahead * points }  // In half points.
     }
