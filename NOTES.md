@@ -29,6 +29,8 @@ exempt from any rule.
 14. Announcing understudies never changes who leads.
 15. If a season is cast just as it was published, and its leads stay the same, so do all its
     understudies, and the partners who are named with them.
+16. If each occasion's past turns are all worth the same, that worth has no effect on the leads. Only
+    the turns' dates set the queue.
 
 In rules 7 and 10, all the other performances stay as they're cast. The search looks for longer
 rearrangements too, but in a large season it may miss one.
@@ -48,7 +50,10 @@ rearrangements too, but in a large season it may miss one.
   premiere" and "ten appearances".
 - Rotating means taking turns. Past seasons set the order of a queue, and aren't a debt of points.
 - Each turn counts against a casting by its prestige, times the two leads' places in the whole
-  company's queue, added together. A turn that's worth no points counts as half a point.
+  company's queue for that performance, added together. A turn that's worth no points counts as half
+  a point.
+- A turn is worth its whole performance's prestige, in the queue for each of its occasions. So a
+  past premiere that was broadcast is a turn of 16 points at both, by default.
 - Only prestige makes one turn better than another. So last season's pair may open this season too,
   if the pair who waited gets a later premiere of the same prestige.
 - Giving one more dancer a turn comes before sharing the second and third turns evenly, so a

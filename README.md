@@ -66,8 +66,17 @@ Each aim outweighs all those below it.
 4. Change as few announced roles as possible. A role is changed if someone else, or nobody, dances
    it.
 5. Rotate each occasion, starting with the most prestigious. Turns are spread over as many dancers
-   as possible, and the best go to those who have waited longest since their last one.
+   as possible, and the best go to those who have waited longest.
 6. Even out the season's total prestige.
+
+In the queue for a performance, a dancer has waited since their last turn of that occasion in `past`
+that was worth at least as much. Those with no such turn are at the front, and ties go by their last
+turn of any worth. The rotation has these limits:
+- A past `prestige` has to be on this season's scale.
+- An opening night is only taken in turn if it's worth more than the other premieres.
+- A night with no occasion isn't rotated, whatever its `prestige`.
+- The queues for all of an occasion's nights are weighed together, so the best night doesn't always
+  go to the very front of its own.
 
 A season of up to a dozen performances is usually searched in full, and `is_best` says when no
 casting is better by the six aims. A larger one gets the best casting that a local search finds,
@@ -173,7 +182,8 @@ the understudies, shares, outcomes or changes.
 **Only tested:**
 - The rotation and the evenness (aims 5 and 6), with the turns that are over, and that `is_best` is
   right about them and is true for a small season. Drawn seasons of up to 12 performances are
-  compared with a plain model that tries every casting.
+  compared with a plain model that tries every casting. Small drawn companies are carried through
+  six seasons, to see that no couple has the best night twice running.
 - How near a large season comes to the best. test/large.py casts seasons of up to 1,020 performances
   whose least shortfall is known, and checks a crowded one of 1,530 for needlessly uncast nights.
   test/recast.py recasts a season of 144 whose fewest changes are known, and slow/recast_huge.py,

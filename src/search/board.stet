@@ -211,16 +211,16 @@ pub fn Tally.cost(self, plan: Plan, night: Int, choice: Int) -> Score {
   claim result.uncast == -1 and result.uncast_prestige == -plan.nights[night].prestige
   claim result.changed == -plan.nights[night].choices[choice].kept_roles
 
-  Night { prestige, occasions, choices, .. } = plan.nights[night]
+  Night { prestige, occasions, queues, choices, .. } = plan.nights[night]
   kept = choices[choice].promises.count(id => @awarded[id] < plan.wanted[id])
   changed = -choices[choice].kept_roles
   var cost = Score { missing: -kept, uncast: -1, uncast_prestige: -prestige, changed }
   for lead in choices[choice].leads {
     totals = @totals[lead.dancer]
-    for rank in occasions {
+    for at, rank in occasions {
       if totals.turns[rank] == 0 { cost.rotations[rank].left_out -= 1 }
       cost.rotations[rank].repeats += totals.turns[rank]
-      cost.rotations[rank].queue_jumps += turn_weight(prestige) * plan.queues[rank][lead.dancer]
+      cost.rotations[rank].queue_jumps += turn_weight(prestige) * queues[at][lead.dancer]
     }
 
     cost.unevenness += i128(prestige) * (2 * totals.prestige + prestige)

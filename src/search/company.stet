@@ -196,21 +196,33 @@ fn Company.is_resting(self, dancer: Int, performance: Performance) -> Bool {
     or @over[dancer].any(over => date.day_number() - over.day <= over.rest_days)
 }
 
-// Those who have never had a turn are at the front, and those who had it last are at the back.
-pub fn Company.queue_for(self, occasion: Occasion) -> List<Int> {
+// The days of a dancer's last turns at an occasion. Whoever has the earlier ones has waited longer.
+data LastTurns {
+  as_good: Int = Int.min_value(),  // Among those worth at least as much as the turn on offer.
+  of_any_worth: Int = Int.min_value(),
+}
+
+LastTurns is Ordered
+
+// For each dancer, how many have waited longer for a turn that's worth this much prestige.
+pub fn Company.queue_for(self, occasion: Occasion, prestige: Int) -> List<Int> {
   claim result.size == @season.dancers.size
 
-  var last_turns = List.filled(@season.dancers.size, Int.min_value())
+  var last_turns = List.filled(@season.dancers.size, LastTurns {})
   for past in @season.past {
     if not past.occasions.has(occasion) { continue }
+    day = past.date.day_number()
+    is_as_good = @season.prestige.of_past(past) >= prestige
     for name in past.dancers {
       dancer = @dancer_ids.get(name) else continue
-      last_turns[dancer] = max(last_turns[dancer], past.date.day_number())
+      edit last = last_turns[dancer]
+      if is_as_good { last.as_good = max(last.as_good, day) }
+      last.of_any_worth = max(last.of_any_worth, day)
     }
   }
 
   in_order = last_turns.sorted()
-  last_turns.map(day => in_order.partition_point(other => other < day))
+  last_turns.map(last => in_order.partition_point(other => other < last))
 }
 
 pub fn Company.choices_for(self, performance: Performance) -> List<Choice> {

@@ -17,13 +17,10 @@ pub type Plan {
   // For each promise, how many of the appearances still owed there are nights for. No casting gives
   // the others.
   pub readonly wanted: List<Int>,
-  // For each occasion by rank, and each dancer, how many dancers have waited longer for a turn.
-  pub readonly queues: List<List<Int>>,
   pub readonly danced: List<Totals>,  // What each dancer had from the performances that are over.
 }
   claim every night in @nights { night.is_valid(@dancer_count, @wanted.size) }
   claim every count in @wanted { count >= 0 }
-  claim @queues.size == 3 and every queue in @queues { queue.size == @dancer_count }
   claim @danced.size == @dancer_count
 
 pub data Night {
@@ -31,6 +28,8 @@ pub data Night {
   day: DayNumber,
   prestige: Int,
   occasions: List<Int>,  // By rank, where 0 is the most prestigious occasion.
+  // For each of those, and each dancer, how many dancers have waited longer for a turn this good.
+  queues: List<List<Int>>,
   announced_roles: Int,  // Both of them, or none.
   choices: List<Choice>,
 }
@@ -50,11 +49,17 @@ pub data Totals { prestige: Int, turns: [Int; 3] }
 
 pub spec fn Night.is_valid(self, dancer_count: Int, promise_count: Int) -> Bool {
   @prestige >= 0
-    and every rank in @occasions { 0 <= rank < 3 }
+    and @has_valid_turns(dancer_count)
     and 0 <= @announced_roles <= 2
     and every choice in @choices {
       choice.is_valid(dancer_count, promise_count) and 0 <= choice.kept_roles <= @announced_roles
     }
+}
+
+pub spec fn Night.has_valid_turns(self, dancer_count: Int) -> Bool {
+  @queues.size == @occasions.size
+    and every rank in @occasions { 0 <= rank < 3 }
+    and every queue in @queues { queue.size == dancer_count }
 }
 
 pub spec fn Choice.is_valid(self, dancer_count: Int, promise_count: Int) -> Bool {
@@ -125,15 +130,18 @@ pub fn Plan.new(season: Season) -> Plan {
   for index, performance in season.performances {
     invariant nights.map(night => night.performance) == to_come(season, index)
     invariant every night in nights {
-      is_night_of(season, night) and every rank in night.occasions { 0 <= rank < 3 }
+      is_night_of(season, night) and night.has_valid_turns(season.dancers.size)
     }
 
     if season.is_over(performance) { continue }
+    prestige = season.prestige.of_performance(performance)
+    occasions = performance.occasions.filter_map(occasion => ranked.find(occasion))
     nights.push(Night {
       performance: index,
       day: performance.date.day_number(),
-      prestige: season.prestige.of_performance(performance),
-      occasions: performance.occasions.filter_map(occasion => ranked.find(occasion)),
+      prestige,
+      occasions,
+      queues: occasions.map(rank => company.queue_for(ranked[rank], prestige)),
       announced_roles: if performance.announced is none { 0 } else { 2 },
       choices: company.choices_for(performance),
     })
@@ -151,8 +159,7 @@ pub fn Plan.new(season: Season) -> Plan {
   owed = settle(season.promises, so_far)
   wanted = List.filled_by(owed.size, id => min(owed[id].missing, count_chances(nights, id)))
   danced = shares_of(season, so_far).map(share => totals_of(share, ranked))
-  queues = ranked.map(occasion => company.queue_for(occasion))
-  Plan { nights, dancer_count: season.dancers.size, wanted, queues, danced }
+  Plan { nights, dancer_count: season.dancers.size, wanted, danced }
 }
 
 // The announced pair for each night, where it's one of the choices. These picks may clash.

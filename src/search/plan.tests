@@ -41,3 +41,17 @@ test "announcing understudies doesn't change the plan" (seed: u64) {
   season = each(drawn, model.mid_season(drawn, seed))
   expect Plan(model.with_announced_understudies(season, seed)) == Plan(season)
 }
+
+test "if the past turns are all worth the same, only their dates set the queue" (seed: u64) {
+  var season = model.medium_season(seed)
+  worth = u32(seed % 20)
+  for edit past in season.past { past.prestige = worth }
+  for night in Plan(season).nights {
+    expected = season.performances[night.performance].occasions.map(occasion => {
+      dates = season.dancers.map(dancer => model.last_turn(season, dancer.name, occasion))
+      dates.map(date => dates.count(other => other < date))
+    })
+
+    expect night.queues == expected
+  }
+}
