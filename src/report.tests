@@ -1,8 +1,8 @@
 import zone
 import ./casting { cast }
 import ./model
-import ./samples { announced, day, giselle, two_pairs }
-import ./season { Promise }
+import ./samples { announced, covered, day, giselle, pairing, two_pairs }
+import ./season { Dancer, Period, Promise }
 
 fn report_on(season: Season) -> Text { describe(season, cast(season)) }
 
@@ -40,6 +40,22 @@ test "the report lists the changes, or says that there are none" {
   expect report_on(season).contains(
     "Changed cast  Ballet   Announced    Now          Reason\n"
       + "2027-03-01    Giselle  Ana and Dev  Ana and Ben  unrehearsed\n"
+  )
+}
+
+test "the report lists understudies who lose a night, even if no leads are announced" {
+  night = each(announced(giselle(1), "Ana", "Ben"), giselle(1))
+  var season = two_pairs([covered(night, ["Cora", "Dev"])])
+  season.dancers += [Dancer { name: "Emi" }, Dancer { name: "Finn" }]
+  season.pairings.push(pairing("Emi", "Finn"))
+  season.promises = [Promise { dancer: "Ana", appearances: 1 }]
+  season.dancers[3].rest_periods = [Period { from: day(1), to: day(1) }]
+  report = report_on(season)
+  expect not report.contains("Nothing changed")
+  expect report.contains(
+    "Changed understudy  Ballet   Role      Announced  Now\n"
+      + "2027-03-01          Giselle  Giselle   Cora       Emi\n"
+      + "2027-03-01          Giselle  Albrecht  Dev        Finn\n"
   )
 }
 
