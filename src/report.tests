@@ -178,3 +178,26 @@ test "a drawn season's report says all that its casting does, and no more" (seed
 
   expect rows_of(describe(season, casting)) == expected
 }
+
+// Whether a report has a row for this performance, apart from its cast sheet, with these cells.
+fn tells_of(report: Str, performance: Performance, cells: Str) -> Bool {
+  rows_of(report).any(row => row.starts_with("{performance.date}") and row.contains(cells))
+}
+
+// This goes by the sheets, and doesn't read the casting's lists of changes.
+test "every announced understudy who loses a night to come is in the report" (seed: u64) {
+  drawn = model.small_season(seed)
+  season = model.with_announced_understudies(each(drawn, model.mid_season(drawn, seed)), seed)
+  casting = cast(season, effort: 1)
+  report = describe(season, casting)
+  for CastSheet { performance, understudies, .. } in casting.sheets {
+    if model.is_over(season, performance) { continue }
+    covers = performance.announced_understudies else continue
+    for at, role in ["A", "B"] {
+      name = covers[at] else continue
+      if understudies[at]?.dancer == some(name) { continue }
+      expect tells_of(report, performance, "|{performance.ballet}|{role}|{name}|")
+      expect not report.contains("Nothing changed")
+    }
+  }
+}
