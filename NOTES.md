@@ -31,6 +31,7 @@ exempt from any rule.
     understudies, and the partners who are named with them.
 16. If each occasion's past turns are all worth the same, that worth has no effect on the leads. Only
     the turns' dates set the queue.
+17. If I'm an announced understudy, and lose a night that's still to come, that's listed.
 
 In rules 7 and 10, all the other performances stay as they're cast. The search looks for longer
 rearrangements too, but in a large season it may miss one.
@@ -77,7 +78,8 @@ rearrangements too, but in a large season it may miss one.
   role may have none.
 - Rules 3, 6 and 11 outrank an announcement. An announced understudy who now leads that night, or
   couldn't go on with any rehearsed partner, is passed over as if the role had no announcement.
-  Neither `changes` nor the report points that out.
+- `understudy_changes` is only about those who were announced. A role that had no announced
+  understudy and gains one isn't listed, and nor is a change of an understudy's partner alone.
 - Who has stood by least is counted role by role, over the performances that are entered earlier in
   the season and are still to come. An announced understudy's nights count in just that way, so a
   later one doesn't spare them an earlier night.

@@ -119,13 +119,17 @@ and the report lists them by date. Each has the `performance`, the `announced` p
 An announced understudy is the first choice for that role, even on a night whose leads were recast.
 They're only passed over if they now lead that night, or couldn't go on with any rehearsed partner
 within the rules on rest. Their partner, and any other understudy, is chosen as usual: first so that
-the other lead keeps the night, and then by who has stood by least. `changes` is about leads alone,
-so compare the sheets to see which understudies to ring.
+the other lead keeps the night, and then by who has stood by least.
+
+`understudy_changes` has an entry for each role of a performance still to come whose announced
+understudy isn't the one on its sheet, in the season's order and then the roles'. Each has the
+`performance`, the `role`'s name, the `announced` dancer and the new `understudy`'s name, or null.
+The report lists them by date, after any changed casts, even if no leads are announced.
 
 ## What's proved and what's tested
 
 **Proved** of `cast`, for every season and effort (the claims are in src/casting.stet,
-src/aims.stet and src/understudies.stet):
+src/aims.stet, src/changes.stet and src/understudies.stet):
 - It refuses a season just when the season uses a name that it doesn't declare, repeats a dancer,
   ballet, pairing, promise or one performance's occasion, has a dancer leading in both roles, or has
   a past performance that isn't before the season. It takes the unicode library's word on which
@@ -140,6 +144,8 @@ src/aims.stet and src/understudies.stet):
 - Each dancer's counts and prestige are what the sheets give. So nights as an understudy drop out of
   the shares once they're over.
 - `changes` has each performance whose announced leads changed, and no other, with the right reason.
+- `understudy_changes` has each announced understudy who loses a role that's still to come, and no
+  other, with whoever now has it. Their order is only tested.
 
 Of its understudies:
 - Nobody understudies a performance that they dance in.

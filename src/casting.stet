@@ -6,7 +6,10 @@ import json { Json }
 import ./aims {
   is_as_announced, is_no_worse_than_announced, losses_of, no_casting_is_better, no_trade_is_better,
 }
-import ./changes { Change, changes_in, lists_each_change }
+import ./changes {
+  Change, UnderstudyChange, changes_in, lists_each_change, lists_each_understudy_change,
+  understudy_changes_in,
+}
 import ./mistakes { Mistake, find_mistakes, is_consistent }
 import ./over { sheets_so_far }
 import ./promises { Outcome, accounts_for, settle }
@@ -36,6 +39,8 @@ pub data Casting {
   promises: List<Outcome>,     // One for each promise, in the season's order.
   is_best: Bool,               // Whether the search ruled out every better casting.
   changes: List<Change> = [],  // One for each announced cast that changed, in the season's order.
+  // One for each announced understudy who loses a role, in the season's order and then the roles'.
+  understudy_changes: List<UnderstudyChange> = [],
 }
 
 pub Casting is Json
@@ -74,6 +79,7 @@ pub fn cast(season: Season, effort: Effort = default_effort) -> Casting fails In
       and accounts_for(season.promises, sheets, result.promises)
       and shows_each_share(season, sheets, result.shares)
       and lists_each_change(season, sheets, result.changes)
+      and lists_each_understudy_change(season, sheets, result.understudy_changes)
   }
 
   // Rotating and evening out never cost what was secured before they began.
@@ -108,8 +114,10 @@ pub fn cast(season: Season, effort: Effort = default_effort) -> Casting fails In
   }
 
   shares = shares_of(season, sheets)
+  promises = settle(season.promises, sheets)
   changes = changes_in(season, sheets)
-  Casting { sheets, shares, promises: settle(season.promises, sheets), is_best, changes }
+  understudy_changes = understudy_changes_in(season, sheets)
+  Casting { sheets, shares, promises, is_best, changes, understudy_changes }
 }
 
 // The season with each performance's leads and understudies announced, which is the input for next

@@ -1,9 +1,12 @@
-// The announced casts that a casting changes, so that the office knows whom to ring.
+// How a casting differs from what was announced, so that the office knows whom to ring.
 pub module
 
 import json { Json }
-import ./rules { have_rehearsed, is_away, is_rehearsed, must_rest }
-import ./season { Pair, Performance, Season }
+import ./mistakes { is_consistent }
+import ./rules {
+  RoleIndex, have_rehearsed, is_away, is_over, is_rehearsed, lists_each_performance, must_rest,
+}
+import ./season { Name, Pair, Performance, Season }
 import ./sheet { CastSheet }
 
 pub data Change {
@@ -63,4 +66,76 @@ pub fn changes_in(season: Season, sheets: [CastSheet]) -> List<Change> {
 fn reason_for(season: Season, performance: Performance, announced: Pair) -> Reason {
   if not is_rehearsed(season, performance.ballet, announced) { return :unrehearsed }
   if announced.any(name => must_rest(season, name, performance)) { :rest } else { :rearranged }
+}
+
+// A role, in a performance that's still to come, whose announced understudy isn't on its sheet.
+pub data UnderstudyChange {
+  performance: Performance,
+  role: Name,
+  announced: Name,
+  understudy: Name?,  // This is none if the role now has no understudy.
+}
+
+pub UnderstudyChange is Json { writes_null = true }
+
+spec fn loses_understudy(season: Season, sheet: CastSheet, role: RoleIndex) -> Bool {
+  not is_over(season, sheet.performance)
+    and sheet.performance.announced_understudies is some(covers)
+    and covers[role] is some(name)
+    and (sheet.understudies[role] is not some(named) or named.dancer != name)
+}
+
+spec fn UnderstudyChange.tells_of(self, season: Season, sheet: CastSheet, role: RoleIndex) -> Bool {
+  @performance == sheet.performance
+    and any ballet in season.ballets {
+      ballet.name == @performance.ballet and ballet.roles[role].name == @role
+    }
+    and @performance.announced_understudies is some(covers)
+    and covers[role] == some(@announced)
+    and @understudy == sheet.understudies[role]?.dancer
+}
+
+pub spec fn lists_each_understudy_change(
+  season: Season,
+  sheets: [CastSheet],
+  changes: [UnderstudyChange],
+) -> Bool {
+  changes.size == sheets.sum(sheet => {
+    Int(loses_understudy(season, sheet, 0)) + Int(loses_understudy(season, sheet, 1))
+  })
+    and every sheet in sheets {
+      every role in 0..2 {
+        not loses_understudy(season, sheet, role)
+          or any change in changes { change.tells_of(season, sheet, role) }
+      }
+    }
+    and every change in changes {
+      any sheet in sheets {
+        any role in 0..2 {
+          loses_understudy(season, sheet, role) and change.tells_of(season, sheet, role)
+        }
+      }
+    }
+}
+
+pub fn understudy_changes_in(season: Season, sheets: [CastSheet]) -> List<UnderstudyChange> {
+  proved require is_consistent(season), lists_each_performance(season, sheets)
+  claim lists_each_understudy_change(season, sheets, result)
+
+  var changes = List<UnderstudyChange>()
+  for at, sheet in sheets {
+    invariant lists_each_understudy_change(season, sheets[..at], changes)
+
+    CastSheet { performance, understudies, .. } = sheet
+    if season.is_over(performance) { continue }
+    covers = performance.announced_understudies else continue
+    for index, role in season.ballet_of(performance).roles {
+      announced = covers[index] else continue
+      understudy = understudies[index]?.dancer
+      if understudy == some(announced) { continue }
+      changes.push(UnderstudyChange { performance, role: role.name, announced, understudy })
+    }
+  }
+
+  changes
 }

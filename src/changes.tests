@@ -1,6 +1,6 @@
 import ./casting { Casting, cast, default_effort, publish }
 import ./model
-import ./samples { announced, day, giselle, pairing, two_pairs }
+import ./samples { announced, covered, day, giselle, pairing, two_pairs }
 import ./season { Dancer, Occasion, Pairing, PastPerformance, Period, Promise }
 
 fn show(leads: Pair?) -> Text {
@@ -174,4 +174,52 @@ test "a drawn season's changes are those that the model finds" (seed: u64) {
   }
 
   expect casting.changes == expected
+}
+
+fn understudy_changes(casting: Casting) -> List<Text> {
+  casting.understudy_changes.map(one => {
+    "{one.performance.date.day}: {one.role}, {one.announced} to {one.understudy else "nobody"}"
+  })
+}
+
+test "understudies who are replaced are listed by role, and are no change of cast" {
+  var season = two_pairs([covered(for_ana(1), ["Cora", "Dev"])])
+  season.dancers += [Dancer { name: "Emi" }, Dancer { name: "Finn" }]
+  season.pairings.push(pairing("Emi", "Finn"))
+  season.dancers[3].rest_periods = rest_from(1, 1)
+  expect changes(cast(season)) == []
+  expect understudy_changes(cast(season)) == ["1: Giselle, Cora to Emi", "1: Albrecht, Dev to Finn"]
+}
+
+test "understudies who now lead are listed, with nobody in their place" {
+  var season = two_pairs([covered(for_ana(1), ["Cora", "Dev"])])
+  season.dancers[0].rest_periods = rest_from(1, 1)
+  expect changes(cast(season)) == ["1: Cora-Dev, rest"]
+  expect understudy_changes(cast(season))
+    == ["1: Giselle, Cora to nobody", "1: Albrecht, Dev to nobody"]
+}
+
+test "a night that's over, or a role with no understudy announced, is no change of understudy" {
+  nights = [covered(for_ana(1), ["Cora", "Dev"]), covered(for_ana(3), [none, "Dev"]), for_ana(5)]
+  expect understudy_changes(cast(Season { ..two_pairs(nights), today: day(2) })) == []
+}
+
+test "a drawn season's changes of understudy are those that the model finds" (seed: u64) {
+  drawn = model.mid_season(model.well_rehearsed_season(seed), seed)
+  season = model.with_announced_understudies(drawn, seed)
+  casting = cast(season, effort: 1)
+  var expected = List<UnderstudyChange>()
+  for at, chosen in model.understudies(season, casting.sheets.map(sheet => sheet.leads)) {
+    performance = season.performances[at]
+    if model.is_over(season, performance) { continue }
+    for index, cover in performance.announced_understudies else [none, none] {
+      understudy = chosen[index]?.dancer
+      if cover is some(name) and cover != understudy {
+        role: Name = ["A", "B"][index]
+        expected.push(UnderstudyChange { performance, role, announced: name, understudy })
+      }
+    }
+  }
+
+  expect casting.understudy_changes == expected
 }

@@ -67,6 +67,25 @@ test "--json lists each change, with null leads if it's uncast" with scenarios {
   })
 }
 
+test "--json lists each change of understudy, with null if there's none now" with scenarios {
+  season = Season { ..two_pairs([covered(giselle(1), [none, "Dev"])]), pairings: [] }
+  with_season(season, () => {
+    printed = json.parse(run_command("season.json --json").stdout)
+    performance = `{"date":"2027-03-01","ballet":"Giselle","occasions":[],"announced_understudies":[null,"Dev"]}`
+    expect printed.at("understudy_changes").json().words().list().join("")
+      == `[{"performance":`
+        + performance
+        + `,"role":"Albrecht","announced":"Dev","understudy":null}]`
+  })
+}
+
+test "--json has each list of changes, even if it's empty" with scenarios {
+  with_season(two_pairs([giselle(1)]), () => {
+    printed = json.parse(run_command("season.json --json").stdout)
+    expect printed.at(each("changes", "understudy_changes")).json() == "[]"
+  })
+}
+
 test "a wrong announced cast is refused, whether or not it's over" with scenarios {
   performance = each(announced(giselle(1), "Zoe", "Ben"), announced(giselle(1), "Ana", "Ana"))
   with_season(Season { ..two_pairs([performance]), today: day(each(1, 2)) }, () => {

@@ -4,7 +4,7 @@ pub module
 import printf { replace_control_chars }
 import unicode { format_table }
 import ./casting { Casting }
-import ./changes { Change }
+import ./changes { Change, UnderstudyChange }
 import ./promises { Outcome }
 import ./season { Pair, Performance, Season }
 import ./shares { Share }
@@ -19,10 +19,7 @@ pub fn describe(season: Season, casting: Casting) -> Text {
     sections.push(cast_sheet(season, sheet))
   }
 
-  if season.performances.any(performance => performance.announced is not none) {
-    sections.push(change_table(casting.changes))
-  }
-
+  sections += what_changed(season, casting)
   sections.push(share_table(casting.shares))
   sections.push(promise_table(casting.promises))
 
@@ -52,10 +49,8 @@ fn cast_sheet(season: Season, sheet: CastSheet) -> Text {
 
   leads = sheet.leads else return "{heading}\n  NOT CAST\n"
   is_danced = season.is_over(sheet.performance)
-  roles = season.ballets.first_where(one => one.name == ballet)?.roles
-    else panic("the casting is for another season")
   var rows = List<List<Text>>()
-  for at, role in roles {
+  for at, role in season.ballet_of(sheet.performance).roles {
     var row: List<Text> = ["  {role.name}", leads[at]]
     if not is_danced { row.push(cover(sheet.understudies[at])) }
     rows.push(row)
@@ -69,15 +64,25 @@ fn cover(understudy: Understudy?) -> Text {
   "understudy {named.dancer}, with {named.partner}"
 }
 
-fn change_table(changes: [Change]) -> Text {
-  if changes.is_empty() { return "Nothing changed in the announced casts.\n" }
+// A table for each kind of change that the casting has.
+fn what_changed(season: Season, casting: Casting) -> List<Text> {
+  Casting { changes, understudy_changes, .. } = casting
+  var tables = List<Text>()
+  if not changes.is_empty() { tables.push(change_table(changes)) }
+  if not understudy_changes.is_empty() { tables.push(understudy_table(understudy_changes)) }
+  if tables.is_empty() and season.has_announced_leads() {
+    return ["Nothing changed in the announced casts.\n"]
+  }
 
+  tables
+}
+
+fn change_table(changes: [Change]) -> Text {
   var rows: List<List<Text>> = [["Changed cast", "Ballet", "Announced", "Now", "Reason"]]
   for change in changes.sorted_by(change => running_order(change.performance)) {
-    Performance { date, ballet, occasions, .. } = change.performance
     rows.push([
-      if occasions.has(:matinee) { "{date} matinee" } else { "{date}" },
-      ballet,
+      date_cell(change.performance),
+      change.performance.ballet,
       couple(change.announced),
       if change.leads is some(leads) { couple(leads) } else { "NOT CAST" },
       change.reason.name,
@@ -85,6 +90,26 @@ fn change_table(changes: [Change]) -> Text {
   }
 
   format_table(rows, [])
+}
+
+fn understudy_table(changes: [UnderstudyChange]) -> Text {
+  var rows: List<List<Text>> = [["Changed understudy", "Ballet", "Role", "Announced", "Now"]]
+  for change in changes.sorted_by(change => running_order(change.performance)) {
+    rows.push([
+      date_cell(change.performance),
+      change.performance.ballet,
+      change.role,
+      change.announced,
+      change.understudy else "no understudy",
+    ])
+  }
+
+  format_table(rows, [])
+}
+
+fn date_cell(performance: Performance) -> Text {
+  Performance { date, occasions, .. } = performance
+  if occasions.has(:matinee) { "{date} matinee" } else { "{date}" }
 }
 
 fn couple(pair: Pair) -> Text { "{pair[0]} and {pair[1]}" }

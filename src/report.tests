@@ -1,3 +1,4 @@
+import time { Date }
 import zone
 import ./casting { cast }
 import ./model
@@ -108,11 +109,28 @@ fn sheet_rows(season: Season, sheet: CastSheet) -> List<Text> {
   rows
 }
 
+fn performance_cells(performance: Performance) -> Text {
+  suffix = if performance.occasions.has(:matinee) { " matinee" } else { "" }
+  "{performance.date}{suffix}|{performance.ballet}"
+}
+
 fn change_row(change: Change) -> Text {
   Change { performance, announced: before, leads, reason } = change
-  time = if performance.occasions.has(:matinee) { " matinee" } else { "" }
   now: Text = if leads is some(pair) { pair.join(" and ") } else { "NOT CAST" }
-  "{performance.date}{time}|{performance.ballet}|{before.join(" and ")}|{now}|{reason}"
+  "{performance_cells(performance)}|{before.join(" and ")}|{now}|{reason}"
+}
+
+fn understudy_row(change: UnderstudyChange) -> Text {
+  UnderstudyChange { performance, role, announced: before, understudy } = change
+  "{performance_cells(performance)}|{role}|{before}|{understudy else "no understudy"}"
+}
+
+fn is_at(performance: Performance, date: Date, is_matinee: Bool) -> Bool {
+  performance.date == date and performance.occasions.has(:matinee) == is_matinee
+}
+
+fn with_header(take header: Text, rows: [Text]) -> List<Text> {
+  if rows.is_empty() { [] } else { [header] + rows }
 }
 
 fn share_rows(shares: [Share]) -> List<Text> {
@@ -141,30 +159,32 @@ fn promise_rows(season: Season, leads: model.Leads) -> List<Text> {
 }
 
 test "a drawn season's report says all that its casting does, and no more" (seed: u64) {
-  season = each(model.small_season(seed), model.mid_season(model.small_season(seed), seed))
+  drawn = each(model.small_season(seed), model.mid_season(model.small_season(seed), seed))
+  season = each(drawn, model.with_announced_understudies(drawn, seed))
   casting = Casting { ..cast(season, effort: 1), is_best: each(true, false) }
   leads = casting.sheets.map(sheet => sheet.leads)
 
-  var expected: List<Text> = [season.name], changed = List<Text>()
+  var expected: List<Text> = [season.name], changed = List<Text>(), uncovered = List<Text>()
   for date in day(1).through(day(9)) {
     for is_matinee in [true, false] {
       for sheet in casting.sheets {
-        if sheet.performance.date != date { continue }
-        if sheet.performance.occasions.has(:matinee) != is_matinee { continue }
-        expected += sheet_rows(season, sheet)
+        if is_at(sheet.performance, date, is_matinee) { expected += sheet_rows(season, sheet) }
       }
 
       for change in casting.changes {
-        if change.performance.date != date { continue }
-        if change.performance.occasions.has(:matinee) != is_matinee { continue }
-        changed.push(change_row(change))
+        if is_at(change.performance, date, is_matinee) { changed.push(change_row(change)) }
+      }
+
+      for change in casting.understudy_changes {
+        if is_at(change.performance, date, is_matinee) { uncovered.push(understudy_row(change)) }
       }
     }
   }
 
-  if not changed.is_empty() {
-    expected += ["Changed cast|Ballet|Announced|Now|Reason"] + changed
-  } else if season.performances.any(night => night.announced is not none) {
+  tables = with_header("Changed cast|Ballet|Announced|Now|Reason", changed)
+    + with_header("Changed understudy|Ballet|Role|Announced|Now", uncovered)
+  expected += tables
+  if tables.is_empty() and season.performances.any(night => night.announced is not none) {
     expected.push("Nothing changed in the announced casts.")
   }
 

@@ -92,6 +92,15 @@ pub fn Season.is_over(self, performance: Performance) -> Bool {
   @today is some(today) and performance.date < today
 }
 
+pub fn Season.has_announced_leads(self) -> Bool {
+  @performances.any(performance => performance.announced is not none)
+}
+
+pub fn Season.ballet_of(self, performance: Performance) -> read Ballet {
+  @ballets.first_where(ballet => ballet.name == performance.ballet)
+    else panic("the performance is from another season")
+}
+
 pub fn Prestige.of_occasion(self, occasion: Occasion) -> u32 {
   match occasion {
     :premiere => @premiere
