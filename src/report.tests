@@ -60,6 +60,14 @@ test "the report lists understudies who lose a night, even if no leads are annou
   )
 }
 
+test "the report lists a night that was published uncast, and now has leads" {
+  var season = two_pairs([announced(giselle(1), "Ana", "Ben"), giselle(3)])
+  season.pairings = [pairing("Ana", "Ben")]
+  report = report_on(season)
+  expect not report.contains("Nothing changed")
+  expect report.contains("Newly cast  Ballet   Leads\n2027-03-03  Giselle  Ana and Ben\n")
+}
+
 test "a shortfall isn't passed off as unavoidable if the search didn't finish" {
   var season = two_pairs([giselle(1)])
   season.promises = [Promise { dancer: "Ana", appearances: 3, occasion: :premiere }]
