@@ -229,3 +229,16 @@ test "every announced understudy who loses a night to come is in the report" (se
     }
   }
 }
+
+test "once casts are announced, every pair who gain a night are in the report" (seed: u64) {
+  season = model.mid_season(model.small_season(seed), seed)
+  if season.performances.all(night => night.announced is none) { return }
+  casting = cast(season, effort: 1)
+  report = describe(season, casting)
+  for CastSheet { performance, leads, .. } in casting.sheets {
+    if leads is some(pair) and leads != performance.announced {
+      expect tells_of(report, performance, "|{pair[0]} and {pair[1]}")
+      expect not report.contains("Nothing changed")
+    }
+  }
+}
