@@ -96,6 +96,8 @@ rearrangements too, but in a large season it may miss one.
 - Publishing sets each performance's `announced` to its leads, or leaves it out if it's uncast. It
   sets `announced_understudies` to those on its sheet, with null for a role that has none, or leaves
   it out if neither has one, as when the performance is over.
-- The report lists the changes by date, after the cast sheets. When the search didn't finish, it
-  warns that more effort might do better beside any change, as it does beside a shortfall.
+- After the cast sheets, the report has the changed casts, then the newly cast performances, and
+  then the changed understudies. If there are none, it says so only if some leads are announced.
+- When the search didn't finish, the report warns that more effort might do better beside any
+  changed cast, as it does beside a shortfall.
 - A performance that's over with no `announced` is printed, and counted, as not cast.

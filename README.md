@@ -83,9 +83,9 @@ casting is better by the six aims. A larger one gets the best casting that a loc
 which takes about 4 seconds for 150 performances and 45 for 2,000. **That may miss an appearance
 that another casting would give,** mostly when rests leave no room at all, leave more prestige
 uncast, or change more roles than it has to. The report warns of this beside any shortfall or
-change, but not when the rotation or the shares could have been fairer. `--effort` (50 by default)
-searches for longer, and a recasting can take up to three times as long. The same input always gives
-the same casting.
+changed cast, but not when the rotation or the shares could have been fairer. `--effort` (50 by
+default) searches for longer, and a recasting can take up to three times as long. The same input
+always gives the same casting.
 
 At any size and effort, no *trade* would do better by the first four aims. A trade gives one
 performance to a rehearsed pair, leaves at most one other uncast for it, and changes nothing else.
@@ -100,7 +100,7 @@ missing in all.
    and its `announced_understudies` are those on its sheet, or are left out if it has none.
 2. When someone is hurt, add their rest period to that file, and set `today`. If someone else went
    on in a performance that's over, correct its `announced`.
-3. Cast it, and ring the dancers whose casts changed. Then publish it again, with the same effort.
+3. Cast it, and ring the dancers whose nights changed. Then publish it again, with the same effort.
 
 A performance that's over keeps its `announced` as its leads, whatever rules they broke, or stays
 uncast if it has none. It counts toward promises, turns and shares, and the usual rest follows it.
@@ -116,6 +116,10 @@ and the report lists them by date. Each has the `performance`, the `announced` p
 | `rest` | One of them is in a rest period, or resting after a performance that's over or in `past`. |
 | `rearranged` | Anything else, such as keeping a guarantee or saving another performance. |
 
+If any performance has `announced`, `newly_cast` has each one that has none but now has leads, in
+the season's order. Each entry has the `performance` and its `leads`, and the report lists them by
+date.
+
 An announced understudy is the first choice for that role, even on a night whose leads were recast.
 They're only passed over if they now lead that night, or couldn't go on with any rehearsed partner
 within the rules on rest. Their partner, and any other understudy, is chosen as usual: first so that
@@ -125,6 +129,9 @@ the other lead keeps the night, and then by who has stood by least.
 understudy isn't the one on its sheet, in the season's order and then the roles'. Each has the
 `performance`, the `role`'s name, the `announced` dancer and the new `understudy`'s name, or null.
 The report lists them by date, after any changed casts, even if no leads are announced.
+
+All three lists are always in the JSON, and the report only says that nothing changed when all three
+are empty.
 
 ## What's proved and what's tested
 
@@ -144,6 +151,8 @@ src/aims.stet, src/changes.stet and src/understudies.stet):
 - Each dancer's counts and prestige are what the sheets give. So nights as an understudy drop out of
   the shares once they're over.
 - `changes` has each performance whose announced leads changed, and no other, with the right reason.
+- If any cast is announced, `newly_cast` has each performance that has leads but no `announced`, and
+  no other. Otherwise it's empty.
 - `understudy_changes` has each announced understudy who loses a role that's still to come, and no
   other, with whoever now has it. Their order is only tested.
 

@@ -7,8 +7,8 @@ import ./aims {
   is_as_announced, is_no_worse_than_announced, losses_of, no_casting_is_better, no_trade_is_better,
 }
 import ./changes {
-  Change, UnderstudyChange, changes_in, lists_each_change, lists_each_understudy_change,
-  understudy_changes_in,
+  Change, NewCast, UnderstudyChange, changes_in, lists_each_change, lists_each_new_cast,
+  lists_each_understudy_change, new_casts_in, understudy_changes_in,
 }
 import ./mistakes { Mistake, find_mistakes, is_consistent }
 import ./over { sheets_so_far }
@@ -41,6 +41,8 @@ pub data Casting {
   changes: List<Change> = [],  // One for each announced cast that changed, in the season's order.
   // One for each announced understudy who loses a role, in the season's order and then the roles'.
   understudy_changes: List<UnderstudyChange> = [],
+  // If any cast is announced, one for each other performance that has leads, in the season's order.
+  newly_cast: List<NewCast> = [],
 }
 
 pub Casting is Json
@@ -80,6 +82,7 @@ pub fn cast(season: Season, effort: Effort = default_effort) -> Casting fails In
       and shows_each_share(season, sheets, result.shares)
       and lists_each_change(season, sheets, result.changes)
       and lists_each_understudy_change(season, sheets, result.understudy_changes)
+      and lists_each_new_cast(season, sheets, result.newly_cast)
   }
 
   // Rotating and evening out never cost what was secured before they began.
@@ -117,7 +120,8 @@ pub fn cast(season: Season, effort: Effort = default_effort) -> Casting fails In
   promises = settle(season.promises, sheets)
   changes = changes_in(season, sheets)
   understudy_changes = understudy_changes_in(season, sheets)
-  Casting { sheets, shares, promises, is_best, changes, understudy_changes }
+  newly_cast = new_casts_in(season, sheets)
+  Casting { sheets, shares, promises, is_best, changes, understudy_changes, newly_cast }
 }
 
 // The season with each performance's leads and understudies announced, which is the input for next

@@ -68,6 +68,37 @@ fn reason_for(season: Season, performance: Performance, announced: Pair) -> Reas
   if announced.any(name => must_rest(season, name, performance)) { :rest } else { :rearranged }
 }
 
+// A performance that has leads, but had none announced.
+pub data NewCast { performance: Performance, leads: Pair }
+
+pub NewCast is Json
+
+// Until some cast is announced, the whole season is new, and no performance is singled out.
+pub spec fn lists_each_new_cast(season: Season, sheets: [CastSheet], casts: [NewCast]) -> Bool {
+  if every performance in season.performances { performance.announced is none } {
+    return casts.size == 0
+  }
+
+  gained = sheets.filter(sheet => sheet.performance.announced is none and sheet.leads is not none)
+  casts.size == gained.size and every at, one in casts {
+    one.performance == gained[at].performance and some(one.leads) == gained[at].leads
+  }
+}
+
+pub fn new_casts_in(season: Season, sheets: [CastSheet]) -> List<NewCast> {
+  claim lists_each_new_cast(season, sheets, result)
+
+  if not season.has_announced_leads() { return [] }
+  var casts = List<NewCast>()
+  for CastSheet { performance, leads, .. } in sheets {
+    if performance.announced is none and leads is some(pair) {
+      casts.push(NewCast { performance, leads: pair })
+    }
+  }
+
+  casts
+}
+
 // A role, in a performance that's still to come, whose announced understudy isn't on its sheet.
 pub data UnderstudyChange {
   performance: Performance,

@@ -176,6 +176,24 @@ test "a drawn season's changes are those that the model finds" (seed: u64) {
   expect casting.changes == expected
 }
 
+test "a night that gains its leads is newly cast, once any cast is announced" {
+  var season = Season { ..two_pairs([for_ana(1), giselle(3)]), pairings: [pairing("Ana", "Ben")] }
+  expect cast(season).newly_cast == [NewCast { performance: giselle(3), leads: ["Ana", "Ben"] }]
+  expect cast(season).changes == []
+  season.performances[0].announced = none
+  expect cast(season).newly_cast == []
+}
+
+test "newly cast nights are in the season's order, and leave out those that stay uncast" {
+  manon = Performance { date: day(7), ballet: "Manon" }
+  season = Season {
+    ..two_pairs([giselle(9), for_ana(1), giselle(2), manon, giselle(5)]),
+    today: day(3),
+  }
+
+  expect cast(season).newly_cast.map(one => one.performance.date.day) == [9, 5]
+}
+
 fn understudy_changes(casting: Casting) -> List<Text> {
   casting.understudy_changes.map(one => {
     "{one.performance.date.day}: {one.role}, {one.announced} to {one.understudy else "nobody"}"

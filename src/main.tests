@@ -79,10 +79,20 @@ test "--json lists each change of understudy, with null if there's none now" wit
   })
 }
 
+test "--json lists each performance that's newly cast" with scenarios {
+  nights = [announced(giselle(1), "Ana", "Ben"), giselle(3)]
+  with_season(Season { ..two_pairs(nights), pairings: [pairing("Ana", "Ben")] }, () => {
+    printed = json.parse(run_command("season.json --json").stdout)
+    performance = `{"date":"2027-03-03","ballet":"Giselle","occasions":[]}`
+    expect printed.at("newly_cast").json().words().list().join("")
+      == `[{"performance":` + performance + `,"leads":["Ana","Ben"]}]`
+  })
+}
+
 test "--json has each list of changes, even if it's empty" with scenarios {
   with_season(two_pairs([giselle(1)]), () => {
     printed = json.parse(run_command("season.json --json").stdout)
-    expect printed.at(each("changes", "understudy_changes")).json() == "[]"
+    expect printed.at(each("changes", "understudy_changes", "newly_cast")).json() == "[]"
   })
 }
 

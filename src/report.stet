@@ -4,7 +4,7 @@ pub module
 import printf { replace_control_chars }
 import unicode { format_table }
 import ./casting { Casting }
-import ./changes { Change, UnderstudyChange }
+import ./changes { Change, NewCast, UnderstudyChange }
 import ./promises { Outcome }
 import ./season { Pair, Performance, Season }
 import ./shares { Share }
@@ -66,9 +66,10 @@ fn cover(understudy: Understudy?) -> Text {
 
 // A table for each kind of change that the casting has.
 fn what_changed(season: Season, casting: Casting) -> List<Text> {
-  Casting { changes, understudy_changes, .. } = casting
+  Casting { changes, newly_cast, understudy_changes, .. } = casting
   var tables = List<Text>()
   if not changes.is_empty() { tables.push(change_table(changes)) }
+  if not newly_cast.is_empty() { tables.push(new_cast_table(newly_cast)) }
   if not understudy_changes.is_empty() { tables.push(understudy_table(understudy_changes)) }
   if tables.is_empty() and season.has_announced_leads() {
     return ["Nothing changed in the announced casts.\n"]
@@ -87,6 +88,15 @@ fn change_table(changes: [Change]) -> Text {
       if change.leads is some(leads) { couple(leads) } else { "NOT CAST" },
       change.reason.name,
     ])
+  }
+
+  format_table(rows, [])
+}
+
+fn new_cast_table(casts: [NewCast]) -> Text {
+  var rows: List<List<Text>> = [["Newly cast", "Ballet", "Leads"]]
+  for NewCast { performance, leads } in casts.sorted_by(one => running_order(one.performance)) {
+    rows.push([date_cell(performance), performance.ballet, couple(leads)])
   }
 
   format_table(rows, [])

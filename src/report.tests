@@ -128,6 +128,10 @@ fn change_row(change: Change) -> Text {
   "{performance_cells(performance)}|{before.join(" and ")}|{now}|{reason}"
 }
 
+fn new_cast_row(one: NewCast) -> Text {
+  "{performance_cells(one.performance)}|{one.leads.join(" and ")}"
+}
+
 fn understudy_row(change: UnderstudyChange) -> Text {
   UnderstudyChange { performance, role, announced: before, understudy } = change
   "{performance_cells(performance)}|{role}|{before}|{understudy else "no understudy"}"
@@ -172,7 +176,8 @@ test "a drawn season's report says all that its casting does, and no more" (seed
   casting = Casting { ..cast(season, effort: 1), is_best: each(true, false) }
   leads = casting.sheets.map(sheet => sheet.leads)
 
-  var expected: List<Text> = [season.name], changed = List<Text>(), uncovered = List<Text>()
+  var expected: List<Text> = [season.name]
+  var changed = List<Text>(), gained = List<Text>(), uncovered = List<Text>()
   for date in day(1).through(day(9)) {
     for is_matinee in [true, false] {
       for sheet in casting.sheets {
@@ -183,6 +188,10 @@ test "a drawn season's report says all that its casting does, and no more" (seed
         if is_at(change.performance, date, is_matinee) { changed.push(change_row(change)) }
       }
 
+      for one in casting.newly_cast {
+        if is_at(one.performance, date, is_matinee) { gained.push(new_cast_row(one)) }
+      }
+
       for change in casting.understudy_changes {
         if is_at(change.performance, date, is_matinee) { uncovered.push(understudy_row(change)) }
       }
@@ -190,6 +199,7 @@ test "a drawn season's report says all that its casting does, and no more" (seed
   }
 
   tables = with_header("Changed cast|Ballet|Announced|Now|Reason", changed)
+    + with_header("Newly cast|Ballet|Leads", gained)
     + with_header("Changed understudy|Ballet|Role|Announced|Now", uncovered)
   expected += tables
   if tables.is_empty() and season.performances.any(night => night.announced is not none) {
