@@ -1,5 +1,6 @@
 import ./casting { Casting, cast, publish }
 import ./model
+import ./report
 import ./samples { announced, covered, danced_by, day, giselle, pairing, two_pairs }
 import ./season { Covers, Dancer, Performance, Period }
 
@@ -181,4 +182,40 @@ test "a drawn season that's cast as it was published keeps its understudies and 
   keeps_leads = second.sheets.map(sheet => sheet.leads) == first.sheets.map(sheet => sheet.leads)
   expect keeps_leads or not first.is_best
   if keeps_leads { expect covers_in(second) == covers_in(first) }
+}
+
+fn nights_as_understudy(casting: Casting) -> List<Int> {
+  casting.shares.map(share => share.understudies)
+}
+
+// Cora and Dev were announced to cover the two nights that are over.
+fn two_nights_over() -> Season {
+  nights = [for_ana(1, ["Cora", "Dev"]), for_ana(3, ["Cora", "Dev"]), for_ana(5), for_ana(7)]
+  Season { ..three_pairs(nights), today: day(4) }
+}
+
+test "nights that are over count for their understudies, who stay announced" {
+  season = two_nights_over()
+  casting = cast(season)
+  expect covers_in(casting) == ["-, -", "-, -", emi_and_finn, emi_and_finn]
+  expect nights_as_understudy(casting) == [0, 0, 2, 2, 2, 2, 0]
+  expect publish(season, casting).performances[..2] == season.performances[..2]
+}
+
+test "a night that's over doesn't count for understudies who led it, or if it was uncast" {
+  var season = two_nights_over()
+  season.performances[0].announced = each(["Cora", "Dev"], ["Dev", "Cora"], none)
+  casting = cast(season)
+  expect covers_in(casting) == ["-, -", "-, -", emi_and_finn, cora_and_dev]
+  expect nights_as_understudy(casting) == [0, 0, 2, 2, 1, 1, 0]
+}
+
+test "moving today past a published night changes no partner or share" {
+  var season = three_pairs([for_ana(1), for_ana(3)])
+  season.pairings[2] = pairing("Cora", "Finn")
+  later = Season { ..publish(season, cast(season)), today: day(2) }
+  casting = cast(later)
+  expect covers_in(casting) == ["-, -", "Cora with Finn, Finn with Cora"]
+  expect nights_as_understudy(casting) == [0, 0, 2, 1, 0, 1, 0]
+  expect report.describe(later, casting).contains("Nothing changed")
 }
