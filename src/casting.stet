@@ -3,6 +3,7 @@
 pub module
 
 import json { Json }
+import time { Date }
 import ./aims {
   is_as_announced, is_no_worse_than_announced, losses_of, no_casting_is_better, no_trade_is_better,
 }
@@ -13,7 +14,7 @@ import ./changes {
 import ./mistakes { Mistake, find_mistakes, is_consistent }
 import ./over { sheets_so_far }
 import ./promises { Outcome, accounts_for, settle }
-import ./rules { is_allowed, keeps_what_is_over, leads_may_dance, lists_each_performance }
+import ./rules { is_allowed, is_over, keeps_what_is_over, leads_may_dance, lists_each_performance }
 import ./search/board { Tally }
 import ./search/counting { losses_from }
 import ./search/exhaustive { search_all }
@@ -201,6 +202,27 @@ pub proof fn published_understudies_stay(season: Season, effort: Effort, later_e
   if keeps_leads(first, second) {
     announced_understudies_stand(season, first, published, second, first.size)
   }
+}
+
+// If only `today` moves forward in a published season, and its leads stay the same, so do all its
+// shares, and the understudies and partners that are still to come.
+pub proof fn moving_today_changes_nothing(
+  season: Season,
+  effort: Effort,
+  today: Date,
+  later_effort: Effort,
+) {
+  require is_consistent(season), season.today is not some(before) or before <= today
+
+  spec first = cast(season, effort)
+  spec later = Season { ..publish(season, first), today }
+  claim is_consistent(later)
+    and if keeps_leads(first.sheets, cast(later, later_effort).sheets) {
+      second = cast(later, later_effort)
+      second.shares == first.shares and every at, sheet in second.sheets {
+        is_over(later, sheet.performance) or sheet.understudies == first.sheets[at].understudies
+      }
+    }
 }
 
 spec fn keeps_leads(first: [CastSheet], second: [CastSheet]) -> Bool {

@@ -219,3 +219,23 @@ test "moving today past a published night changes no partner or share" {
   expect nights_as_understudy(casting) == [0, 0, 2, 1, 0, 1, 0]
   expect report.describe(later, casting).contains("Nothing changed")
 }
+
+test "moving today forward in a drawn season changes no share, or understudy to come" (seed: u64) {
+  set_time_limit(120s)
+  drawn = model.well_rehearsed_season(seed)
+  season = each(drawn, model.with_announced_understudies(model.mid_season(drawn, seed), seed))
+  first = cast(season, effort: 1)
+  var later = Season.from_json(publish(season, first).to_json())
+  later.today = (season.today else day(1)).plus_days(Int(seed % 30))
+  second = cast(later, effort: 1)
+  keeps_leads = second.sheets.map(sheet => sheet.leads) == first.sheets.map(sheet => sheet.leads)
+  expect keeps_leads or not first.is_best
+  if keeps_leads {
+    expect second.shares == first.shares
+    expect second.changes == [] and second.newly_cast == [] and second.understudy_changes == []
+    for at, sheet in second.sheets {
+      expect model.is_over(later, sheet.performance)
+        or sheet.understudies == first.sheets[at].understudies
+    }
+  }
+}
