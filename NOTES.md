@@ -21,7 +21,7 @@ exempt from any rule.
 10. I'm never left short if handing one performance to me and a partner, and giving up at most one
     other for it, would leave fewer promised appearances missing in all.
 11. A performance that's over, by being dated before `today`, is never recast. Its leads are exactly
-    its `announced`, or nobody, and it has no understudies.
+    its `announced`, or nobody, and its sheet has no understudies.
 12. At any size and effort, my announced pair is never taken off if putting us back, with all else
     as cast, would keep rules 1 and 2 and be no worse by the first three aims.
 13. Casting a season just as it was published changes nothing, unless that does better by the first
@@ -32,6 +32,8 @@ exempt from any rule.
 16. If each occasion's past turns are all worth the same, that worth has no effect on the leads. Only
     the turns' dates set the queue.
 17. If I'm an announced understudy, and lose a night that's still to come, that's listed.
+18. If only `today` moves forward in a published season, and no lead changes, nor does any share, or
+    any understudy or partner that's still to come.
 
 In rules 7 and 10, all the other performances stay as they're cast. The search looks for longer
 rearrangements too, but in a large season it may miss one.
@@ -81,8 +83,9 @@ rearrangements too, but in a large season it may miss one.
 - `understudy_changes` is only about those who were announced. A role that had no announced
   understudy and gains one isn't listed, and nor is a change of an understudy's partner alone.
 - Who has stood by least is counted role by role, over the performances that are entered earlier in
-  the season and are still to come. An announced understudy's nights count in just that way, so a
-  later one doesn't spare them an earlier night.
+  the season, including those that are over. An announced understudy's nights count in just that
+  way, so a later one doesn't spare them an earlier night.
+- A night that's over counts for its announced understudies even if they couldn't have gone on.
 - An announced name, of a lead or an understudy, has to be in `dancers`, even for a performance
   that's over. One dancer can't be announced to lead in both roles, but may be to cover both.
 - A performance that's over counts toward promises, this season's turns and the shares. It doesn't
@@ -95,7 +98,7 @@ rearrangements too, but in a large season it may miss one.
   between two performances that are both still to come counts as `rearranged`.
 - Publishing sets each performance's `announced` to its leads, or leaves it out if it's uncast. It
   sets `announced_understudies` to those on its sheet, with null for a role that has none, or leaves
-  it out if neither has one, as when the performance is over.
+  it out if neither has one. A performance that's over keeps them as entered.
 - After the cast sheets, the report has the changed casts, then the newly cast performances, and
   then the changed understudies. If there are none, it says so only if some leads are announced.
 - When the search didn't finish, the report warns that more effort might do better beside any

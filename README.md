@@ -97,14 +97,16 @@ missing in all.
 ## Recasting in mid-season
 
 1. Save what `--publish` prints, in a new file. Each performance's `announced` is then its leads,
-   and its `announced_understudies` are those on its sheet, or are left out if it has none.
+   and its `announced_understudies` are those on its sheet, or are left out if it has none. A
+   performance that's over keeps its `announced_understudies` as entered.
 2. When someone is hurt, add their rest period to that file, and set `today`. If someone else went
    on in a performance that's over, correct its `announced`.
 3. Cast it, and ring the dancers whose nights changed. Then publish it again, with the same effort.
 
 A performance that's over keeps its `announced` as its leads, whatever rules they broke, or stays
 uncast if it has none. It counts toward promises, turns and shares, and the usual rest follows it.
-It has no understudies, and its printed sheet says "danced".
+Its sheet has no understudies, and is printed as "danced". It still counts for its announced
+understudies, in the shares and in who has stood by least, unless they led it or it was uncast.
 
 The casting's `changes` has an entry for each announced cast that changed, in the season's order,
 and the report lists them by date. Each has the `performance`, the `announced` pair, the new `leads`
@@ -144,12 +146,13 @@ src/aims.stet, src/changes.stet and src/understudies.stet):
 - Otherwise it finishes, with a cast sheet for each performance. It can only crash by overflowing a
   total, which would take hundreds of millions of performances, or by running out of stack or
   memory. How long it takes isn't proved.
-- A performance that's over has exactly its announced leads, or none, and no understudies.
+- A performance that's over has exactly its announced leads, or none, and no understudies on its
+  sheet.
 - The leads of any other have rehearsed that ballet together in those roles, and neither is in a
   rest period or resting after another appearance, even one that's over or last season's.
 - Each promise is met, or is reported with the exact number of appearances missing.
-- Each dancer's counts and prestige are what the sheets give. So nights as an understudy drop out of
-  the shares once they're over.
+- Each dancer's counts and prestige are what the sheets give. A performance that's over counts for
+  its announced understudies, unless they led it or it was uncast.
 - `changes` has each performance whose announced leads changed, and no other, with the right reason.
 - If any cast is announced, `newly_cast` has each performance that has leads but no `announced`, and
   no other. Otherwise it's empty.
@@ -163,10 +166,10 @@ Of its understudies:
 - A role to come has no understudy only if nobody else, apart from the other lead, could go on in it
   with a rehearsed partner, and with the other performances as they're cast.
 - An announced understudy keeps the night if they aren't leading in it, and have a rehearsed partner
-  with whom they could go on. Their partner may change, even if only `today` has.
+  with whom they could go on. Their partner may change.
 - After the announcement, the choice goes to a pair that keeps the other lead, and then to the pair
   that has stood by least. That counts only the performances that are entered earlier in the season,
-  whatever their dates, and are still to come.
+  whatever their dates. Those that are over count for the same dancers as in the shares.
 
 Of how well it meets the aims:
 - When `is_best` is true, no casting at all is better by the first four aims.
@@ -183,10 +186,13 @@ performances or change fewer roles. And the aims count the missing appearances o
 together, so when promises conflict, nothing is proved about whose goes short.
 
 **Proved** of `publish`, given a season and its own casting:
-- It sets each `announced` and `announced_understudies` from the sheets, and changes nothing else.
+- It sets each `announced` and `announced_understudies` from the sheets, except that a performance
+  that's over keeps its `announced_understudies`. It changes nothing else.
 - The published season is never refused, and its announced leads keep the rules.
 - Casting it again, with nothing edited and at any effort, changes no lead, unless that does better
   by the first three aims. If no lead changes, nor does any understudy or their partner.
+- If only `today` is moved forward, and no lead changes, nor does any share, or any understudy or
+  partner that's still to come.
 
 **Proved** of `rules.keeps_the_rules`, for sheets that someone has changed by hand: it says whether
 their leads keep the rules on partners and rest, or are as announced if the performance is over. It

@@ -27,7 +27,7 @@ import ./search/plan { Plan }
 import ./search/rescue { rescue_nights }
 import ./search/score { Picks, Score }
 import ./season { Covers, Performance, Season }
-import ./shares { Share, shares_of, shows_each_share }
+import ./shares { Share, same_share, shares_of, shows_each_share }
 import ./sheet { CastSheet }
 import ./understudies {
   announced_understudies_stand, announces_understudies, has_first_choices, has_sound_understudies,
@@ -133,16 +133,18 @@ pub fn publish(season: Season, casting: Casting) -> Season {
 
   var published = season
   for at, sheet in casting.sheets {
-    covers: Covers = [sheet.understudies[0]?.dancer, sheet.understudies[1]?.dancer]
     edit performance = published.performances[at]
     performance.announced = sheet.leads
+    if season.is_over(performance) { continue }  // Its sheet no longer says who stood by.
+    covers: Covers = [sheet.understudies[0]?.dancer, sheet.understudies[1]?.dancer]
     performance.announced_understudies = if covers == [none, none] { none } else { covers }
   }
 
   published
 }
 
-// Whether `published` announces who's on these sheets, and is otherwise the same season.
+// Whether `published` announces who's on these sheets, and is otherwise the same season. A
+// performance that's over keeps the understudies that were entered for it.
 spec fn announces(published: Season, season: Season, sheets: [CastSheet]) -> Bool {
   published == Season { ..season, performances: published.performances }
     and published.performances.size == season.performances.size
@@ -152,7 +154,12 @@ spec fn announces(published: Season, season: Season, sheets: [CastSheet]) -> Boo
         ..season.performances[at],
         announced: sheets[at].leads,
         announced_understudies: performance.announced_understudies,
-      } and announces_understudies(performance, sheets[at])
+      }
+        and if is_over(season, performance) {
+          performance.announced_understudies == season.performances[at].announced_understudies
+        } else {
+          announces_understudies(performance, sheets[at])
+        }
     }
 }
 
@@ -201,6 +208,10 @@ pub proof fn published_understudies_stay(season: Season, effort: Effort, later_e
   second = cast(published, later_effort).sheets
   if keeps_leads(first, second) {
     announced_understudies_stand(season, first, published, second, first.size)
+    prove every at in 0..first.size { second[at].understudies == first[at].understudies } by {
+      prove has_sound_understudies(season, first, at)
+        and has_sound_understudies(published, second, at)
+    }
   }
 }
 
@@ -223,6 +234,15 @@ pub proof fn moving_today_changes_nothing(
         is_over(later, sheet.performance) or sheet.understudies == first.sheets[at].understudies
       }
     }
+
+  published_season_is_consistent(publish(season, first), season, first.sheets)
+  second = cast(later, later_effort)
+  if keeps_leads(first.sheets, second.sheets) {
+    announced_understudies_stand(season, first.sheets, later, second.sheets, first.sheets.size)
+    prove every at, share in first.shares { second.shares[at] == share } by {
+      same_share(season, first.sheets, share, later, second.sheets, second.shares[at])
+    }
+  }
 }
 
 spec fn keeps_leads(first: [CastSheet], second: [CastSheet]) -> Bool {

@@ -425,11 +425,23 @@ pub fn understudies(season: Season, leads: Leads) -> List<[Understudy?; 2]> {
   var all = List<[Understudy?; 2]>(), stood_by = List<Name>()
   for at in 0..leads.size {
     both = [understudy(season, leads, at, 0, stood_by), understudy(season, leads, at, 1, stood_by)]
-    stood_by += both.filter_map(one => one?.dancer)
+    stood_by += counted_for(season, season.performances[at], both)
     all.push(both)
   }
 
   all
+}
+
+// The dancers whom a performance counts for as understudies, once for each role.
+pub fn counted_for(
+  season: Season,
+  performance: Performance,
+  on_sheet: [Understudy?; 2],
+) -> List<Name> {
+  if not is_over(season, performance) { return on_sheet.filter_map(one => one?.dancer) }
+  danced = performance.announced else return []
+  covers = performance.announced_understudies else return []
+  covers.filter_map(cover => cover).filter(name => not danced.has(name))
 }
 
 // Each preference in turn narrows down the pairs who could go on, unless it would leave none.

@@ -2,6 +2,7 @@
 pub module
 
 import json { Json }
+import ./over { count_alike, standing_by, stands_by }
 import ./season { Name, Occasion, Season }
 import ./sheet { CastSheet }
 
@@ -12,7 +13,7 @@ pub data Share {
   broadcasts: Int,
   matinees: Int,
   prestige: Int,      // Both leads get all of a performance's prestige.
-  understudies: Int,  // Performances for which the dancer is an understudy.
+  understudies: Int,  // Performances for which the dancer is, or was, an understudy.
 }
 
 pub Share is Json
@@ -21,10 +22,8 @@ spec fn leads_in(sheet: CastSheet, name: Str) -> Bool {
   sheet.leads is some(leads) and any role in 0..2 { leads[role] == name }
 }
 
-spec fn stands_by_in(sheet: CastSheet, name: Str) -> Bool {
-  any role in 0..2 {
-    sheet.understudies[role] is some(named) and named.dancer == name
-  }
+spec fn stands_by_in(season: Season, sheet: CastSheet, name: Str) -> Bool {
+  stands_by(season, sheet, 0, name) or stands_by(season, sheet, 1, name)
 }
 
 spec fn turns(sheets: [CastSheet], name: Str, occasion: Occasion) -> Int {
@@ -40,13 +39,46 @@ spec fn adds_up(season: Season, sheets: [CastSheet], share: Share) -> Bool {
     and share.prestige == sheets.sum(sheet => {
       if leads_in(sheet, share.dancer) { season.prestige.worth(sheet.performance) } else { 0 }
     })
-    and share.understudies == sheets.count(sheet => stands_by_in(sheet, share.dancer))
+    and share.understudies == sheets.count(sheet => stands_by_in(season, sheet, share.dancer))
 }
 
 pub spec fn shows_each_share(season: Season, sheets: [CastSheet], shares: [Share]) -> Bool {
   shares.size == season.dancers.size and every at, share in shares {
     share.dancer == season.dancers[at].name and adds_up(season, sheets, share)
   }
+}
+
+// A share only depends on who leads, what each performance is worth, and whom it counts for.
+pub proof fn same_share(
+  season: Season,
+  sheets: [CastSheet],
+  share: Share,
+  other: Season,
+  others: [CastSheet],
+  other_share: Share,
+) {
+  require adds_up(season, sheets, share), adds_up(other, others, other_share)
+  require share.dancer == other_share.dancer, season.prestige == other.prestige
+  require sheets.size == others.size
+  require every at, sheet in sheets {
+    others[at].leads == sheet.leads
+      and others[at].performance.occasions == sheet.performance.occasions
+      and others[at].performance.prestige == sheet.performance.prestige
+      and count_alike(season, sheet, other, others[at])
+  }
+
+  claim share == other_share
+
+  prove share.appearances == other_share.appearances
+  prove share.premieres == other_share.premieres
+  prove share.broadcasts == other_share.broadcasts
+  prove share.matinees == other_share.matinees
+  prove every at, sheet in sheets {
+    season.prestige.worth(sheet.performance) == other.prestige.worth(others[at].performance)
+  }
+
+  prove share.prestige == other_share.prestige
+  prove share.understudies == other_share.understudies
 }
 
 pub fn shares_of(season: Season, sheets: [CastSheet]) -> List<Share> {
@@ -66,6 +98,9 @@ fn share_of(season: Season, sheets: [CastSheet], dancer: Name) -> Share {
     broadcasts: danced.count(sheet => sheet.performance.occasions.has(:broadcast)),
     matinees: danced.count(sheet => sheet.performance.occasions.has(:matinee)),
     prestige: danced.sum(sheet => season.prestige.of_performance(sheet.performance)),
-    understudies: sheets.count(sheet => sheet.is_understudied_by(dancer)),
+    understudies: sheets.count(sheet => {
+      standing_by(season, sheet, 0) == some(dancer[..])
+        or standing_by(season, sheet, 1) == some(dancer[..])
+    }),
   }
 }

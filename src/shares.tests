@@ -26,10 +26,12 @@ test "a share counts appearances, occasions, prestige and standing by" {
 }
 
 test "the shares of a drawn season are what the model adds up" (seed: u64) {
-  season = model.small_season(seed)
+  drawn = model.small_season(seed)
+  season = each(drawn, model.with_announced_understudies(model.mid_season(drawn, seed), seed))
   casting = cast(season, effort: 1)
   leads = casting.sheets.map(sheet => sheet.leads)
-  standing_by = casting.sheets.map(sheet => sheet.understudies.filter_map(one => one?.dancer))
+  counted =
+    casting.sheets.map(sheet => model.counted_for(season, sheet.performance, sheet.understudies))
   expected = season.dancers.map(dancer => {
     danced = model.performances_of(season, leads, dancer.name)
     occasions = danced.flat_map(performance => performance.occasions)
@@ -40,7 +42,7 @@ test "the shares of a drawn season are what the model adds up" (seed: u64) {
       broadcasts: occasions.count(occasion => occasion is :broadcast),
       matinees: occasions.count(occasion => occasion is :matinee),
       prestige: danced.sum(performance => model.prestige_of(season, performance)),
-      understudies: standing_by.count(names => names.has(dancer.name)),
+      understudies: counted.count(names => names.has(dancer.name)),
     }
   })
 

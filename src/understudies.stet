@@ -1,4 +1,5 @@
 // Names an understudy for each role, once the leads are settled.
+import ./over { count_alike, standing_by, stands_by }
 import ./rules { RoleIndex, can_dance, have_rehearsed, is_allowed, is_free, is_over }
 import ./season { Name, Pair, Pairing, Performance, Season }
 import ./sheet { CastSheet, Understudy }
@@ -51,17 +52,17 @@ spec fn is_announced(sheet: CastSheet, role: RoleIndex, dancer: Name) -> Bool {
   sheet.performance.announced_understudies is some(covers) and covers[role] == some(dancer)
 }
 
-spec fn roles_covered(sheet: CastSheet, name: Str) -> Int {
-  Int(sheet.understudies[0] is some(first) and first.dancer == name)
-    + Int(sheet.understudies[1] is some(second) and second.dancer == name)
+spec fn roles_covered(season: Season, sheet: CastSheet, name: Str) -> Int {
+  Int(stands_by(season, sheet, 0, name)) + Int(stands_by(season, sheet, 1, name))
 }
 
-spec fn duties_in(sheets: [CastSheet], name: Str) -> Int {
-  sheets.sum(sheet => roles_covered(sheet, name))
+spec fn duties_in(season: Season, sheets: [CastSheet], name: Str) -> Int {
+  sheets.sum(sheet => roles_covered(season, sheet, name))
 }
 
 // Whether `pair` is strictly preferred to `other` for covering a role, after the `earlier` sheets.
 spec fn is_preferred(
+  season: Season,
   sheet: CastSheet,
   earlier: [CastSheet],
   role: RoleIndex,
@@ -73,8 +74,8 @@ spec fn is_preferred(
   leads = sheet.leads else return false
   keeps_lead = pair[1 - role] == leads[1 - role]
   if keeps_lead != (other[1 - role] == leads[1 - role]) { return keeps_lead }
-  duties_in(earlier, pair[0]) + duties_in(earlier, pair[1])
-    < duties_in(earlier, other[0]) + duties_in(earlier, other[1])
+  duties_in(season, earlier, pair[0]) + duties_in(season, earlier, pair[1])
+    < duties_in(season, earlier, other[0]) + duties_in(season, earlier, other[1])
 }
 
 // The pairings that could take over a role, in the season's order.
@@ -109,10 +110,10 @@ spec fn is_first_choice(
     chosen.dancers[role] == named.dancer
       and chosen.dancers[1 - role] == named.partner
       and every other in candidates {
-        not is_preferred(sheet, earlier, role, other.dancers, chosen.dancers)
+        not is_preferred(season, sheet, earlier, role, other.dancers, chosen.dancers)
       }
       and every other in candidates[..index] {
-        is_preferred(sheet, earlier, role, chosen.dancers, other.dancers)
+        is_preferred(season, sheet, earlier, role, chosen.dancers, other.dancers)
       }
   }
 }
@@ -187,18 +188,20 @@ pub fn with_understudies(season: Season, sheets: [CastSheet]) -> List<CastSheet>
         and is_sound(season, sheets, done, 1, covered[done].understudies[1])
     }
 
-    invariant every name: Text { (duties.get(name) else 0) == duties_in(covered, name) }
+    invariant every name: Text {
+      (duties.get(name) else 0) == duties_in(season, covered, name)
+    }
+
     invariant every done in 0..at {
       is_first_choice(season, sheets, done, 0, covered[..done], covered[done].understudies[0])
         and is_first_choice(season, sheets, done, 1, covered[..done], covered[done].understudies[1])
     }
 
     understudies = [choose(season, sheets, at, 0, duties), choose(season, sheets, at, 1, duties)]
-    for understudy in understudies {
-      if understudy is some(named) { duties.increment(named.dancer) }
-    }
-
     covered.push(CastSheet { ..sheet, understudies })
+    for role in 0..2 {
+      if standing_by(season, covered[at], role) is some(name) { duties.increment(name) }
+    }
   }
 
   prove every at in 0..covered.size { has_sound_understudies(season, covered, at) } by {
@@ -214,14 +217,15 @@ pub fn with_understudies(season: Season, sheets: [CastSheet]) -> List<CastSheet>
   covered
 }
 
-// Whether two castings have the same company, dates and leads, whoever was announced for them.
+// Whether two castings have the same company, dates and leads, whoever was announced for them, and
+// whatever day it is.
 pub spec fn are_cast_alike(
   season: Season,
   sheets: [CastSheet],
   other: Season,
   others: [CastSheet],
 ) -> Bool {
-  other == Season { ..season, performances: other.performances }
+  other == Season { ..season, performances: other.performances, today: other.today }
     and sheets.size == others.size
     and every at, sheet in sheets {
       others[at].performance.date == sheet.performance.date
@@ -238,7 +242,8 @@ proof fn same_candidates(
   at: Int,
   role: RoleIndex,
 ) {
-  require are_cast_alike(season, sheets, other, others)
+  require are_cast_alike(season, sheets, other, others), 0 <= at < sheets.size
+  require is_over(season, sheets[at].performance) == is_over(other, others[at].performance)
   claim candidates_for(season, sheets, at, role) == candidates_for(other, others, at, role)
 
   prove every pairing in season.pairings {
@@ -269,7 +274,8 @@ proof fn equally_free(
   claim is_free(season, sheets, at, name, role) == is_free(other, others, at, name, role)
 }
 
-// If the first `count` sheets' understudies are announced, then choosing again gives the same ones.
+// If the first `count` sheets' understudies are announced, then choosing again, on the same day or
+// a later one, counts each sheet for the same dancers, and gives the same ones for what's to come.
 pub proof fn announced_understudies_stand(
   season: Season,
   first: [CastSheet],
@@ -279,24 +285,39 @@ pub proof fn announced_understudies_stand(
 ) {
   require are_cast_alike(season, first, published, second), 0 <= count <= first.size
   require every at, sheet in first {
-    has_first_choices(season, first, at)
+    has_sound_understudies(season, first, at)
+      and has_first_choices(season, first, at)
       and has_first_choices(published, second, at)
-      and announces_understudies(second[at].performance, sheet)
+      and if is_over(season, sheet.performance) {
+        is_over(published, second[at].performance)
+          and second[at].performance.announced_understudies
+            == sheet.performance.announced_understudies
+      } else {
+        announces_understudies(second[at].performance, sheet)
+      }
   }
 
-  claim every at in 0..count { second[at].understudies == first[at].understudies }
+  claim every at in 0..count {
+    is_over(published, second[at].performance) or second[at].understudies == first[at].understudies
+  }
+
+  claim every at in 0..count { count_alike(season, first[at], published, second[at]) }
 
   if count > 0 {
     last = count - 1
     announced_understudies_stand(season, first, published, second, last)
-    prove every name: Text {
-      duties_in(first[..last], name) == duties_in(second[..last], name)
+    if not is_over(published, second[last].performance) {
+      prove every name: Text {
+        duties_in(season, first[..last], name) == duties_in(published, second[..last], name)
+      }
+
+      same_candidates(season, first, published, second, last, 0)
+      same_candidates(season, first, published, second, last, 1)
+      prove second[last].understudies[0] == first[last].understudies[0]
+      prove second[last].understudies[1] == first[last].understudies[1]
     }
 
-    same_candidates(season, first, published, second, last, 0)
-    same_candidates(season, first, published, second, last, 1)
-    prove second[last].understudies[0] == first[last].understudies[0]
-    prove second[last].understudies[1] == first[last].understudies[1]
+    prove count_alike(season, first[last], published, second[last])
   }
 }
 
@@ -326,7 +347,9 @@ fn choose(
   require 0 <= at < sheets.size
   claim is_sound(season, sheets, at, role, result)
   claim every earlier: List<CastSheet> {
-    if every name: Text { (duties.get(name) else 0) == duties_in(earlier, name) } {
+    if every name: Text {
+      (duties.get(name) else 0) == duties_in(season, earlier, name)
+    } {
       is_first_choice(season, sheets, at, role, earlier, result)
     }
   }

@@ -140,7 +140,7 @@ test "an announced understudy is passed over if they or their only partner must 
 
 test "a performance that's over has no understudies, whoever was announced" {
   casting = cast(Season { ..three_pairs([for_ana(1, ["Cora", "Dev"]), for_ana(3)]), today: day(2) })
-  expect covers_in(casting) == ["-, -", cora_and_dev]
+  expect covers_in(casting) == ["-, -", emi_and_finn]
 }
 
 test "announcing understudies changes no leads, and they're chosen as in the model" (seed: u64) {
@@ -156,11 +156,11 @@ test "announcing understudies changes no leads, and they're chosen as in the mod
   expect after.map(sheet => sheet.understudies) == model.understudies(season, leads)
 }
 
-test "publishing announces the understudies on each sheet, and no others" {
+test "publishing announces the understudies on each sheet to come, and no others" {
   var season = three_pairs([for_ana(1, ["Cora", "Dev"]), for_ana(3, ["Gia", "Finn"])])
   season.today = day(2)
   published = publish(season, cast(season))
-  expect published.performances == [for_ana(1), for_ana(3, ["Cora", "Finn"])]
+  expect published.performances == [for_ana(1, ["Cora", "Dev"]), for_ana(3, ["Emi", "Finn"])]
 }
 
 test "an injury to a lead doesn't reshuffle the understudies of later nights" {
