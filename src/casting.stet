@@ -208,10 +208,7 @@ pub proof fn published_understudies_stay(season: Season, effort: Effort, later_e
   second = cast(published, later_effort).sheets
   if keeps_leads(first, second) {
     announced_understudies_stand(season, first, published, second, first.size)
-    prove every at in 0..first.size { second[at].understudies == first[at].understudies } by {
-      prove has_sound_understudies(season, first, at)
-        and has_sound_understudies(published, second, at)
-    }
+    prove every at in 0..first.size { second[at].understudies == first[at].understudies }
   }
 }
 

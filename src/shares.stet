@@ -73,11 +73,6 @@ pub proof fn same_share(
   prove share.premieres == other_share.premieres
   prove share.broadcasts == other_share.broadcasts
   prove share.matinees == other_share.matinees
-  prove every at, sheet in sheets {
-    season.prestige.worth(sheet.performance) == other.prestige.worth(others[at].performance)
-  }
-
-  prove share.prestige == other_share.prestige
   prove share.understudies == other_share.understudies
 }
 
