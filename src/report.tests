@@ -3,7 +3,7 @@ import zone
 import ./casting { cast }
 import ./model
 import ./samples { announced, covered, day, giselle, pairing, two_pairs }
-import ./season { Dancer, Period, Promise }
+import ./season { Dancer, Name, Period, Promise }
 
 fn report_on(season: Season) -> Text { describe(season, cast(season)) }
 
@@ -86,6 +86,28 @@ test "a name can't send codes to the terminal" {
   season.performances[0].announced = ["\u{1b}[2J", "Ben"]
   season.today = day(each(1, 2))
   expect not report_on(season).contains("\u{1b}")
+}
+
+// The report's lines, when a season and its one ballet have these names.
+fn lines_with_titles(name: Name, ballet: Name) -> List<Text> {
+  var season = Season { ..two_pairs([Performance { date: day(1), ballet }]), name }
+  season.ballets[0].name = ballet
+  for edit one in season.pairings { one.ballet = ballet }
+  season.promises = [Promise { dancer: "Ana", appearances: 2, ballet }]
+  describe(season, cast(season, effort: 1)).lines().map(line => "{line}")
+}
+
+test "a heading leaves out invisible direction marks, and replaces other control characters" {
+  (entered, printed) = each(
+    ("\u{200e}", ""),
+    ("\u{200f}", ""),
+    ("\u{61c}", ""),
+    ("\t", "\u{fffd}"),
+    ("\u{202e}", "\u{fffd}"),
+  )
+
+  expect lines_with_titles("Spring{entered}", "Giselle{entered}")[..3]
+    == ["Spring{printed}", "", "Mon 2027-03-01  Giselle{printed} (prestige 2)"]
 }
 
 // A report without its layout: the cells of each line that isn't blank, with a bar between them.
