@@ -1,3 +1,4 @@
+import random
 import time { Date }
 import zone
 import ./casting { cast }
@@ -108,6 +109,21 @@ test "a heading leaves out invisible direction marks, and replaces other control
 
   expect lines_with_titles("Spring{entered}", "Giselle{entered}")[..3]
     == ["Spring{printed}", "", "Mon 2027-03-01  Giselle{printed} (prestige 2)"]
+}
+
+test "a title prints the same in the headings as in the tables" (seed: u64) {
+  // Each character is one that can't be sent to a terminal as it is, or a Hebrew or Arabic letter.
+  chars = List
+    .filled_by(0x2100, code => u32(code))
+    .filter_map(code => Char.of(code))
+    .filter(char => char.is_unsafe_to_print() or char is '\u{5d0}' | '\u{628}')
+  var rng = random.new(seed)
+  title: Name = "<{rng.sample(chars, 12).map(char => "{char}").join("")}>"
+  printed = lines_with_titles(title, title)
+    .filter_map(line => line.cut('<').1.map(rest => "{rest.cut('>').0}"))
+
+  // It names the season, heads the cast sheet, and is in the table of unmet promises.
+  expect printed == [printed[2], printed[2], printed[2]]
 }
 
 // A report without its layout: the cells of each line that isn't blank, with a bar between them.
