@@ -103,4 +103,6 @@ rearrangements too, but in a large season it may miss one.
   then the changed understudies. If there are none, it says so only if some leads are announced.
 - When the search didn't finish, the report warns that more effort might do better beside any
   changed cast, as it does beside a shortfall.
+- The report leaves the invisible direction marks U+200E, U+200F and U+061C out of every name, and
+  prints any other control character as U+FFFD. The marks still count when names are matched.
 - A performance that's over with no `announced` is printed, and counted, as not cast.

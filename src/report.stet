@@ -14,7 +14,7 @@ const weekdays: List<Text> = ["Mon", "Tue", "Wed", "Thu", "Fri", "Sat", "Sun"]
 
 // The casting has to be this season's.
 pub fn describe(season: Season, casting: Casting) -> Text {
-  var sections: List<Text> = ["{replace_control_chars(season.name)}\n"]
+  var sections: List<Text> = ["{printable(season.name)}\n"]
   for sheet in casting.sheets.sorted_by(sheet => running_order(sheet.performance)) {
     sections.push(cast_sheet(season, sheet))
   }
@@ -36,6 +36,12 @@ pub fn describe(season: Season, casting: Casting) -> Text {
   sections.join("\n")
 }
 
+// A name for a heading. Like `format_table`, this leaves out the invisible direction marks that
+// come with Hebrew or Arabic, and replaces any other control character.
+fn printable(name: Str) -> Text {
+  replace_control_chars(name.replace("\u{200e}", "").replace("\u{200f}", "").replace("\u{61c}", ""))
+}
+
 fn running_order(performance: Performance) -> (Int, Bool) {
   (performance.date.day_number(), not performance.occasions.has(:matinee))
 }
@@ -44,7 +50,7 @@ fn cast_sheet(season: Season, sheet: CastSheet) -> Text {
   Performance { date, ballet, occasions, .. } = sheet.performance
   var details: List<Text> = occasions.map(occasion => "{occasion}")
   details.push("prestige {season.prestige.of_performance(sheet.performance)}")
-  title = replace_control_chars(ballet)
+  title = printable(ballet)
   heading = "{weekdays[date.weekday() - 1]} {date}  {title} ({details.join(", ")})"
 
   leads = sheet.leads else return "{heading}\n  NOT CAST\n"
