@@ -1,7 +1,11 @@
 # Notes
 
 ## Open questions
-None.
+- Should the best night go strictly to the front of its queue? Places are weighed over all of an
+  occasion's nights, so in a larger company the order can slip. With six couples and six premieres,
+  the first worth 20, two couples opened twice before the last had opened once.
+- Should an entry of `understudy_changes` name the new understudy's partner too? Its `understudy` is
+  just a name, as its `announced` is, and the partner is on the cast sheet.
 
 ## Rules that must always hold
 Rules 1, 2 and 7 to 10 bind only the performances that are still to come, and no recasting is

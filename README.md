@@ -191,8 +191,8 @@ together, so when promises conflict, nothing is proved about whose goes short.
 - The published season is never refused, and its announced leads keep the rules.
 - Casting it again, with nothing edited and at any effort, changes no lead, unless that does better
   by the first three aims. If no lead changes, nor does any understudy or their partner.
-- If only `today` is moved forward, and no lead changes, nor does any share, or any understudy or
-  partner that's still to come.
+- If only `today` is moved forward, and the leads stay as published, so does every share, and every
+  understudy and partner that's still to come.
 
 **Proved** of `rules.keeps_the_rules`, for sheets that someone has changed by hand: it says whether
 their leads keep the rules on partners and rest, or are as announced if the performance is over. It
