@@ -277,6 +277,16 @@ test "the occasion with more prestige is rotated first" {
   expect ballerinas(season) == "Ana Cora"
 }
 
+test "a premiere is rotated before a broadcast of the same prestige" {
+  var season = two_pairs([giselle(1, [:broadcast]), giselle(1, [:premiere])])
+  season.prestige.broadcast = 10
+  season.past = [
+    PastPerformance { ..past_premiere(-364, "Ana", "Ben"), occasions: [:premiere, :broadcast] },
+  ]
+
+  expect ballerinas(season) == "Ana Cora"
+}
+
 test "ordinary evenings make up for a premiere" {
   var season = two_pairs([giselle(1, [:premiere]), giselle(2), giselle(3), giselle(4)])
   season.past = [past_premiere(-300, "Ana", "Ben")]

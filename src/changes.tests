@@ -113,6 +113,16 @@ test "the first reason that applies is given, and changes are in the season's or
   expect changes(cast(season)) == ["2: Cora-Dev, unrehearsed", "1: Cora-Dev, rest"]
 }
 
+test "rest after last season, or after a night that's over, changes only the casts that it reaches" {
+  (after_manon, after_giselle, expected) =
+    each((5, 0, "5: Cora-Dev, rest"), (0, 4, "5: Cora-Dev, rest"), (4, 3, ""))
+  var season = Season { ..two_pairs([for_ana(1), for_ana(5), for_ana(12)]), today: day(2) }
+  season.past = [PastPerformance { date: day(0), dancers: ["Ana", "Ben"], ballet: "Manon" }]
+  season.ballets[0].roles[0].rest_days = after_giselle
+  season.ballets[1].roles[0].rest_days = after_manon
+  expect changes(cast(season)).join("; ") == expected
+}
+
 test "an injury in a long season changes only the nights that it costs" {
   var season = two_pairs([])
   season.pairings += [pairing("Emi", "Finn"), pairing("Gia", "Hugo")]

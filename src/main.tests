@@ -35,6 +35,15 @@ test "each mistake in a season gets a line" with scenarios {
   })
 }
 
+test "a mistake spells out an invisible mark that keeps a name from matching" with scenarios {
+  var season = two_pairs([giselle(1)])
+  season.performances[0].ballet = "Giselle\u{200f}"
+  with_season(season, () => {
+    stderr = `leading-roles: performances[0]: no ballet is named "Giselle\xe2\x80\x8f"` + "\n"
+    expect run_command("season.json") == CommandResult { exit_code: 1, stderr }
+  })
+}
+
 const spring: [u8] = embed "../examples/spring.json"
 const spring_report: [u8] = embed "../examples/spring.txt"
 

@@ -69,6 +69,33 @@ test "the report lists a night that was published uncast, and now has leads" {
   expect report.contains("Newly cast  Ballet   Leads\n2027-03-03  Giselle  Ana and Ben\n")
 }
 
+test "changed casts follow the sheets, and then come new casts and changed understudies" {
+  var season =
+    two_pairs([giselle(1), covered(announced(giselle(3), "Ana", "Ben"), ["Cora", "Dev"])])
+  season.dancers[0].rest_periods = [Period { from: day(1), to: day(3) }]
+  expect report_on(season).contains(
+    "  Albrecht  Dev   no understudy\n\n"
+      + "Changed cast  Ballet   Announced    Now           Reason\n"
+      + "2027-03-03    Giselle  Ana and Ben  Cora and Dev  rest\n\n"
+      + "Newly cast  Ballet   Leads\n"
+      + "2027-03-01  Giselle  Cora and Dev\n\n"
+      + "Changed understudy  Ballet   Role      Announced  Now\n"
+      + "2027-03-03          Giselle  Giselle   Cora       no understudy\n"
+      + "2027-03-03          Giselle  Albrecht  Dev        no understudy\n\n"
+      + "Dancer "
+  )
+}
+
+test "a performance that's entered twice is two shows, and no prestige gives no percentage" {
+  var season = two_pairs([giselle(1), giselle(1)])
+  season.pairings = [pairing("Ana", "Ben")]
+  season.prestige.ordinary = 0
+  report = report_on(season)
+  expect report.ends_with("\n1 performance not cast.\n")
+  expect rows_of(report).filter(row => row.ends_with("|-"))
+    == ["Ana|1|0|0|0|0|0|-", "Ben|1|0|0|0|0|0|-", "Cora|0|0|0|0|0|0|-", "Dev|0|0|0|0|0|0|-"]
+}
+
 test "a shortfall isn't passed off as unavoidable if the search didn't finish" {
   var season = two_pairs([giselle(1)])
   season.promises = [Promise { dancer: "Ana", appearances: 3, occasion: :premiere }]

@@ -210,6 +210,21 @@ test "a night that's over doesn't count for understudies who led it, or if it wa
   expect nights_as_understudy(casting) == [0, 0, 2, 2, 1, 1, 0]
 }
 
+test "covering both roles is standing by twice, but is one night in a share" {
+  nights = [for_ana(1, ["Cora", "Cora"]), for_ana(3, ["Emi", none]), for_ana(5)]
+  casting = cast(Season { ..three_pairs(nights), today: day(4) })
+  expect covers_in(casting) == ["-, -", "-, -", emi_and_finn]
+  expect nights_as_understudy(casting) == [0, 0, 1, 0, 2, 1, 0]
+}
+
+test "a sheet that's over is understudied by nobody, though it still counts in the shares" {
+  nights = [for_ana(1, ["Cora", "Dev"]), for_ana(3, ["Cora", "Dev"])]
+  casting = cast(Season { ..two_pairs(nights), today: day(2) })
+  expect casting.sheets.map(sheet => sheet.is_understudied_by("Cora")) == [false, true]
+  expect casting.sheets.map(sheet => sheet.is_understudied_by("Ana")) == [false, false]
+  expect nights_as_understudy(casting) == [0, 0, 2, 2]
+}
+
 test "moving today past a published night changes no partner or share" {
   var season = three_pairs([for_ana(1), for_ana(3)])
   season.pairings[2] = pairing("Cora", "Finn")
