@@ -2,11 +2,10 @@
 // the same season always gets the same casting.
 pub module
 
+part publishing
+
 import json { Json }
-import time { Date }
-import ./aims {
-  is_as_announced, is_no_worse_than_announced, losses_of, no_casting_is_better, no_trade_is_better,
-}
+import ./aims { is_no_worse_than_announced, losses_of, no_casting_is_better, no_trade_is_better }
 import ./changes {
   Change, NewCast, UnderstudyChange, changes_in, lists_each_change, lists_each_new_cast,
   lists_each_understudy_change, new_casts_in, understudy_changes_in,
@@ -14,7 +13,7 @@ import ./changes {
 import ./mistakes { Mistake, find_mistakes, is_consistent }
 import ./over { sheets_so_far }
 import ./promises { Outcome, accounts_for, settle }
-import ./rules { is_allowed, is_over, keeps_what_is_over, leads_may_dance, lists_each_performance }
+import ./rules { is_allowed, keeps_what_is_over }
 import ./search/board { Tally }
 import ./search/counting { losses_from }
 import ./search/exhaustive { search_all }
@@ -26,13 +25,10 @@ import ./search/meaning {
 import ./search/plan { Plan }
 import ./search/rescue { rescue_nights }
 import ./search/score { Picks, Score }
-import ./season { Covers, Performance, Season }
-import ./shares { Share, same_share, shares_of, shows_each_share }
+import ./season { Season }
+import ./shares { Share, shares_of, shows_each_share }
 import ./sheet { CastSheet }
-import ./understudies {
-  announced_understudies_stand, announces_understudies, has_first_choices, has_sound_understudies,
-  with_understudies,
-}
+import ./understudies { has_first_choices, has_sound_understudies, with_understudies }
 
 pub data Casting {
   sheets: List<CastSheet>,     // One for each performance, in the season's order.
@@ -123,127 +119,6 @@ pub fn cast(season: Season, effort: Effort = default_effort) -> Casting fails In
   understudy_changes = understudy_changes_in(season, sheets)
   newly_cast = new_casts_in(season, sheets)
   Casting { sheets, shares, promises, is_best, changes, understudy_changes, newly_cast }
-}
-
-// The season with each performance's leads and understudies announced, which is the input for next
-// time. The casting has to be this season's.
-pub fn publish(season: Season, casting: Casting) -> Season {
-  require casting.sheets.size == season.performances.size
-  claim announces(result, season, casting.sheets)
-
-  var published = season
-  for at, sheet in casting.sheets {
-    edit performance = published.performances[at]
-    performance.announced = sheet.leads
-    if season.is_over(performance) { continue }  // Its sheet no longer says who stood by.
-    covers: Covers = [sheet.understudies[0]?.dancer, sheet.understudies[1]?.dancer]
-    performance.announced_understudies = if covers == [none, none] { none } else { covers }
-  }
-
-  published
-}
-
-// Whether `published` announces who's on these sheets, and is otherwise the same season. A
-// performance that's over keeps the understudies that were entered for it.
-spec fn announces(published: Season, season: Season, sheets: [CastSheet]) -> Bool {
-  published == Season { ..season, performances: published.performances }
-    and published.performances.size == season.performances.size
-    and sheets.size == season.performances.size
-    and every at, performance in published.performances {
-      performance == Performance {
-        ..season.performances[at],
-        announced: sheets[at].leads,
-        announced_understudies: performance.announced_understudies,
-      }
-        and if is_over(season, performance) {
-          performance.announced_understudies == season.performances[at].announced_understudies
-        } else {
-          announces_understudies(performance, sheets[at])
-        }
-    }
-}
-
-// Published casts keep the rules, so `aims.announced_casts_stand` applies when they're cast again.
-pub proof fn published_casts_keep_the_rules(
-  published: Season,
-  season: Season,
-  sheets: [CastSheet],
-  announced: [CastSheet],
-) {
-  require is_allowed(season, sheets), announces(published, season, sheets)
-  require lists_each_performance(published, announced), is_as_announced(announced)
-  claim is_allowed(published, announced)
-
-  prove every at in 0..announced.size { leads_may_dance(published, announced, at) } by {
-    prove leads_may_dance(season, sheets, at)
-  }
-}
-
-// What's published is never refused.
-pub proof fn published_season_is_consistent(
-  published: Season,
-  season: Season,
-  sheets: [CastSheet],
-) {
-  require is_consistent(season), is_allowed(season, sheets), announces(published, season, sheets)
-  require every at in 0..sheets.size { has_sound_understudies(season, sheets, at) }
-  claim is_consistent(published)
-}
-
-// If a season is cast just as it was published, and its leads stay the same, so do all its
-// understudies and their partners. The two castings needn't have the same effort.
-pub proof fn published_understudies_stay(season: Season, effort: Effort, later_effort: Effort) {
-  require is_consistent(season)
-
-  spec casting = cast(season, effort)
-  spec first = casting.sheets
-  spec published = publish(season, casting)
-  claim is_consistent(published)
-    and if keeps_leads(first, cast(published, later_effort).sheets) {
-      cast(published, later_effort).sheets.map(sheet => sheet.understudies)
-        == first.map(sheet => sheet.understudies)
-    }
-
-  published_season_is_consistent(published, season, first)
-  second = cast(published, later_effort).sheets
-  if keeps_leads(first, second) {
-    announced_understudies_stand(season, first, published, second, first.size)
-    prove every at in 0..first.size { second[at].understudies == first[at].understudies }
-  }
-}
-
-// If only `today` moves forward in a published season, and its leads stay the same, so do all its
-// shares, and the understudies and partners that are still to come.
-pub proof fn moving_today_changes_nothing(
-  season: Season,
-  effort: Effort,
-  today: Date,
-  later_effort: Effort,
-) {
-  require is_consistent(season), season.today is not some(before) or before <= today
-
-  spec first = cast(season, effort)
-  spec later = Season { ..publish(season, first), today }
-  claim is_consistent(later)
-    and if keeps_leads(first.sheets, cast(later, later_effort).sheets) {
-      second = cast(later, later_effort)
-      second.shares == first.shares and every at, sheet in second.sheets {
-        is_over(later, sheet.performance) or sheet.understudies == first.sheets[at].understudies
-      }
-    }
-
-  published_season_is_consistent(publish(season, first), season, first.sheets)
-  second = cast(later, later_effort)
-  if keeps_leads(first.sheets, second.sheets) {
-    announced_understudies_stand(season, first.sheets, later, second.sheets, first.sheets.size)
-    prove every at, share in first.shares { second.shares[at] == share } by {
-      same_share(season, first.sheets, share, later, second.sheets, second.shares[at])
-    }
-  }
-}
-
-spec fn keeps_leads(first: [CastSheet], second: [CastSheet]) -> Bool {
-  second.map(sheet => sheet.leads) == first.map(sheet => sheet.leads)
 }
 
 fn sheets_for(season: Season, plan: Plan, picks: Picks) -> List<CastSheet> {

@@ -1,7 +1,7 @@
 // Names an understudy for each role, once the leads are settled.
-import ./over { count_alike, standing_by, stands_by }
+import ./over { standing_by, stands_by }
 import ./rules { RoleIndex, can_dance, have_rehearsed, is_allowed, is_free, is_over }
-import ./season { Name, Pair, Pairing, Performance, Season }
+import ./season { Name, Pair, Pairing, Season }
 import ./sheet { CastSheet, Understudy }
 
 // Whether `dancer` could take over a role at `at`, and dance it with `partner`.
@@ -56,7 +56,7 @@ spec fn roles_covered(season: Season, sheet: CastSheet, name: Str) -> Int {
   Int(stands_by(season, sheet, 0, name)) + Int(stands_by(season, sheet, 1, name))
 }
 
-spec fn duties_in(season: Season, sheets: [CastSheet], name: Str) -> Int {
+pub spec fn duties_in(season: Season, sheets: [CastSheet], name: Str) -> Int {
   sheets.sum(sheet => roles_covered(season, sheet, name))
 }
 
@@ -157,19 +157,6 @@ pub proof fn an_understudy_can_go_on(
   claim is_allowed(season, sheets.with_item_at(at, with_called_on(sheets[at], role, named)))
 }
 
-// Whether a performance announces just this sheet's understudies, or nothing if it has none.
-pub spec fn announces_understudies(performance: Performance, sheet: CastSheet) -> Bool {
-  is_covered = any understudy in sheet.understudies { understudy is not none }
-  covers = performance.announced_understudies else return not is_covered
-  is_covered and every role in 0..2 {
-    if sheet.understudies[role] is some(named) {
-      covers[role] == some(named.dancer)
-    } else {
-      covers[role] is none
-    }
-  }
-}
-
 pub spec fn have_same_leads(a: [CastSheet], b: [CastSheet]) -> Bool {
   a.size == b.size and every at in 0..a.size {
     a[at].performance == b[at].performance and a[at].leads == b[at].leads
@@ -234,7 +221,7 @@ pub spec fn are_cast_alike(
     }
 }
 
-proof fn same_candidates(
+pub proof fn same_candidates(
   season: Season,
   sheets: [CastSheet],
   other: Season,
@@ -272,53 +259,6 @@ proof fn equally_free(
 ) {
   require are_cast_alike(season, sheets, other, others)
   claim is_free(season, sheets, at, name, role) == is_free(other, others, at, name, role)
-}
-
-// If the first `count` sheets' understudies are announced, then choosing again, on the same day or
-// a later one, counts each sheet for the same dancers, and gives the same ones for what's to come.
-pub proof fn announced_understudies_stand(
-  season: Season,
-  first: [CastSheet],
-  published: Season,
-  second: [CastSheet],
-  count: Int,
-) {
-  require are_cast_alike(season, first, published, second), 0 <= count <= first.size
-  require every at, sheet in first {
-    has_sound_understudies(season, first, at)
-      and has_first_choices(season, first, at)
-      and has_first_choices(published, second, at)
-      and if is_over(season, sheet.performance) {
-        is_over(published, second[at].performance)
-          and second[at].performance.announced_understudies
-            == sheet.performance.announced_understudies
-      } else {
-        announces_understudies(second[at].performance, sheet)
-      }
-  }
-
-  claim every at in 0..count {
-    is_over(published, second[at].performance) or second[at].understudies == first[at].understudies
-  }
-
-  claim every at in 0..count { count_alike(season, first[at], published, second[at]) }
-
-  if count > 0 {
-    last = count - 1
-    announced_understudies_stand(season, first, published, second, last)
-    if not is_over(published, second[last].performance) {
-      prove every name: Text {
-        duties_in(season, first[..last], name) == duties_in(published, second[..last], name)
-      }
-
-      same_candidates(season, first, published, second, last, 0)
-      same_candidates(season, first, published, second, last, 1)
-      prove second[last].understudies[0] == first[last].understudies[0]
-      prove second[last].understudies[1] == first[last].understudies[1]
-    }
-
-    prove count_alike(season, first[last], published, second[last])
-  }
 }
 
 // Whether an understudy is sound depends on the leads, and not on the other understudies.
