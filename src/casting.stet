@@ -28,7 +28,8 @@ import ./search/score { Picks, Score }
 import ./season { Season }
 import ./shares { Share, shares_of, shows_each_share }
 import ./sheet { CastSheet }
-import ./understudies { has_first_choices, has_sound_understudies, with_understudies }
+import ./understudies { with_understudies }
+import ./understudy_rules { has_first_choices, has_sound_understudies }
 
 pub data Casting {
   sheets: List<CastSheet>,     // One for each performance, in the season's order.

@@ -4,11 +4,11 @@ part of casting
 
 import time { Date }
 import ./aims { is_as_announced }
-import ./over { count_alike }
 import ./rules { is_over, leads_may_dance, lists_each_performance }
 import ./season { Covers, Performance }
 import ./shares { same_share }
-import ./understudies { are_cast_alike, duties_in, same_candidates }
+import ./standby { count_alike, duties_in }
+import ./understudy_rules { are_cast_alike, same_candidates }
 
 // The season with each performance's leads and understudies announced, which is the input for next
 // time. The casting has to be this season's.

@@ -2,9 +2,9 @@
 pub module
 
 import json { Json }
-import ./over { count_alike, standing_by, stands_by }
 import ./season { Name, Occasion, Season }
 import ./sheet { CastSheet }
+import ./standby { count_alike, standing_by, stands_by }
 
 pub data Share {
   dancer: Name,
