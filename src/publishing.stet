@@ -8,7 +8,7 @@ import ./rules { is_over, leads_may_dance, lists_each_performance }
 import ./season { Covers, Performance }
 import ./shares { same_share }
 import ./standby { count_alike, duties_in }
-import ./understudy_rules { are_cast_alike, same_candidates }
+import ./understudy_rules { have_same_leads, have_same_schedule, same_candidates }
 
 // The season with each performance's leads and understudies announced, which is the input for next
 // time. The casting has to be this season's.
@@ -88,51 +88,32 @@ pub proof fn published_season_is_consistent(
   claim is_consistent(published)
 }
 
-// If a season is cast just as it was published, and its leads stay the same, so do all its
-// understudies and their partners. The two castings needn't have the same effort.
-pub proof fn published_understudies_stay(season: Season, effort: Effort, later_effort: Effort) {
-  require is_consistent(season)
-
-  spec casting = cast(season, effort)
-  spec first = casting.sheets
-  spec published = publish(season, casting)
-  claim is_consistent(published)
-    and if keeps_leads(first, cast(published, later_effort).sheets) {
-      cast(published, later_effort).sheets.map(sheet => sheet.understudies)
-        == first.map(sheet => sheet.understudies)
-    }
-
-  published_season_is_consistent(published, season, first)
-  second = cast(published, later_effort).sheets
-  if keeps_leads(first, second) {
-    announced_understudies_stand(season, first, published, second, first.size)
-    prove every at in 0..first.size { second[at].understudies == first[at].understudies }
-  }
-}
-
-// If only `today` moves forward in a published season, and its leads stay the same, so do all its
-// shares, and the understudies and partners that are still to come.
-pub proof fn moving_today_changes_nothing(
+// Cast a published season again, at any effort, with its `today` left alone or moved forward. If
+// the leads stay the same, so do all the shares, understudies and partners, except that a
+// performance that has become over no longer has understudies on its sheet.
+pub proof fn published_understudies_and_shares_stay(
   season: Season,
   effort: Effort,
-  today: Date,
+  today: Date?,
   later_effort: Effort,
 ) {
-  require is_consistent(season), season.today is not some(before) or before <= today
+  require is_consistent(season)
+  require season.today is not some(before) or (today is some(now) and before <= now)
 
   spec first = cast(season, effort)
   spec later = Season { ..publish(season, first), today }
   claim is_consistent(later)
-    and if keeps_leads(first.sheets, cast(later, later_effort).sheets) {
+    and if have_same_leads(first.sheets, cast(later, later_effort).sheets) {
       second = cast(later, later_effort)
       second.shares == first.shares and every at, sheet in second.sheets {
-        is_over(later, sheet.performance) or sheet.understudies == first.sheets[at].understudies
+        sheet.understudies == first.sheets[at].understudies
+          or (is_over(later, sheet.performance) and not is_over(season, sheet.performance))
       }
     }
 
   published_season_is_consistent(publish(season, first), season, first.sheets)
   second = cast(later, later_effort)
-  if keeps_leads(first.sheets, second.sheets) {
+  if have_same_leads(first.sheets, second.sheets) {
     announced_understudies_stand(season, first.sheets, later, second.sheets, first.sheets.size)
     prove every at, share in first.shares { second.shares[at] == share } by {
       same_share(season, first.sheets, share, later, second.sheets, second.shares[at])
@@ -140,20 +121,17 @@ pub proof fn moving_today_changes_nothing(
   }
 }
 
-spec fn keeps_leads(first: [CastSheet], second: [CastSheet]) -> Bool {
-  second.map(sheet => sheet.leads) == first.map(sheet => sheet.leads)
-}
-
 // If the first `count` sheets' understudies are announced, then choosing again, on the same day or
 // a later one, counts each sheet for the same dancers, and gives the same ones for what's to come.
-proof fn announced_understudies_stand(
+pub proof fn announced_understudies_stand(
   season: Season,
   first: [CastSheet],
   published: Season,
   second: [CastSheet],
   count: Int,
 ) {
-  require are_cast_alike(season, first, published, second), 0 <= count <= first.size
+  require have_same_schedule(season, first, published, second), have_same_leads(first, second)
+  require 0 <= count <= first.size
   require every at, sheet in first {
     has_sound_understudies(season, first, at)
       and has_first_choices(season, first, at)

@@ -5,11 +5,12 @@ import ./sheet { CastSheet, Understudy }
 import ./standby { duties_in, standing_by }
 import ./understudy_rules {
   candidates_for, has_first_choices, has_sound_understudies, have_same_leads, is_first_choice,
-  is_sound, same_candidates, stays_sound,
+  is_sound, stays_first_choice, stays_sound,
 }
 
 pub fn with_understudies(season: Season, sheets: [CastSheet]) -> List<CastSheet> {
-  claim have_same_leads(result, sheets)
+  claim have_same_leads(sheets, result)
+    and every at, sheet in sheets { result[at].performance == sheet.performance }
   claim every at in 0..result.size { has_sound_understudies(season, result, at) }
   claim every at in 0..result.size { has_first_choices(season, result, at) }
 
@@ -42,8 +43,8 @@ pub fn with_understudies(season: Season, sheets: [CastSheet]) -> List<CastSheet>
   }
 
   prove every at in 0..covered.size { has_first_choices(season, covered, at) } by {
-    same_candidates(season, sheets, season, covered, at, 0)
-    same_candidates(season, sheets, season, covered, at, 1)
+    stays_first_choice(season, sheets, covered, at, 0, covered[..at], covered[at].understudies[0])
+    stays_first_choice(season, sheets, covered, at, 1, covered[..at], covered[at].understudies[1])
   }
 
   covered

@@ -155,15 +155,13 @@ pub proof fn an_understudy_can_go_on(
   claim is_allowed(season, sheets.with_item_at(at, with_called_on(sheets[at], role, named)))
 }
 
-pub spec fn have_same_leads(a: [CastSheet], b: [CastSheet]) -> Bool {
-  a.size == b.size and every at in 0..a.size {
-    a[at].performance == b[at].performance and a[at].leads == b[at].leads
-  }
+pub spec fn have_same_leads(sheets: [CastSheet], others: [CastSheet]) -> Bool {
+  sheets.size == others.size and every at, sheet in sheets { others[at].leads == sheet.leads }
 }
 
-// Whether two castings have the same company, dates and leads, whoever was announced for them, and
-// whatever day it is.
-pub spec fn are_cast_alike(
+// Whether two castings are of the same company, dates and ballets, whoever was announced for them,
+// and whatever day it is.
+pub spec fn have_same_schedule(
   season: Season,
   sheets: [CastSheet],
   other: Season,
@@ -174,7 +172,6 @@ pub spec fn are_cast_alike(
     and every at, sheet in sheets {
       others[at].performance.date == sheet.performance.date
         and others[at].performance.ballet == sheet.performance.ballet
-        and others[at].leads == sheet.leads
     }
 }
 
@@ -186,7 +183,8 @@ pub proof fn same_candidates(
   at: Int,
   role: RoleIndex,
 ) {
-  require are_cast_alike(season, sheets, other, others), 0 <= at < sheets.size
+  require have_same_schedule(season, sheets, other, others), have_same_leads(sheets, others)
+  require 0 <= at < sheets.size
   require is_over(season, sheets[at].performance) == is_over(other, others[at].performance)
   claim candidates_for(season, sheets, at, role) == candidates_for(other, others, at, role)
 
@@ -214,7 +212,7 @@ proof fn equally_free(
   name: Str,
   role: RoleIndex,
 ) {
-  require are_cast_alike(season, sheets, other, others)
+  require have_same_schedule(season, sheets, other, others), have_same_leads(sheets, others)
   claim is_free(season, sheets, at, name, role) == is_free(other, others, at, name, role)
 }
 
@@ -227,6 +225,25 @@ pub proof fn stays_sound(
   role: RoleIndex,
   understudy: Understudy?,
 ) {
-  require have_same_leads(b, a), is_sound(season, a, at, role, understudy)
+  require have_same_schedule(season, a, season, b), have_same_leads(a, b)
+  require is_sound(season, a, at, role, understudy)
   claim is_sound(season, b, at, role, understudy)
+}
+
+// Nor do the other sheets' understudies decide who comes first, apart from those in `earlier`.
+pub proof fn stays_first_choice(
+  season: Season,
+  a: [CastSheet],
+  b: [CastSheet],
+  at: Int,
+  role: RoleIndex,
+  earlier: [CastSheet],
+  understudy: Understudy?,
+) {
+  require have_same_schedule(season, a, season, b), have_same_leads(a, b)
+  require is_first_choice(season, a, at, role, earlier, understudy)
+  require a[at].performance == b[at].performance
+  claim is_first_choice(season, b, at, role, earlier, understudy)
+
+  same_candidates(season, a, season, b, at, role)
 }
