@@ -4,7 +4,8 @@ pub module
 import json { Json }
 import ./mistakes { is_consistent }
 import ./rules {
-  RoleIndex, have_rehearsed, is_away, is_over, is_rehearsed, lists_each_performance, must_rest,
+  RoleIndex, have_rehearsed, must_be_resting, is_over, is_rehearsed, lists_each_performance,
+  must_rest,
 }
 import ./season { Name, Pair, Performance, Season }
 import ./sheet { CastSheet }
@@ -30,8 +31,8 @@ spec fn is_changed(sheet: CastSheet) -> Bool {
 
 spec fn Change.tells_of(self, season: Season, sheet: CastSheet) -> Bool {
   is_known = have_rehearsed(season, @performance.ballet, @announced)
-  is_resting =
-    is_away(season, @announced[0], @performance) or is_away(season, @announced[1], @performance)
+  is_resting = must_be_resting(season, @announced[0], @performance)
+    or must_be_resting(season, @announced[1], @performance)
   @performance == sheet.performance
     and sheet.performance.announced == some(@announced)
     and @leads == sheet.leads

@@ -20,18 +20,18 @@ pub spec fn have_rehearsed(season: Season, ballet: Str, pair: Pair) -> Bool {
 
 // Whether the dancer's own rest after an appearance lasts until `days` later. It always covers the
 // remainder of the same day.
-spec fn dancer_rests(season: Season, name: Str, days: Int) -> Bool {
+spec fn own_rest_lasts(season: Season, name: Str, days: Int) -> Bool {
   days == 0 or any dancer in season.dancers { dancer.name == name and 0 < days <= dancer.rest_days }
 }
 
 // Whether the rest after a role lasts until `days` later.
-spec fn role_rests(season: Season, name: Str, role: RoleIndex, days: Int) -> Bool {
+spec fn role_rest_lasts(season: Season, name: Str, role: RoleIndex, days: Int) -> Bool {
   any ballet in season.ballets {
     ballet.name == name and 0 < days <= ballet.roles[role].rest_days
   }
 }
 
-spec fn days_from(start: Date, end: Date) -> Int { end.day_number() - start.day_number() }
+pub spec fn days_from(start: Date, end: Date) -> Int { end.day_number() - start.day_number() }
 
 // Today's performances are still to come, and so are all those of a season with no `today`.
 pub spec fn is_over(season: Season, performance: Performance) -> Bool {
@@ -44,24 +44,35 @@ pub spec fn keeps_what_is_over(season: Season, sheets: [CastSheet]) -> Bool {
   }
 }
 
-// Whether a dancer who dances a role in `danced` is still resting from it on `date`.
-pub spec fn rests_after(
-  season: Season,
-  name: Str,
-  danced: Performance,
-  role: RoleIndex,
-  date: Date,
-) -> Bool {
-  days = days_from(danced.date, date)
-  dancer_rests(season, name, days) or role_rests(season, danced.ballet, role, days)
+// Whether a dancer's rest after a role, in a ballet if that's known, lasts until `days` later.
+spec fn rest_lasts(season: Season, name: Str, ballet: Str?, role: RoleIndex, days: Int) -> Bool {
+  own_rest_lasts(season, name, days)
+    or (ballet is some(known) and role_rest_lasts(season, known, role, days))
 }
 
-// Whether the rest after a role, in a ballet if that's known, is exactly this many days.
-pub spec fn rest_is(season: Season, name: Str, ballet: Str?, role: RoleIndex, length: Int) -> Bool {
+// Whether that rest is exactly `length` days long.
+pub spec fn is_length_of_rest(
+  season: Season,
+  name: Str,
+  ballet: Str?,
+  role: RoleIndex,
+  length: Int,
+) -> Bool {
   length >= 0 and every days: Int {
-    (0 <= days <= length)
-      == (dancer_rests(season, name, days)
-        or (ballet is some(known) and role_rests(season, known, role, days)))
+    (0 <= days <= length) == rest_lasts(season, name, ballet, role, days)
+  }
+}
+
+// Whether a dancer is one of these leads, and is still resting `days` after they danced.
+pub spec fn rests_after_leading(
+  season: Season,
+  name: Str,
+  leads: Pair,
+  ballet: Str?,
+  days: Int,
+) -> Bool {
+  any role in 0..2 {
+    leads[role] == name and rest_lasts(season, name, ballet, role, days)
   }
 }
 
@@ -71,34 +82,25 @@ pub spec fn in_rest_period(season: Season, name: Str, date: Date) -> Bool {
   }
 }
 
-pub spec fn rests_after_past(season: Season, name: Str, date: Date) -> Bool {
-  any past in season.past { rests_from(season, name, past, date) }
-}
-
-pub spec fn rests_from(season: Season, name: Str, past: PastPerformance, date: Date) -> Bool {
-  any role in 0..2 {
-    days = days_from(past.date, date)
-    past.dancers[role] == name
-      and (dancer_rests(season, name, days)
-        or (past.ballet is some(ballet) and role_rests(season, ballet, role, days)))
+pub spec fn rests_after_earlier_seasons(season: Season, name: Str, date: Date) -> Bool {
+  any past in season.past {
+    rests_after_leading(season, name, past.dancers, past.ballet, days_from(past.date, date))
   }
 }
 
-pub spec fn rests_after_over(season: Season, name: Str, date: Date) -> Bool {
-  any danced in season.performances { rests_from_over(season, name, danced, date) }
-}
-
-pub spec fn rests_from_over(season: Season, name: Str, danced: Performance, date: Date) -> Bool {
-  is_over(season, danced) and danced.announced is some(leads) and any role in 0..2 {
-    leads[role] == name and rests_after(season, name, danced, role, date)
+pub spec fn rests_after_what_is_over(season: Season, name: Str, date: Date) -> Bool {
+  any danced in season.performances {
+    is_over(season, danced)
+      and danced.announced is some(leads)
+      and rests_after_leading(season, name, leads, danced.ballet, days_from(danced.date, date))
   }
 }
 
 // Whether a dancer has to rest during a performance, however those to come are cast.
-pub spec fn is_away(season: Season, name: Str, performance: Performance) -> Bool {
+pub spec fn must_be_resting(season: Season, name: Str, performance: Performance) -> Bool {
   in_rest_period(season, name, performance.date)
-    or rests_after_past(season, name, performance.date)
-    or rests_after_over(season, name, performance.date)
+    or rests_after_earlier_seasons(season, name, performance.date)
+    or rests_after_what_is_over(season, name, performance.date)
 }
 
 // Whether dancing a role in `performance` would fall in the dancer's rest after `other`, or the
@@ -110,10 +112,11 @@ pub spec fn clashes_with(
   role: RoleIndex,
   other: CastSheet,
 ) -> Bool {
+  days = days_from(other.performance.date, performance.date)
   other.leads is some(leads) and any other_role in 0..2 {
     leads[other_role] == name
-      and (rests_after(season, name, other.performance, other_role, performance.date)
-        or rests_after(season, name, performance, role, other.performance.date))
+      and (rest_lasts(season, name, other.performance.ballet, other_role, days)
+        or rest_lasts(season, name, performance.ballet, role, -days))
   }
 }
 
@@ -127,7 +130,7 @@ pub spec fn is_free(
 ) -> Bool {
   0 <= at < sheets.size
     and not in_rest_period(season, name, sheets[at].performance.date)
-    and not rests_after_past(season, name, sheets[at].performance.date)
+    and not rests_after_earlier_seasons(season, name, sheets[at].performance.date)
     and every index, other in sheets {
       index == at or not clashes_with(season, name, sheets[at].performance, role, other)
     }
@@ -207,7 +210,7 @@ pub fn can_dance(season: Season, sheets: [CastSheet], at: Int, name: Str, role: 
 
   performance = sheets[at].performance
   if has_rest_period(season, name, performance.date) { return false }
-  if is_recovering(season, name, performance.date) { return false }
+  if needs_rest_after_earlier_seasons(season, name, performance.date) { return false }
   for index, other in sheets {
     if index != at and is_too_close(season, name, performance, role, other) { return false }
   }
@@ -216,26 +219,11 @@ pub fn can_dance(season: Season, sheets: [CastSheet], at: Int, name: Str, role: 
 }
 
 pub fn must_rest(season: Season, name: Str, performance: Performance) -> Bool {
-  claim result == is_away(season, name, performance)
+  claim result == must_be_resting(season, name, performance)
 
   has_rest_period(season, name, performance.date)
-    or is_recovering(season, name, performance.date)
-    or season.performances.any(danced => is_owed_rest(season, name, danced, performance.date))
-}
-
-fn is_owed_rest(season: Season, name: Str, danced: Performance, date: Date) -> Bool {
-  claim result == rests_from_over(season, name, danced, date)
-
-  if not season.is_over(danced) { return false }
-  leads = danced.announced else return false
-  days = time.days_between(danced.date, date)
-  for role in 0..2 {
-    if leads[role] != name { continue }
-    if needs_own_rest(season, name, days) { return true }
-    if needs_role_rest(season, danced.ballet, role, days) { return true }
-  }
-
-  false
+    or needs_rest_after_earlier_seasons(season, name, performance.date)
+    or needs_rest_after_what_is_over(season, name, performance.date)
 }
 
 fn has_rest_period(season: Season, name: Str, date: Date) -> Bool {
@@ -246,16 +234,39 @@ fn has_rest_period(season: Season, name: Str, date: Date) -> Bool {
   })
 }
 
-fn is_recovering(season: Season, name: Str, date: Date) -> Bool {
-  claim result == rests_after_past(season, name, date)
+fn needs_rest_after_earlier_seasons(season: Season, name: Str, date: Date) -> Bool {
+  claim result == rests_after_earlier_seasons(season, name, date)
 
-  for past in season.past {
+  season.past.any(past => {
     days = time.days_between(past.date, date)
-    for role in 0..2 {
-      if past.dancers[role] != name { continue }
-      if needs_own_rest(season, name, days) { return true }
-      if past.ballet is some(ballet) and needs_role_rest(season, ballet, role, days) { return true }
-    }
+    needs_rest_after_leading(season, name, past.dancers, past.ballet, days)
+  })
+}
+
+fn needs_rest_after_what_is_over(season: Season, name: Str, date: Date) -> Bool {
+  claim result == rests_after_what_is_over(season, name, date)
+
+  season.performances.any(danced => {
+    if not season.is_over(danced) { return false }
+    leads = danced.announced else return false
+    days = time.days_between(danced.date, date)
+    needs_rest_after_leading(season, name, leads, danced.ballet, days)
+  })
+}
+
+fn needs_rest_after_leading(
+  season: Season,
+  name: Str,
+  leads: Pair,
+  ballet: Str?,
+  days: Int,
+) -> Bool {
+  claim result == rests_after_leading(season, name, leads, ballet, days)
+
+  for role in 0..2 {
+    if leads[role] != name { continue }
+    if needs_own_rest(season, name, days) { return true }
+    if ballet is some(known) and needs_role_rest(season, known, role, days) { return true }
   }
 
   false
@@ -284,14 +295,14 @@ fn is_too_close(
 }
 
 fn needs_own_rest(season: Season, name: Str, days: Int) -> Bool {
-  claim result == dancer_rests(season, name, days)
+  claim result == own_rest_lasts(season, name, days)
 
   if days <= 0 { return days == 0 }
   season.dancers.any(dancer => days <= dancer.rest_days and dancer.name == name)
 }
 
 fn needs_role_rest(season: Season, name: Str, role: RoleIndex, days: Int) -> Bool {
-  claim result == role_rests(season, name, role, days)
+  claim result == role_rest_lasts(season, name, role, days)
 
   days > 0
     and season.ballets.any(ballet => days <= ballet.roles[role].rest_days and ballet.name == name)

@@ -1,13 +1,13 @@
 // What a season says about each dancer, gathered by dancer, for making a Plan.
-import time { DayNumber }
+import time { Date, DayNumber }
 import ../aims { roles_changed }
 import ../mistakes { is_consistent, names_are_unique }
 import ../promises { applies_to, counts_toward }
 import ../rules {
-  RoleIndex, is_away, is_over, rest_is, rests_after_over, rests_after_past, rests_from,
-  rests_from_over,
+  RoleIndex, days_from, is_length_of_rest, is_over, must_be_resting, rests_after_earlier_seasons,
+  rests_after_leading, rests_after_what_is_over,
 }
-import ../season { Dancer, Occasion, Pair, Pairing, Performance, Season }
+import ../season { Dancer, Occasion, Pair, Pairing, PastPerformance, Performance, Season }
 import ./meaning { are_choices_for, is_available, is_choice_for, is_lead_of }
 import ./plan { Choice, Lead }
 
@@ -16,20 +16,18 @@ pub type Company {
   dancer_ids: Map<Text, Int>,
   role_rests: RoleRests,
   promises: List<List<Int>>,
-  past: List<List<PastRest>>,
-  over: List<List<PastRest>>,  // After this season's performances that are over.
+  rests: List<List<Rest>>,  // After all that each dancer has danced, in this season or before it.
 }
   claim is_consistent(@season)
-  claim are_ids_of(@season, @dancer_ids) and are_rests_of(@season, @role_rests)
-  claim @promises.size == @season.dancers.size and @past.size == @season.dancers.size
+  claim are_ids_of(@season, @dancer_ids) and are_role_rests_of(@season, @role_rests)
+  claim @promises.size == @season.dancers.size and @rests.size == @season.dancers.size
   claim every id, dancer in @season.dancers { are_promises_to(@season, dancer.name, @promises[id]) }
-  claim every id, dancer in @season.dancers { are_past_rests_of(@season, dancer.name, @past[id]) }
-  claim @over.size == @season.dancers.size
-  claim every id, dancer in @season.dancers { are_over_rests_of(@season, dancer.name, @over[id]) }
+  claim every id, dancer in @season.dancers { are_rests_due_to(@season, dancer.name, @rests[id]) }
 
 type RoleRests = Map<Text, [Int; 2]>
 
-data PastRest { day: DayNumber, rest_days: Int }
+// The days off that follow an appearance on `day`.
+data Rest { day: DayNumber, rest_days: Int }
 
 spec fn are_ids_of(season: Season, ids: Map<Text, Int>) -> Bool {
   (every dancer in season.dancers { ids.has(dancer.name) }) and every name, id in ids {
@@ -37,7 +35,7 @@ spec fn are_ids_of(season: Season, ids: Map<Text, Int>) -> Bool {
   }
 }
 
-spec fn are_rests_of(season: Season, role_rests: RoleRests) -> Bool {
+spec fn are_role_rests_of(season: Season, role_rests: RoleRests) -> Bool {
   (every ballet in season.ballets {
     role_rests.get(ballet.name) is some(rests)
       and rests[0] == ballet.roles[0].rest_days
@@ -54,20 +52,46 @@ spec fn are_promises_to(season: Season, name: Str, ids: [Int]) -> Bool {
     and every id, promise in season.promises { ids.has(id) == (promise.dancer == name) }
 }
 
-spec fn are_past_rests_of(season: Season, name: Str, rests: [PastRest]) -> Bool {
-  opaque
-  every performance in season.performances {
-    rests_after_past(season, name, performance.date)
-      == any rest in rests { performance.date.day_number() - rest.day <= rest.rest_days }
-  }
-}
-
-spec fn are_over_rests_of(season: Season, name: Str, rests: [PastRest]) -> Bool {
+spec fn are_rests_due_to(season: Season, name: Str, rests: [Rest]) -> Bool {
   opaque
   every performance in season.performances {
     is_over(season, performance)
-      or rests_after_over(season, name, performance.date)
+      or rests_after_what_is_danced(season, name, performance.date)
         == any rest in rests { performance.date.day_number() - rest.day <= rest.rest_days }
+  }
+}
+
+spec fn rests_after_what_is_danced(season: Season, name: Str, date: Date) -> Bool {
+  rests_after_earlier_seasons(season, name, date) or rests_after_what_is_over(season, name, date)
+}
+
+spec fn rests_after_any_of(
+  season: Season,
+  name: Str,
+  history: [PastPerformance],
+  date: Date,
+) -> Bool {
+  any danced in history {
+    rests_after_leading(season, name, danced.dancers, danced.ballet, days_from(danced.date, date))
+  }
+}
+
+// Whether it has two different leads and no unknown ballet, and is earlier than all that's to come.
+spec fn fits_in_history(season: Season, danced: PastPerformance) -> Bool {
+  danced.dancers[0] != danced.dancers[1]
+    and (danced.ballet is not some(name) or any ballet in season.ballets { ballet.name == name })
+    and every performance in season.performances {
+      is_over(season, performance) or danced.date < performance.date
+    }
+}
+
+// Whether these performances call for just the rest that the rules do.
+spec fn is_history_of(season: Season, history: [PastPerformance]) -> Bool {
+  (every danced in history { fits_in_history(season, danced) }) and every dancer in season.dancers {
+    every performance in season.performances {
+      rests_after_any_of(season, dancer.name, history, performance.date)
+        == rests_after_what_is_danced(season, dancer.name, performance.date)
+    }
   }
 }
 
@@ -76,13 +100,13 @@ pub fn Company.new(season: Season) -> Company {
   claim result.season == season
 
   role_rests = role_rests_of(season)
+  history = history_of(season)
   Company {
     season,
     dancer_ids: ids_of(season),
     role_rests,
     promises: season.dancers.map(dancer => promises_to(season, dancer.name)),
-    past: season.dancers.map(dancer => past_rests(season, role_rests, dancer)),
-    over: season.dancers.map(dancer => over_rests(season, role_rests, dancer)),
+    rests: season.dancers.map(dancer => rests_due_to(season, role_rests, history, dancer)),
   }
 }
 
@@ -96,7 +120,7 @@ fn ids_of(season: Season) -> Map<Text, Int> {
 
 fn role_rests_of(season: Season) -> RoleRests {
   proved require is_consistent(season)
-  claim are_rests_of(season, result)
+  claim are_role_rests_of(season, result)
 
   proof names_are_unique(season)
   var role_rests = RoleRests()
@@ -118,58 +142,61 @@ fn promises_to(season: Season, name: Str) -> List<Int> {
   ids
 }
 
-fn past_rests(season: Season, role_rests: RoleRests, dancer: Dancer) -> List<PastRest> {
-  proved require is_consistent(season), are_rests_of(season, role_rests), season.dancers.has(dancer)
-  claim are_past_rests_of(season, dancer.name, result)
+// All that has been danced. As far as rest goes, a performance that's over is one more in the past.
+fn history_of(season: Season) -> List<PastPerformance> {
+  proved require is_consistent(season)
+  claim is_history_of(season, result)
 
-  var rests = List<PastRest>()
-  for at, past in season.past {
-    invariant every performance in season.performances {
-      (any done in 0..at {
-        rests_from(season, dancer.name, season.past[done], performance.date)
-      }) == any rest in rests { performance.date.day_number() - rest.day <= rest.rest_days }
-    }
+  over = season.performances.filter_map(performance => {
+    if not season.is_over(performance) { return none }
+    Performance { date, ballet, announced, .. } = performance
+    PastPerformance { date, dancers: try announced, ballet }
+  })
 
-    role = past.dancers.find(dancer.name) else continue
-    rest_days = rest_after(season, role_rests, dancer, past.ballet, role)
-    rests.push(PastRest { day: past.date.day_number(), rest_days })
-  }
-
-  rests
+  prove every danced in season.past { fits_in_history(season, danced) }
+  prove every danced in over { fits_in_history(season, danced) }
+  season.past + over
 }
 
-fn over_rests(season: Season, role_rests: RoleRests, dancer: Dancer) -> List<PastRest> {
-  proved require is_consistent(season), are_rests_of(season, role_rests), season.dancers.has(dancer)
-  claim are_over_rests_of(season, dancer.name, result)
+fn rests_due_to(
+  season: Season,
+  role_rests: RoleRests,
+  history: [PastPerformance],
+  dancer: Dancer,
+) -> List<Rest> {
+  proved require is_consistent(season),
+    are_role_rests_of(season, role_rests),
+    season.dancers.has(dancer)
+  proved require is_history_of(season, history)
+  claim are_rests_due_to(season, dancer.name, result)
 
-  var rests = List<PastRest>()
-  for at, danced in season.performances {
+  var rests = List<Rest>()
+  for at, danced in history {
     invariant every performance in season.performances {
       is_over(season, performance)
-        or (any done in 0..at {
-          rests_from_over(season, dancer.name, season.performances[done], performance.date)
-        }) == any rest in rests { performance.date.day_number() - rest.day <= rest.rest_days }
+        or rests_after_any_of(season, dancer.name, history[..at], performance.date)
+          == any rest in rests { performance.date.day_number() - rest.day <= rest.rest_days }
     }
 
-    if not season.is_over(danced) { continue }
-    leads = danced.announced else continue
-    role = leads.find(dancer.name) else continue
-    rest_days = rest_after(season, role_rests, dancer, danced.ballet, role)
-    rests.push(PastRest { day: danced.date.day_number(), rest_days })
+    role = danced.dancers.find(dancer.name) else continue
+    rest_days = length_of_rest(season, role_rests, dancer, danced.ballet, role)
+    rests.push(Rest { day: danced.date.day_number(), rest_days })
   }
 
   rests
 }
 
-fn rest_after(
+fn length_of_rest(
   season: Season,
   role_rests: RoleRests,
   dancer: Dancer,
   ballet: Str?,
   role: RoleIndex,
 ) -> Int {
-  proved require is_consistent(season), are_rests_of(season, role_rests), season.dancers.has(dancer)
-  claim rest_is(season, dancer.name, ballet, role, result)
+  proved require is_consistent(season),
+    are_role_rests_of(season, role_rests),
+    season.dancers.has(dancer)
+  claim is_length_of_rest(season, dancer.name, ballet, role, result)
 
   name = ballet else return dancer.rest_days
   rests = role_rests.get(name) else panic("a season with an unknown ballet is refused")
@@ -181,19 +208,18 @@ fn Company.lead(self, pairing: Pairing, role: RoleIndex) -> Lead {
 
   id = @dancer_ids.get(pairing.dancers[role])
     else panic("a season with an unknown dancer is refused")
-  rest_days = rest_after(@season, @role_rests, @season.dancers[id], pairing.ballet, role)
+  rest_days = length_of_rest(@season, @role_rests, @season.dancers[id], pairing.ballet, role)
   Lead { dancer: id, rest_days }
 }
 
 fn Company.is_resting(self, dancer: Int, performance: Performance) -> Bool {
   proved require 0 <= dancer < @season.dancers.size, @season.performances.has(performance)
   proved require not is_over(@season, performance)
-  claim result == is_away(@season, @season.dancers[dancer].name, performance)
+  claim result == must_be_resting(@season, @season.dancers[dancer].name, performance)
 
   date = performance.date
   @season.dancers[dancer].rest_periods.any(period => period.from <= date <= period.to)
-    or @past[dancer].any(past => date.day_number() - past.day <= past.rest_days)
-    or @over[dancer].any(over => date.day_number() - over.day <= over.rest_days)
+    or @rests[dancer].any(rest => date.day_number() - rest.day <= rest.rest_days)
 }
 
 // The days of a dancer's last turns at an occasion. Whoever has the earlier ones has waited longer.

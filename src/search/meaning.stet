@@ -8,8 +8,8 @@ import ../mistakes { is_consistent, names_are_unique }
 import ../over { already_danced, prestige_missed, still_owed, was_danced_toward, was_missed }
 import ../promises { appearances_toward, counts_toward }
 import ../rules {
-  RoleIndex, clashes_with, is_allowed, is_away, is_over, keeps_what_is_over, leads_may_dance,
-  lists_each_performance, rest_is,
+  RoleIndex, clashes_with, is_allowed, must_be_resting, is_over, keeps_what_is_over,
+  leads_may_dance, lists_each_performance, is_length_of_rest,
 }
 import ../season { Pairing, Performance, Promise, Season }
 import ../sheet { CastSheet }
@@ -85,14 +85,14 @@ pub spec fn is_choice_for(season: Season, performance: Performance, choice: Choi
 // Whether a pair could dance a performance, if they had no other to come.
 pub spec fn is_available(season: Season, performance: Performance, pairing: Pairing) -> Bool {
   pairing.ballet == performance.ballet
-    and not is_away(season, pairing.dancers[0], performance)
-    and not is_away(season, pairing.dancers[1], performance)
+    and not must_be_resting(season, pairing.dancers[0], performance)
+    and not must_be_resting(season, pairing.dancers[1], performance)
 }
 
 pub spec fn is_lead_of(season: Season, pairing: Pairing, role: RoleIndex, lead: Lead) -> Bool {
   season.dancers.get(lead.dancer) is some(dancer)
     and dancer.name == pairing.dancers[role]
-    and rest_is(season, dancer.name, pairing.ballet, role, lead.rest_days)
+    and is_length_of_rest(season, dancer.name, pairing.ballet, role, lead.rest_days)
 }
 
 // Whether the sheets name the pairs that are picked.
@@ -192,7 +192,7 @@ pub proof fn allowed_picks_keep_the_rules(
       prove every index, other in sheets {
         index == at or not costs_rest(season, sheets[at], other)
       } by {
-        // Whoever would lose rest to a performance that's over is away, and so wasn't a choice.
+        // Whoever would lose rest to a performance that's over wasn't a choice.
         if is_to_come(season, index) {
           clash_is_lost_rest(season, plan, picks, sheets, night, night_for(plan, index))
         }
