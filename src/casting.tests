@@ -1,5 +1,6 @@
 import random
 import time { Date }
+import ./draw
 import ./model
 import ./sheet { Understudy }
 import ./samples { announced, day, giselle, pairing, two_pairs }
@@ -26,28 +27,28 @@ fn expect_the_best_casting(season: Season) {
 }
 
 test "no casting of a small season is better" (seed: u64) {
-  expect_the_best_casting(model.small_season(seed))
+  expect_the_best_casting(draw.small_season(seed))
 }
 
 test "no casting of a season of six to twelve performances is better" (seed: u64) {
   set_time_limit(120s)
-  expect_the_best_casting(model.medium_season(seed))
+  expect_the_best_casting(draw.medium_season(seed))
 }
 
 test "no casting of a season that's announced and partly over is better" (seed: u64) {
   set_time_limit(120s)
-  season = each(model.medium_season(seed), model.repertory_season(seed))
-  expect_the_best_casting(model.mid_season(season, seed))
+  season = each(draw.medium_season(seed), draw.repertory_season(seed))
+  expect_the_best_casting(draw.mid_season(season, seed))
 }
 
 test "no casting of a season of many ballets is better" (seed: u64) {
-  expect_the_best_casting(model.repertory_season(seed))
+  expect_the_best_casting(draw.repertory_season(seed))
 }
 
 // This counts heads, so that it doesn't depend on how either the search or the model scores.
 test "no other casting gives a turn to more dancers" {
   for seed in 0..500 {
-    season = model.repertory_season(u64(seed))
+    season = draw.repertory_season(u64(seed))
     most = model.allowed_castings(season).map(leads => {
       season.dancers.count(
         dancer => not model.performances_of(season, leads, dancer.name).is_empty()
@@ -60,7 +61,7 @@ test "no other casting gives a turn to more dancers" {
 
 test "a pair with no turn is never passed over for two who have waited less for one as good" {
   for seed in 0..500 {
-    season = model.repertory_season(u64(seed))
+    season = draw.repertory_season(u64(seed))
     sheets = cast(season, effort: 1).sheets
     for sheet in sheets {
       leads = sheet.leads else panic("rest is no obstacle in these seasons")
@@ -81,7 +82,7 @@ test "a long season has nothing needlessly uncast or withheld, even at the least
   seed: u64,
 ) {
   set_time_limit(120s)
-  season = model.crowded_season(seed)
+  season = draw.crowded_season(seed)
   leads = cast(season, effort: 1).sheets.map(sheet => sheet.leads)
   expect model.is_allowed(season, leads)
   expect model.needlessly_uncast(season, leads) is none
@@ -90,7 +91,7 @@ test "a long season has nothing needlessly uncast or withheld, even at the least
 
 test "a long season is recast with nothing needlessly changed, uncast or withheld" (seed: u64) {
   set_time_limit(120s)
-  season = model.mid_season(model.crowded_season(seed), seed)
+  season = draw.mid_season(draw.crowded_season(seed), seed)
   leads = cast(season, effort: 1).sheets.map(sheet => sheet.leads)
   expect model.is_allowed(season, leads)
   expect model.needlessly_changed(season, leads) is none
@@ -301,7 +302,7 @@ test "the largest prestige doesn't overflow" {
 }
 
 test "calling on any understudy gives a casting that the model allows" (seed: u64) {
-  season = model.small_season(seed)
+  season = draw.small_season(seed)
   sheets = cast(season, effort: 1).sheets
   for at, sheet in sheets {
     for role, understudy in sheet.understudies {

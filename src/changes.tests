@@ -1,4 +1,5 @@
 import ./casting { Casting, cast, default_effort, publish }
+import ./draw
 import ./model
 import ./samples { announced, covered, day, giselle, pairing, two_pairs }
 import ./season { Dancer, Occasion, Pairing, PastPerformance, Period, Promise }
@@ -144,7 +145,7 @@ test "a long season that's cast as it was published changes only for the first t
   seed: u64,
 ) {
   set_time_limit(120s)
-  season = each(model.crowded_season(seed), model.mid_season(model.crowded_season(seed), seed))
+  season = each(draw.crowded_season(seed), draw.mid_season(draw.crowded_season(seed), seed))
   first = cast(season, effort: 1)
   published = publish(season, first)
   second = cast(published, effort: 1)
@@ -158,7 +159,7 @@ test "a long season that's cast as it was published changes only for the first t
 }
 
 test "a drawn season's changes are those that the model finds" (seed: u64) {
-  season = model.mid_season(model.small_season(seed), seed)
+  season = draw.mid_season(draw.small_season(seed), seed)
   casting = cast(season, effort: 1)
   var expected = List<Change>()
   for at, performance in season.performances {
@@ -233,8 +234,7 @@ test "a night that's over, or a role with no understudy announced, is no change 
 }
 
 test "a drawn season's changes of understudy are those that the model finds" (seed: u64) {
-  drawn = model.mid_season(model.well_rehearsed_season(seed), seed)
-  season = model.with_announced_understudies(drawn, seed)
+  season = draw.mid_season_with_understudies(draw.well_rehearsed_season(seed), seed)
   casting = cast(season, effort: 1)
   var expected = List<UnderstudyChange>()
   for at, chosen in model.understudies(season, casting.sheets.map(sheet => sheet.leads)) {

@@ -2,6 +2,7 @@ import random
 import time { Date }
 import zone
 import ./casting { cast }
+import ./draw
 import ./model
 import ./samples { announced, covered, day, giselle, pairing, two_pairs }
 import ./season { Dancer, Name, Period, Promise }
@@ -236,8 +237,8 @@ fn promise_rows(season: Season, leads: model.Leads) -> List<Text> {
 }
 
 test "a drawn season's report says all that its casting does, and no more" (seed: u64) {
-  drawn = each(model.small_season(seed), model.mid_season(model.small_season(seed), seed))
-  season = each(drawn, model.with_announced_understudies(drawn, seed))
+  drawn = each(draw.small_season(seed), draw.mid_season(draw.small_season(seed), seed))
+  season = each(drawn, draw.with_announced_understudies(drawn, seed))
   casting = Casting { ..cast(season, effort: 1), is_best: each(true, false) }
   leads = casting.sheets.map(sheet => sheet.leads)
 
@@ -289,8 +290,8 @@ fn tells_of(report: Str, performance: Performance, cells: Str) -> Bool {
 
 // This goes by the sheets, and doesn't read the casting's lists of changes.
 test "every announced understudy who loses a night to come is in the report" (seed: u64) {
-  drawn = model.small_season(seed)
-  season = model.with_announced_understudies(each(drawn, model.mid_season(drawn, seed)), seed)
+  drawn = draw.small_season(seed)
+  season = draw.with_announced_understudies(each(drawn, draw.mid_season(drawn, seed)), seed)
   casting = cast(season, effort: 1)
   report = describe(season, casting)
   for CastSheet { performance, understudies, .. } in casting.sheets {
@@ -306,7 +307,7 @@ test "every announced understudy who loses a night to come is in the report" (se
 }
 
 test "once casts are announced, every pair who gain a night are in the report" (seed: u64) {
-  season = model.mid_season(model.small_season(seed), seed)
+  season = draw.mid_season(draw.small_season(seed), seed)
   if season.performances.all(night => night.announced is none) { return }
   casting = cast(season, effort: 1)
   report = describe(season, casting)

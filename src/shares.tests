@@ -1,4 +1,5 @@
 import ./casting { cast }
+import ./draw
 import ./model
 import ./samples { danced_by, giselle, two_pairs }
 import ./sheet { Understudy }
@@ -26,8 +27,8 @@ test "a share counts appearances, occasions, prestige and standing by" {
 }
 
 test "the shares of a drawn season are what the model adds up" (seed: u64) {
-  drawn = model.small_season(seed)
-  season = each(drawn, model.with_announced_understudies(model.mid_season(drawn, seed), seed))
+  drawn = draw.small_season(seed)
+  season = each(drawn, draw.mid_season_with_understudies(drawn, seed))
   casting = cast(season, effort: 1)
   leads = casting.sheets.map(sheet => sheet.leads)
   counted =

@@ -1,4 +1,5 @@
 import ./casting { Casting, cast, publish }
+import ./draw
 import ./model
 import ./report
 import ./samples { announced, covered, danced_by, day, giselle, pairing, two_pairs }
@@ -145,9 +146,9 @@ test "a performance that's over has no understudies, whoever was announced" {
 
 test "announcing understudies changes no leads, and they're chosen as in the model" (seed: u64) {
   set_time_limit(120s)
-  drawn = model.well_rehearsed_season(seed)
-  plain = each(drawn, model.mid_season(drawn, seed))
-  season = model.with_announced_understudies(plain, seed)
+  drawn = draw.well_rehearsed_season(seed)
+  plain = each(drawn, draw.mid_season(drawn, seed))
+  season = draw.with_announced_understudies(plain, seed)
   before = cast(plain, effort: 1).sheets
   after = cast(season, effort: 1).sheets
   leads = before.map(sheet => sheet.leads)
@@ -175,8 +176,8 @@ test "a drawn season that's cast as it was published keeps its understudies and 
   seed: u64,
 ) {
   set_time_limit(120s)
-  drawn = model.well_rehearsed_season(seed)
-  season = each(drawn, model.with_announced_understudies(model.mid_season(drawn, seed), seed))
+  drawn = draw.well_rehearsed_season(seed)
+  season = each(drawn, draw.mid_season_with_understudies(drawn, seed))
   first = cast(season, effort: 1)
   second = cast(Season.from_json(publish(season, first).to_json()), effort: 1)
   keeps_leads = second.sheets.map(sheet => sheet.leads) == first.sheets.map(sheet => sheet.leads)
@@ -237,8 +238,8 @@ test "moving today past a published night changes no partner or share" {
 
 test "moving today forward in a drawn season changes no share, or understudy to come" (seed: u64) {
   set_time_limit(120s)
-  drawn = model.well_rehearsed_season(seed)
-  season = each(drawn, model.with_announced_understudies(model.mid_season(drawn, seed), seed))
+  drawn = draw.well_rehearsed_season(seed)
+  season = each(drawn, draw.mid_season_with_understudies(drawn, seed))
   first = cast(season, effort: 1)
   var later = Season.from_json(publish(season, first).to_json())
   later.today = (season.today else day(1)).plus_days(Int(seed % 30))

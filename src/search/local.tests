@@ -1,4 +1,4 @@
-import ../model
+import ../draw
 import ../samples { giselle, two_pairs }
 import ../season { Promise }
 import ./exhaustive { search_all }
@@ -6,8 +6,8 @@ import ./exhaustive { search_all }
 test "on small seasons, it does as well as the exhaustive search" {
   is_announced = each(false, true)
   for seed in 0..100 {
-    season = model.small_season(u64(seed))
-    plan = Plan(if is_announced { model.mid_season(season, u64(seed)) } else { season })
+    season = draw.small_season(u64(seed))
+    plan = Plan(if is_announced { draw.mid_season(season, u64(seed)) } else { season })
     var best = Board(plan).solution()
     expect search_all(plan, edit best, 1_000_000)
     expect search_nearby(plan, 10).score == best.score

@@ -1,9 +1,10 @@
+import ../draw
 import ../model
 import ../samples { leads_of }
 import ./plan { Plan }
 
 test "a move keeps the rules and the score, and can be undone" (seed: u64, is_first_stage: Bool) {
-  season = model.small_season(seed)
+  season = draw.small_season(seed)
   plan = Plan(season)
   var mover = Mover(Board(plan), if is_first_stage { :guarantees } else { :evenness }, seed)
   for round in 0..20 {

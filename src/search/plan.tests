@@ -1,3 +1,4 @@
+import ../draw
 import ../model
 import ../samples { day, giselle, two_pairs }
 import ../season { PastPerformance, Performance, Period, Promise }
@@ -37,13 +38,13 @@ test "a promise wants no more appearances than there are nights for" {
 
 // The search is given only the plan, so this holds for the leads at any effort.
 test "announcing understudies doesn't change the plan" (seed: u64) {
-  drawn = each(model.repertory_season(seed), model.crowded_season(seed))
-  season = each(drawn, model.mid_season(drawn, seed))
-  expect Plan(model.with_announced_understudies(season, seed)) == Plan(season)
+  drawn = each(draw.repertory_season(seed), draw.crowded_season(seed))
+  season = each(drawn, draw.mid_season(drawn, seed))
+  expect Plan(draw.with_announced_understudies(season, seed)) == Plan(season)
 }
 
 test "if the past turns are all worth the same, only their dates set the queue" (seed: u64) {
-  var season = model.medium_season(seed)
+  var season = draw.medium_season(seed)
   worth = u32(seed % 20)
   for edit past in season.past { past.prestige = worth }
   for night in Plan(season).nights {

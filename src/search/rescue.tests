@@ -1,4 +1,5 @@
 import random
+import ../draw
 import ../model
 import ../samples { day, giselle, leads_of, pairing, two_pairs }
 import ../season { Period, Promise, Season }
@@ -13,7 +14,7 @@ fn rescued(season: Season, picks: Picks) -> Picks {
 
 test "whatever casting it starts from, no night is needlessly uncast or withheld" (seed: u64) {
   set_time_limit(120s)
-  season = model.crowded_season(seed)
+  season = draw.crowded_season(seed)
   plan = Plan(season)
   var board = Board(plan), rng = random.new(seed)
   for at, night in plan.nights {
