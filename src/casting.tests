@@ -3,7 +3,9 @@ import time { Date }
 import ./draw
 import ./model
 import ./sheet { Understudy }
-import ./samples { announced, day, giselle, pairing, two_pairs }
+import ./samples {
+  announced, day, for_ana, giselle, one_pair, pairing, past_premiere, three_pairs, two_pairs,
+}
 import ./season {
   Ballet, Dancer, Name, Occasion, Pair, Pairing, PastPerformance, Performance, Prestige, Promise,
 }
@@ -135,10 +137,6 @@ test "a guarantee comes before filling every performance" {
   expect ballerinas(season) == "- Ana"
 }
 
-fn past_premiere(number: Int, first: Str, second: Str) -> PastPerformance {
-  PastPerformance { date: day(number), dancers: [first, second], occasions: [:premiere] }
-}
-
 test "opening night goes to those who have waited longest" {
   var season = two_pairs([giselle(1, [:premiere]), giselle(2)])
   season.past = [past_premiere(-300, "Ana", "Ben")]
@@ -192,10 +190,7 @@ fn openers(take season: Season, count: Int) -> List<Name> {
 }
 
 test "three couples open three seasons, and then the next three in the same order" {
-  var season =
-    two_pairs([premiere_worth(1, 20), giselle(10, [:premiere]), giselle(20, [:premiere])])
-  season.dancers += [Dancer { name: "Emi" }, Dancer { name: "Finn" }]
-  season.pairings.push(pairing("Emi", "Finn"))
+  season = three_pairs([premiere_worth(1, 20), giselle(10, [:premiere]), giselle(20, [:premiere])])
   names = openers(season, 6)
   expect names[..3].sorted() == ["Ana", "Cora", "Emi"]
   expect names[3..] == names[..3]
@@ -315,65 +310,53 @@ test "calling on any understudy gives a casting that the model allows" (seed: u6
   }
 }
 
-// Giselle on a day that's counted from the start of October 2027.
-fn october(number: Int, take occasions: List<Occasion> = []) -> Performance {
-  date = Date { year: 2027, month: 10, day: 1 }.plus_days(number - 1) else panic("it's nearby")
-  Performance { date, ballet: "Giselle", occasions }
-}
-
-// Ana and Ben are the only pair, and the role of Giselle needs one rest day.
-fn one_pair(take performances: List<Performance>) -> Season {
-  var season = two_pairs(performances)
-  season.pairings = [pairing("Ana", "Ben")]
-  season.ballets[0].roles[0].rest_days = 1
-  season
-}
-
 test "opening night isn't left uncast so that a matinee can go on" {
-  season = one_pair([october(1, [:premiere]), october(2, [:matinee])])
+  season = one_pair([giselle(1, [:premiere]), giselle(2, [:matinee])], rest_days: 1)
   expect ballerinas(season) == "Ana -"
   expect cast(season).shares.map(share => share.prestige) == [10, 10, 0, 0]
 }
 
 test "a matinee gives way to an ordinary evening" {
-  expect ballerinas(one_pair([october(1, [:matinee]), october(2)])) == "- Ana"
+  expect ballerinas(one_pair([giselle(1, [:matinee]), giselle(2)], rest_days: 1)) == "- Ana"
 }
 
 test "a performance's own prestige decides whether it gives way" {
-  season = one_pair([october(1, [:broadcast]), Performance { ..october(2), prestige: 7 }])
+  season =
+    one_pair([giselle(1, [:broadcast]), Performance { ..giselle(2), prestige: 7 }], rest_days: 1)
   expect ballerinas(season) == "- Ana"
 }
 
 test "opening night doesn't give way to its equal because its pair had the last one" {
-  var season = one_pair([october(1, [:premiere]), Performance { ..october(2), prestige: 10 }])
+  var season =
+    one_pair([giselle(1, [:premiere]), Performance { ..giselle(2), prestige: 10 }], rest_days: 1)
   season.past = [past_premiere(-300, "Ana", "Ben")]
   expect ballerinas(season) == "Ana -"
 }
 
 test "opening night gives way to a promise" {
-  var season = one_pair([october(1, [:premiere]), october(2, [:matinee])])
+  var season = one_pair([giselle(1, [:premiere]), giselle(2, [:matinee])], rest_days: 1)
   season.promises = [Promise { dancer: "Ana", appearances: 1, occasion: :matinee }]
   expect ballerinas(season) == "- Ana"
   expect cast(season).promises.map(outcome => outcome.missing) == [0]
 }
 
 test "opening night gives way to two other performances" {
-  expect ballerinas(one_pair([october(1), october(2, [:premiere]), october(3)])) == "Ana - Ana"
+  expect ballerinas(one_pair([giselle(1), giselle(2, [:premiere]), giselle(3)], rest_days: 1))
+    == "Ana - Ana"
 }
 
 // Each week has a premiere, and on the next day a matinee and an evening. Two pairs can dance only
 // two of those, and Ana and Ben had last season's premiere.
 fn crowded_weeks(count: Int) -> Season {
-  var season = one_pair([])
-  season.pairings.push(pairing("Cora", "Dev"))
-  date = Date { year: 2026, month: 10, day: 1 }
-  season.past = [PastPerformance { date, dancers: ["Ana", "Ben"], occasions: [:premiere] }]
+  var season = two_pairs([])
+  season.ballets[0].roles[0].rest_days = 1
+  season.past = [past_premiere(-364, "Ana", "Ben")]
   for week in 0..count {
     first = 1 + 7 * week
     season.performances.append([
-      october(first, [:premiere]),
-      october(first + 1, [:matinee]),
-      october(first + 1),
+      giselle(first, [:premiere]),
+      giselle(first + 1, [:matinee]),
+      giselle(first + 1),
     ])
   }
 
@@ -393,8 +376,8 @@ test "in a long season, only the matinees give way" {
 }
 
 test "an announced cast is never changed for fairness" {
-  nights = [giselle(1, [:premiere]), giselle(3, [:premiere]), giselle(5)]
-  expect ballerinas(two_pairs(nights.map(night => announced(night, "Ana", "Ben")))) == "Ana Ana Ana"
+  season = two_pairs([for_ana(1, [:premiere]), for_ana(3, [:premiere]), for_ana(5)])
+  expect ballerinas(season) == "Ana Ana Ana"
 }
 
 test "a pair who swap roles change both, so it's better to replace one of them" {

@@ -1,8 +1,11 @@
 import ./casting { Casting, cast, default_effort, publish }
 import ./draw
 import ./model
-import ./samples { announced, covered, day, giselle, pairing, two_pairs }
-import ./season { Dancer, Occasion, Pairing, PastPerformance, Period, Promise }
+import ./samples {
+  announced, covered, day, for_ana, giselle, manon, one_pair, pairing, past_premiere, rest_from,
+  three_pairs, two_pairs,
+}
+import ./season { Dancer, Pairing, PastPerformance, Promise }
 
 fn show(leads: Pair?) -> Text {
   if leads is some(pair) { "{pair[0]}-{pair[1]}" } else { "nobody" }
@@ -14,12 +17,6 @@ fn casts(casting: Casting) -> Text { casting.sheets.map(sheet => show(sheet.lead
 fn changes(casting: Casting) -> List<Text> {
   casting.changes.map(one => "{one.performance.date.day}: {show(one.leads)}, {one.reason}")
 }
-
-fn for_ana(number: Int, take occasions: List<Occasion> = []) -> Performance {
-  announced(giselle(number, occasions), "Ana", "Ben")
-}
-
-fn rest_from(first: Int, last: Int) -> List<Period> { [Period { from: day(first), to: day(last) }] }
 
 test "announced casts that can stand are no change" {
   casting = cast(two_pairs([for_ana(1, [:premiere]), for_ana(3, [:premiere]), for_ana(5)]))
@@ -92,10 +89,7 @@ test "the rotation goes on from what's over, and casting an unannounced night is
   ])
 
   season.today = day(3)
-  season.past = [
-    PastPerformance { date: day(-150), dancers: ["Cora", "Dev"], occasions: [:premiere] },
-  ]
-
+  season.past = [past_premiere(-150, "Cora", "Dev")]
   expect casts(cast(season)) == "Ana-Ben nobody Cora-Dev Ana-Ben"
   expect changes(cast(season)) == ["7: Ana-Ben, unrehearsed"]
 
@@ -188,7 +182,7 @@ test "a drawn season's changes are those that the model finds" (seed: u64) {
 }
 
 test "a night that gains its leads is newly cast, once any cast is announced" {
-  var season = Season { ..two_pairs([for_ana(1), giselle(3)]), pairings: [pairing("Ana", "Ben")] }
+  var season = one_pair([for_ana(1), giselle(3)])
   expect cast(season).newly_cast == [NewCast { performance: giselle(3), leads: ["Ana", "Ben"] }]
   expect cast(season).changes == []
   season.performances[0].announced = none
@@ -196,9 +190,8 @@ test "a night that gains its leads is newly cast, once any cast is announced" {
 }
 
 test "newly cast nights are in the season's order, and leave out those that stay uncast" {
-  manon = Performance { date: day(7), ballet: "Manon" }
   season = Season {
-    ..two_pairs([giselle(9), for_ana(1), giselle(2), manon, giselle(5)]),
+    ..two_pairs([giselle(9), for_ana(1), giselle(2), manon(7), giselle(5)]),
     today: day(3),
   }
 
@@ -212,9 +205,7 @@ fn understudy_changes(casting: Casting) -> List<Text> {
 }
 
 test "understudies who are replaced are listed by role, and are no change of cast" {
-  var season = two_pairs([covered(for_ana(1), ["Cora", "Dev"])])
-  season.dancers += [Dancer { name: "Emi" }, Dancer { name: "Finn" }]
-  season.pairings.push(pairing("Emi", "Finn"))
+  var season = three_pairs([covered(for_ana(1), ["Cora", "Dev"])])
   season.dancers[3].rest_periods = rest_from(1, 1)
   expect changes(cast(season)) == []
   expect understudy_changes(cast(season)) == ["1: Giselle, Cora to Emi", "1: Albrecht, Dev to Finn"]

@@ -1,9 +1,9 @@
 // Random seasons, to compare the library with the model on. A seed always draws the same one.
 import random { Rng }
-import ./samples { day }
+import ./samples { day, rest_from }
 import ./season {
-  Ballet, Dancer, Name, Occasion, Pair, Pairing, PastPerformance, Performance, Period, Promise,
-  Role, Season,
+  Ballet, Dancer, Name, Occasion, Pair, Pairing, PastPerformance, Performance, Promise, Role,
+  Season,
 }
 
 const dancer_names: List<Name> = ["Ana", "Ben", "Cora", "Dev", "Eve"]
@@ -17,7 +17,7 @@ pub fn small_season(seed: u64) -> Season {
   season.prestige.matinee = u32(rng.below(15))
   for name in dancer_names {
     from = rng.between(1, 20)
-    rest_periods = [Period { from: day(from), to: day(from + rng.below(3)) }]
+    rest_periods = rest_from(from, from + rng.below(3))
     season.dancers.push(Dancer { name, rest_days: rng.below(2), rest_periods })
   }
 

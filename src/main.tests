@@ -2,8 +2,10 @@
 import json
 import server/scenarios { CommandResult, run_command }
 import ./casting { Casting }
-import ./samples { announced, covered, day, giselle, pairing, two_pairs }
-import ./season { Dancer, PastPerformance, Period }
+import ./samples {
+  announced, covered, day, for_ana, giselle, one_pair, pairing, past_premiere, rest_from, two_pairs,
+}
+import ./season { Dancer, PastPerformance }
 
 fn with_season(season: Season, scene: fn()) {
   scenarios.run(main, autostart: false, files: [("season.json", json.encode(season))], scene)
@@ -64,7 +66,7 @@ test "--json prints what the library returns" with scenarios {
 }
 
 test "--json lists each change, with null leads if it's uncast" with scenarios {
-  season = Season { ..two_pairs([announced(giselle(1), "Ana", "Ben")]), pairings: [] }
+  season = Season { ..two_pairs([for_ana(1)]), pairings: [] }
   with_season(season, () => {
     printed = json.parse(run_command("season.json --json").stdout)
     performance =
@@ -89,8 +91,7 @@ test "--json lists each change of understudy, with null if there's none now" wit
 }
 
 test "--json lists each performance that's newly cast" with scenarios {
-  nights = [announced(giselle(1), "Ana", "Ben"), giselle(3)]
-  with_season(Season { ..two_pairs(nights), pairings: [pairing("Ana", "Ben")] }, () => {
+  with_season(one_pair([for_ana(1), giselle(3)]), () => {
     printed = json.parse(run_command("season.json --json").stdout)
     performance = `{"date":"2027-03-03","ballet":"Giselle","occasions":[]}`
     expect printed.at("newly_cast").json().words().list().join("")
@@ -140,8 +141,8 @@ test "--publish prints the season with its casts announced, but not with --json"
 }
 
 test "--publish announces understudies, with null for a role that has none" with scenarios {
-  var season = two_pairs([1, 3].map(number => announced(giselle(number), "Ana", "Ben")))
-  season.dancers.push(Dancer { name: "Gia", rest_periods: [Period { from: day(3), to: day(3) }] })
+  var season = two_pairs([1, 3].map(number => for_ana(number)))
+  season.dancers.push(Dancer { name: "Gia", rest_periods: rest_from(3, 3) })
   season.pairings[1] = pairing("Gia", "Ben")
   with_season(season, () => {
     printed = run_command("season.json --publish").stdout
@@ -153,7 +154,7 @@ test "--publish announces understudies, with null for a role that has none" with
 }
 
 test "--publish keeps a past performance's prestige, and gives none to the others" with scenarios {
-  plain = PastPerformance { date: day(-300), dancers: ["Ana", "Ben"], occasions: [:premiere] }
+  plain = past_premiere(-300, "Ana", "Ben")
   season = Season {
     ..two_pairs([giselle(1)]),
     past: [PastPerformance { ..plain, prestige: 20 }, plain],

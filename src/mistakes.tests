@@ -1,4 +1,4 @@
-import ./samples { announced, covered, day, giselle, pairing, two_pairs }
+import ./samples { announced, covered, day, for_ana, giselle, pairing, two_pairs }
 import ./season { Ballet, Dancer, Pairing, PastPerformance, Performance, Promise }
 
 fn messages(season: Season) -> List<Text> { find_mistakes(season).map(found => found.message()) }
@@ -88,7 +88,7 @@ test "an announced understudy is one of the company's dancers, and may cover bot
     covered(giselle(2), [none, "Zed"]),
     covered(giselle(3), ["Cora", "Cora"]),
     covered(giselle(4), [none, none]),
-    covered(announced(giselle(5), "Ana", "Ben"), ["Ben", "Ana"]),
+    covered(for_ana(5), ["Ben", "Ana"]),
   ])
 
   season.former_dancers = ["Zed"]

@@ -1,11 +1,11 @@
 import ./casting { cast }
-import ./samples { announced, day, giselle, two_pairs }
-import ./season { Occasion, Performance, Period }
+import ./samples { announced, day, for_ana, giselle, manon, rest_from, two_pairs }
+import ./season { Occasion }
 
 test "what's over stands as announced or stays uncast, and today's performance is still to come" {
   var season = two_pairs([announced(giselle(1), "Dev", "Ana"), giselle(2), giselle(3)])
   season.today = day(3)
-  season.dancers[0].rest_periods = [Period { from: day(1), to: day(1) }]
+  season.dancers[0].rest_periods = rest_from(1, 1)
   sheets = cast(season).sheets
   expect sheets[0] == CastSheet { performance: season.performances[0], leads: ["Dev", "Ana"] }
   expect sheets[1].leads is none
@@ -13,13 +13,7 @@ test "what's over stands as announced or stays uncast, and today's performance i
 }
 
 test "the longest rest that's due follows what's over, for leads and understudies" {
-  manon = Performance { date: day(1), ballet: "Manon" }
-  var season = two_pairs([
-    announced(manon, "Ana", "Dev"),
-    announced(giselle(2), "Ana", "Ben"),
-    giselle(4),
-    giselle(5),
-  ])
+  var season = two_pairs([announced(manon(1), "Ana", "Dev"), for_ana(2), giselle(4), giselle(5)])
 
   season.today = day(3)
   season.ballets[1].roles[0].rest_days = 3
@@ -33,7 +27,7 @@ test "the longest rest that's due follows what's over, for leads and understudie
 
 test "what's over counts toward promises, turns and shares" {
   occasions: List<Occasion> = each([], [:premiere])
-  var season = two_pairs([announced(giselle(1, occasions), "Ana", "Ben"), giselle(2, occasions)])
+  var season = two_pairs([for_ana(1, occasions), giselle(2, occasions)])
   season.today = day(2)
   season.promises = [Promise { dancer: "Ana", appearances: 1 }]
   casting = cast(season)
@@ -42,6 +36,6 @@ test "what's over counts toward promises, turns and shares" {
 }
 
 test "a season may be wholly over" {
-  season = Season { ..two_pairs([announced(giselle(1), "Ana", "Ben")]), today: day(2_000_000) }
+  season = Season { ..two_pairs([for_ana(1)]), today: day(2_000_000) }
   expect cast(season).is_best and cast(season).sheets[0].leads == ["Ana", "Ben"]
 }

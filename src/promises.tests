@@ -1,11 +1,11 @@
-import ./samples { danced_by, day, giselle }
+import ./samples { danced_by, giselle, manon }
 
 // Returns how many appearances were awarded, and how many are missing.
 fn outcome_of(promise: Promise) -> (Int, Int) {
   sheets = [
     danced_by(giselle(1, [:premiere, :broadcast]), "Ana", "Ben"),
     danced_by(giselle(2), "Cora", "Ben"),
-    danced_by(Performance { date: day(3), ballet: "Manon" }, "Ana", "Dev"),
+    danced_by(manon(3), "Ana", "Dev"),
     CastSheet { performance: giselle(4), leads: none },
   ]
 

@@ -4,8 +4,10 @@ import zone
 import ./casting { cast }
 import ./draw
 import ./model
-import ./samples { announced, covered, day, giselle, pairing, two_pairs }
-import ./season { Dancer, Name, Period, Promise }
+import ./samples {
+  announced, covered, day, for_ana, giselle, manon, one_pair, rest_from, three_pairs, two_pairs,
+}
+import ./season { Name, Promise }
 
 fn report_on(season: Season) -> Text { describe(season, cast(season)) }
 
@@ -21,7 +23,7 @@ test "cast sheets are in order of date, with a matinee before the evening" {
 }
 
 test "an uncast performance stands out" {
-  report = report_on(two_pairs([Performance { date: day(1), ballet: "Manon" }]))
+  report = report_on(two_pairs([manon(1)]))
   expect report.contains("Manon (prestige 2)\n  NOT CAST\n")
   expect report.ends_with("Every promise is met.\n\n1 performance not cast.\n")
 }
@@ -36,23 +38,19 @@ test "a performance that's over is marked if it was danced, and has no understud
 }
 
 test "the report lists the changes, or says that there are none" {
-  var season = two_pairs([announced(giselle(1), "Ana", "Ben")])
+  season = two_pairs([for_ana(1)])
   expect report_on(season).contains("\nNothing changed in the announced casts.\n")
-  season.performances[0].announced = ["Ana", "Dev"]
-  season.pairings = [season.pairings[0]]
-  expect report_on(season).contains(
+  expect report_on(one_pair([announced(giselle(1), "Ana", "Dev")])).contains(
     "Changed cast  Ballet   Announced    Now          Reason\n"
       + "2027-03-01    Giselle  Ana and Dev  Ana and Ben  unrehearsed\n"
   )
 }
 
 test "the report lists understudies who lose a night, even if no leads are announced" {
-  night = each(announced(giselle(1), "Ana", "Ben"), giselle(1))
-  var season = two_pairs([covered(night, ["Cora", "Dev"])])
-  season.dancers += [Dancer { name: "Emi" }, Dancer { name: "Finn" }]
-  season.pairings.push(pairing("Emi", "Finn"))
+  night = each(for_ana(1), giselle(1))
+  var season = three_pairs([covered(night, ["Cora", "Dev"])])
   season.promises = [Promise { dancer: "Ana", appearances: 1 }]
-  season.dancers[3].rest_periods = [Period { from: day(1), to: day(1) }]
+  season.dancers[3].rest_periods = rest_from(1, 1)
   report = report_on(season)
   expect not report.contains("Nothing changed")
   expect report.contains(
@@ -63,17 +61,14 @@ test "the report lists understudies who lose a night, even if no leads are annou
 }
 
 test "the report lists a night that was published uncast, and now has leads" {
-  var season = two_pairs([announced(giselle(1), "Ana", "Ben"), giselle(3)])
-  season.pairings = [pairing("Ana", "Ben")]
-  report = report_on(season)
+  report = report_on(one_pair([for_ana(1), giselle(3)]))
   expect not report.contains("Nothing changed")
   expect report.contains("Newly cast  Ballet   Leads\n2027-03-03  Giselle  Ana and Ben\n")
 }
 
 test "changed casts follow the sheets, and then come new casts and changed understudies" {
-  var season =
-    two_pairs([giselle(1), covered(announced(giselle(3), "Ana", "Ben"), ["Cora", "Dev"])])
-  season.dancers[0].rest_periods = [Period { from: day(1), to: day(3) }]
+  var season = two_pairs([giselle(1), covered(for_ana(3), ["Cora", "Dev"])])
+  season.dancers[0].rest_periods = rest_from(1, 3)
   expect report_on(season).contains(
     "  Albrecht  Dev   no understudy\n\n"
       + "Changed cast  Ballet   Announced    Now           Reason\n"
@@ -88,8 +83,7 @@ test "changed casts follow the sheets, and then come new casts and changed under
 }
 
 test "a performance that's entered twice is two shows, and no prestige gives no percentage" {
-  var season = two_pairs([giselle(1), giselle(1)])
-  season.pairings = [pairing("Ana", "Ben")]
+  var season = one_pair([giselle(1), giselle(1)])
   season.prestige.ordinary = 0
   report = report_on(season)
   expect report.ends_with("\n1 performance not cast.\n")

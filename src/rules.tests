@@ -1,5 +1,7 @@
-import ./samples { announced, danced_by, day, giselle, pairing, two_pairs }
-import ./season { PastPerformance, Period }
+import ./samples {
+  announced, danced_by, day, for_ana, giselle, manon, pairing, rest_from, two_pairs,
+}
+import ./season { PastPerformance }
 
 // Whether Ana and Ben may dance Giselle on all these days.
 fn allows(season: Season, days: [Int]) -> Bool {
@@ -8,11 +10,10 @@ fn allows(season: Season, days: [Int]) -> Bool {
 
 test "partners have rehearsed that ballet together, in those roles" {
   season = two_pairs([])
-  manon = Performance { date: day(1), ballet: "Manon" }
   expect keeps_the_rules(season, [danced_by(giselle(1), "Ana", "Ben")])
   expect not keeps_the_rules(season, [danced_by(giselle(1), "Ana", "Dev")])
   expect not keeps_the_rules(season, [danced_by(giselle(1), "Ben", "Ana")])
-  expect not keeps_the_rules(season, [danced_by(manon, "Ana", "Ben")])
+  expect not keeps_the_rules(season, [danced_by(manon(1), "Ana", "Ben")])
 }
 
 test "nobody dances twice in a day" {
@@ -41,7 +42,7 @@ test "a role's rest comes after it, and follows the dancer into another role" {
 
 test "a rest period includes both its ends" {
   var season = two_pairs([])
-  season.dancers[1].rest_periods = [Period { from: day(3), to: day(5) }]
+  season.dancers[1].rest_periods = rest_from(3, 5)
   expect allows(season, [2, 6])
   expect not allows(season, [each(3, 4, 5)])
 }
@@ -64,11 +65,11 @@ test "a rest may be of any length" {
 
 test "a performance that's over has to be as announced, whatever rules that broke" {
   var season = Season { ..two_pairs([]), today: day(2) }
-  season.dancers[0].rest_periods = [Period { from: day(1), to: day(2) }]
+  season.dancers[0].rest_periods = rest_from(1, 2)
   over = announced(giselle(1), "Ana", "Dev")
   expect keeps_the_rules(season, [danced_by(over, "Ana", "Dev"), danced_by(over, "Ana", "Dev")])
   expect not keeps_the_rules(season, [danced_by(over, "Cora", "Dev")])
   expect not keeps_the_rules(season, [CastSheet { performance: over, leads: none }])
   expect not keeps_the_rules(season, [danced_by(giselle(1), "Cora", "Dev")])
-  expect not keeps_the_rules(season, [danced_by(announced(giselle(2), "Ana", "Ben"), "Ana", "Ben")])
+  expect not keeps_the_rules(season, [danced_by(for_ana(2), "Ana", "Ben")])
 }

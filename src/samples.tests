@@ -3,7 +3,10 @@ import time { Date }
 import ./over { sheets_so_far }
 import ./search/plan { Plan }
 import ./search/score { Picks }
-import ./season { Ballet, Covers, Dancer, Name, Occasion, Pair, Pairing, Performance, Role, Season }
+import ./season {
+  Ballet, Count, Covers, Dancer, Name, Occasion, Pair, Pairing, PastPerformance, Performance,
+  Period, Role, Season,
+}
 import ./sheet { CastSheet }
 
 // Day 1 is 1 March 2027.
@@ -11,9 +14,15 @@ pub fn day(number: Int) -> Date {
   Date { year: 2027, month: 3, day: 1 }.plus_days(number - 1) else panic("tests use nearby days")
 }
 
+pub fn rest_from(first: Int, last: Int) -> List<Period> {
+  [Period { from: day(first), to: day(last) }]
+}
+
 pub fn giselle(number: Int, take occasions: List<Occasion> = []) -> Performance {
   Performance { date: day(number), ballet: "Giselle", occasions }
 }
+
+pub fn manon(number: Int) -> Performance { Performance { date: day(number), ballet: "Manon" } }
 
 pub fn announced(
   take performance: Performance,
@@ -23,8 +32,17 @@ pub fn announced(
   Performance { ..performance, announced: [first, second] }
 }
 
+// Giselle, announced for Ana and Ben.
+pub fn for_ana(number: Int, take occasions: List<Occasion> = []) -> Performance {
+  announced(giselle(number, occasions), "Ana", "Ben")
+}
+
 pub fn covered(take performance: Performance, take covers: Covers) -> Performance {
   Performance { ..performance, announced_understudies: covers }
+}
+
+pub fn past_premiere(number: Int, first: Str, second: Str) -> PastPerformance {
+  PastPerformance { date: day(number), dancers: [first, second], occasions: [:premiere] }
 }
 
 pub fn pairing(take first: Name, take second: Name) -> Pairing {
@@ -48,6 +66,22 @@ pub fn two_pairs(take performances: List<Performance>) -> Season {
     pairings: [pairing("Ana", "Ben"), pairing("Cora", "Dev")],
     performances,
   }
+}
+
+// The same company, but only Ana and Ben have rehearsed. The rest days follow the role of Giselle.
+pub fn one_pair(take performances: List<Performance>, rest_days: Count = 0) -> Season {
+  var season = two_pairs(performances)
+  season.pairings = [pairing("Ana", "Ben")]
+  season.ballets[0].roles[0].rest_days = rest_days
+  season
+}
+
+// Besides the two pairs, Emi has rehearsed with Finn, and Gia with nobody.
+pub fn three_pairs(take performances: List<Performance>) -> Season {
+  var season = two_pairs(performances)
+  season.dancers += [Dancer { name: "Emi" }, Dancer { name: "Finn" }, Dancer { name: "Gia" }]
+  season.pairings.push(pairing("Emi", "Finn"))
+  season
 }
 
 pub fn danced_by(take performance: Performance, take first: Name, take second: Name) -> CastSheet {

@@ -1,4 +1,4 @@
-import ./samples { announced, covered, day, giselle }
+import ./samples { covered, for_ana, giselle, rest_from }
 
 const full_sample = """
   \{
@@ -19,7 +19,7 @@ const full_sample = """
 test "a season is read from JSON" {
   season = Season.from_json(full_sample)
   expect season.prestige == Prestige { premiere: 20 }
-  expect season.dancers[0].rest_periods == [Period { from: day(4), to: day(6) }]
+  expect season.dancers[0].rest_periods == rest_from(4, 6)
   expect season.pairings[0].dancers == ["Ana", "Ben"]
   expect season.performances == [giselle(1, [:premiere])]
   expect season.promises == [Promise { dancer: "Ana", appearances: 1, occasion: :premiere }]
@@ -63,7 +63,7 @@ test "a past performance is worth its own prestige, or else what its occasions a
 
 test "an announced cast is read from JSON, and has two names" {
   source = full_sample.replace(`"occasions": ["premiere"]`, `"announced": ["Ana", "Ben"]`)
-  expect Season.from_json(source).performances == [announced(giselle(1), "Ana", "Ben")]
+  expect Season.from_json(source).performances == [for_ana(1)]
   bad = each(`["Ana"]`, `["Ana", "Ben", "Cora"]`, `["Ana", null]`, `["Ana", " "]`)
   expect Season.from_json(
     source.replace(`"announced": ["Ana", "Ben"]`, `"announced": ` + bad)

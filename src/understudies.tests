@@ -2,8 +2,9 @@ import ./casting { Casting, cast, publish }
 import ./draw
 import ./model
 import ./report
-import ./samples { announced, covered, danced_by, day, giselle, pairing, two_pairs }
-import ./season { Covers, Dancer, Performance, Period }
+import ./samples {
+  covered, danced_by, day, for_ana, giselle, pairing, rest_from, three_pairs, two_pairs,
+}
 
 // Ana and Ben dance on each of these days.
 fn ana_and_ben(days: [Int]) -> List<CastSheet> {
@@ -41,33 +42,17 @@ test "a lead neither understudies the other role, nor partners their own underst
 test "nobody stands by if going on would cost them or their partner any rest" {
   var season = two_pairs([])
   season.dancers[2].rest_days = 1
-  season.dancers[3].rest_periods = [Period { from: day(9), to: day(9) }]
+  season.dancers[3].rest_periods = rest_from(9, 9)
   sheets = ana_and_ben([3, 4, 6, 9]) + [danced_by(giselle(5), "Cora", "Dev")]
   expect covers(season, sheets)[..4] == ["Cora with Dev, Dev with Cora", "-, -", "-, -", "-, -"]
 }
 
 test "the duty is shared" {
-  var season = two_pairs([])
-  season.dancers += [Dancer { name: "Eve" }, Dancer { name: "Finn" }]
-  season.pairings.push(pairing("Eve", "Finn"))
-  expect covers(season, ana_and_ben([1, 2]))
-    == ["Cora with Dev, Dev with Cora", "Eve with Finn, Finn with Eve"]
+  expect covers(three_pairs([]), ana_and_ben([1, 2])) == [cora_and_dev, emi_and_finn]
 }
 
 test "an uncast performance has no understudies" {
   expect covers(two_pairs([]), [CastSheet { performance: giselle(1), leads: none }]) == ["-, -"]
-}
-
-fn for_ana(number: Int, take covers: Covers? = none) -> Performance {
-  Performance { ..announced(giselle(number), "Ana", "Ben"), announced_understudies: covers }
-}
-
-// Emi has rehearsed with Finn, and Gia with nobody.
-fn three_pairs(take performances: List<Performance>) -> Season {
-  var season = two_pairs(performances)
-  season.dancers += [Dancer { name: "Emi" }, Dancer { name: "Finn" }, Dancer { name: "Gia" }]
-  season.pairings.push(pairing("Emi", "Finn"))
-  season
 }
 
 fn covers_in(casting: Casting) -> List<Text> {
@@ -78,42 +63,47 @@ const cora_and_dev = "Cora with Dev, Dev with Cora"
 const emi_and_finn = "Emi with Finn, Finn with Emi"
 
 test "announced understudies keep their nights, however often they have stood by" {
-  casting = cast(three_pairs([1, 3, 5].map(number => for_ana(number, ["Emi", "Finn"]))))
+  casting = cast(three_pairs([1, 3, 5].map(number => covered(for_ana(number), ["Emi", "Finn"]))))
   expect covers_in(casting) == [emi_and_finn, emi_and_finn, emi_and_finn]
   expect casting.shares.map(share => share.understudies) == [0, 0, 0, 0, 3, 3, 0]
   expect casting.changes == []
 }
 
 test "an announced understudy comes before someone who can partner the other lead" {
-  var season = three_pairs([for_ana(1, ["Cora", none])])
+  var season = three_pairs([covered(for_ana(1), ["Cora", none])])
   season.pairings[2] = pairing("Gia", "Ben")
   expect covers_in(cast(season)) == [cora_and_dev]
-  season.performances = [for_ana(1, [none, none])]
+  season.performances = [covered(for_ana(1), [none, none])]
   expect covers_in(cast(season)) == ["Gia with Ben, Dev with Cora"]
 }
 
 test "an announced understudy partners the other lead if they can" {
-  var season = three_pairs([for_ana(1, ["Cora", "Dev"])])
+  var season = three_pairs([covered(for_ana(1), ["Cora", "Dev"])])
   season.pairings.push(pairing("Cora", "Ben"))
   expect covers_in(cast(season)) == ["Cora with Ben, Dev with Cora"]
 }
 
 test "an announced understudy's partner is otherwise the one who has stood by least" {
-  var season = three_pairs([for_ana(1, ["Cora", "Dev"]), for_ana(3, ["Cora", "Dev"])])
+  var season =
+    three_pairs([covered(for_ana(1), ["Cora", "Dev"]), covered(for_ana(3), ["Cora", "Dev"])])
   season.pairings.push(pairing("Cora", "Finn"))
   expect covers_in(cast(season)) == [cora_and_dev, "Cora with Finn, Dev with Cora"]
 }
 
 test "announced nights count toward who has stood by least" {
-  season =
-    three_pairs([for_ana(1, ["Cora", "Dev"]), for_ana(3, ["Cora", "Dev"]), for_ana(5), for_ana(7)])
+  season = three_pairs([
+    covered(for_ana(1), ["Cora", "Dev"]),
+    covered(for_ana(3), ["Cora", "Dev"]),
+    for_ana(5),
+    for_ana(7),
+  ])
   expect covers_in(cast(season)) == [cora_and_dev, cora_and_dev, emi_and_finn, emi_and_finn]
 }
 
 test "announced understudies keep a night whose leads are recast" {
-  var season = three_pairs([for_ana(3, ["Emi", "Finn"])])
+  var season = three_pairs([covered(for_ana(3), ["Emi", "Finn"])])
   season.pairings.push(pairing("Gia", "Ben"))
-  season.dancers[0].rest_periods = [Period { from: day(3), to: day(3) }]
+  season.dancers[0].rest_periods = rest_from(3, 3)
   casting = cast(season)
   expect casting.sheets[0].leads == ["Gia", "Ben"]
   expect casting.changes.map(change => change.reason) == [:rest]
@@ -129,18 +119,22 @@ test "one dancer may be announced to cover both roles, with no leads announced" 
 
 test "an announced understudy who leads, or hasn't rehearsed the role, is passed over" {
   name = each("Ana", "Ben", "Gia", "Finn")
-  expect covers_in(cast(three_pairs([for_ana(1, [name, "Finn"])])))
+  expect covers_in(cast(three_pairs([covered(for_ana(1), [name, "Finn"])])))
     == ["Cora with Dev, Finn with Emi"]
 }
 
 test "an announced understudy is passed over if they or their only partner must rest" {
-  var season = three_pairs([for_ana(1, ["Emi", "Finn"])])
-  season.dancers[each(4, 5)].rest_periods = [Period { from: day(1), to: day(1) }]
+  var season = three_pairs([covered(for_ana(1), ["Emi", "Finn"])])
+  season.dancers[each(4, 5)].rest_periods = rest_from(1, 1)
   expect covers_in(cast(season)) == [cora_and_dev]
 }
 
 test "a performance that's over has no understudies, whoever was announced" {
-  casting = cast(Season { ..three_pairs([for_ana(1, ["Cora", "Dev"]), for_ana(3)]), today: day(2) })
+  casting = cast(Season {
+    ..three_pairs([covered(for_ana(1), ["Cora", "Dev"]), for_ana(3)]),
+    today: day(2),
+  })
+
   expect covers_in(casting) == ["-, -", emi_and_finn]
 }
 
@@ -158,16 +152,18 @@ test "announcing understudies changes no leads, and they're chosen as in the mod
 }
 
 test "publishing announces the understudies on each sheet to come, and no others" {
-  var season = three_pairs([for_ana(1, ["Cora", "Dev"]), for_ana(3, ["Gia", "Finn"])])
+  var season =
+    three_pairs([covered(for_ana(1), ["Cora", "Dev"]), covered(for_ana(3), ["Gia", "Finn"])])
   season.today = day(2)
   published = publish(season, cast(season))
-  expect published.performances == [for_ana(1, ["Cora", "Dev"]), for_ana(3, ["Emi", "Finn"])]
+  expect published.performances
+    == [covered(for_ana(1), ["Cora", "Dev"]), covered(for_ana(3), ["Emi", "Finn"])]
 }
 
 test "an injury to a lead doesn't reshuffle the understudies of later nights" {
   season = three_pairs([1, 3, 5, 7].map(number => for_ana(number)))
   var published = publish(season, cast(season))
-  published.dancers[0].rest_periods = [Period { from: day(1), to: day(1) }]
+  published.dancers[0].rest_periods = rest_from(1, 1)
   published.today = day(each(1, 2))
   expect covers_in(cast(published))[1..] == [emi_and_finn, cora_and_dev, emi_and_finn]
 }
@@ -191,7 +187,12 @@ fn nights_as_understudy(casting: Casting) -> List<Int> {
 
 // Cora and Dev were announced to cover the two nights that are over.
 fn two_nights_over() -> Season {
-  nights = [for_ana(1, ["Cora", "Dev"]), for_ana(3, ["Cora", "Dev"]), for_ana(5), for_ana(7)]
+  nights = [
+    covered(for_ana(1), ["Cora", "Dev"]),
+    covered(for_ana(3), ["Cora", "Dev"]),
+    for_ana(5),
+    for_ana(7),
+  ]
   Season { ..three_pairs(nights), today: day(4) }
 }
 
@@ -212,14 +213,14 @@ test "a night that's over doesn't count for understudies who led it, or if it wa
 }
 
 test "covering both roles is standing by twice, but is one night in a share" {
-  nights = [for_ana(1, ["Cora", "Cora"]), for_ana(3, ["Emi", none]), for_ana(5)]
+  nights = [covered(for_ana(1), ["Cora", "Cora"]), covered(for_ana(3), ["Emi", none]), for_ana(5)]
   casting = cast(Season { ..three_pairs(nights), today: day(4) })
   expect covers_in(casting) == ["-, -", "-, -", emi_and_finn]
   expect nights_as_understudy(casting) == [0, 0, 1, 0, 2, 1, 0]
 }
 
 test "a sheet that's over is understudied by nobody, though it still counts in the shares" {
-  nights = [for_ana(1, ["Cora", "Dev"]), for_ana(3, ["Cora", "Dev"])]
+  nights = [covered(for_ana(1), ["Cora", "Dev"]), covered(for_ana(3), ["Cora", "Dev"])]
   casting = cast(Season { ..two_pairs(nights), today: day(2) })
   expect casting.sheets.map(sheet => sheet.is_understudied_by("Cora")) == [false, true]
   expect casting.sheets.map(sheet => sheet.is_understudied_by("Ana")) == [false, false]

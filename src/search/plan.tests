@@ -1,21 +1,21 @@
 import ../draw
 import ../model
-import ../samples { day, giselle, two_pairs }
-import ../season { PastPerformance, Performance, Period, Promise }
+import ../samples { day, giselle, manon, rest_from, two_pairs }
+import ../season { PastPerformance, Promise }
 
 fn pairings_by_night(season: Season) -> List<List<Int>> {
   Plan(season).nights.map(night => night.choices.map(choice => choice.pairing))
 }
 
 test "nights are in order of date, and offer the pairs that rehearsed their ballet" {
-  season = two_pairs([giselle(9), Performance { date: day(2), ballet: "Manon" }, giselle(5)])
+  season = two_pairs([giselle(9), manon(2), giselle(5)])
   expect Plan(season).nights.map(night => night.performance) == [1, 2, 0]
   expect pairings_by_night(season) == [[], [0, 1], [0, 1]]
 }
 
 test "a pair isn't offered in a rest period, or while it rests from the last season" {
   var season = two_pairs([giselle(2), giselle(3), giselle(4)])
-  season.dancers[3].rest_periods = [Period { from: day(4), to: day(4) }]
+  season.dancers[3].rest_periods = rest_from(4, 4)
   season.ballets[1].roles[1].rest_days = 2
   season.former_dancers = ["Zed"]
   season.past = [PastPerformance { date: day(0), dancers: ["Zed", "Ben"], ballet: "Manon" }]

@@ -1,8 +1,8 @@
 import random
 import ../draw
 import ../model
-import ../samples { day, giselle, leads_of, pairing, two_pairs }
-import ../season { Period, Promise, Season }
+import ../samples { giselle, leads_of, one_pair, rest_from, two_pairs }
+import ../season { Promise, Season }
 import ./score { Picks }
 
 fn rescued(season: Season, picks: Picks) -> Picks {
@@ -35,14 +35,12 @@ test "whatever casting it starts from, no night is needlessly uncast or withheld
 test "a night that's given up is rescued in its turn" {
   var season = two_pairs([giselle(1, [:premiere]), giselle(2), giselle(2, [:matinee])])
   season.ballets[0].roles[0].rest_days = 1
-  season.dancers[2].rest_periods = [Period { from: day(1), to: day(1) }]
+  season.dancers[2].rest_periods = rest_from(1, 1)
   expect rescued(season, [none, 0, 1]) == [0, 1, none]
 }
 
 test "a promised night is given up only once another keeps the promise" {
-  var season = two_pairs([giselle(1, [:premiere]), giselle(2, [:matinee])])
-  season.pairings = [pairing("Ana", "Ben")]
-  season.ballets[0].roles[0].rest_days = 1
+  var season = one_pair([giselle(1, [:premiere]), giselle(2, [:matinee])], rest_days: 1)
   season.promises = [Promise { dancer: "Ana", appearances: 1, occasion: :matinee }]
   expect rescued(season, [none, 0]) == [none, 0]
   season.performances.push(giselle(9, [:matinee]))
@@ -64,9 +62,7 @@ test "a night isn't handed over if that only moves the shortfall" {
 }
 
 test "a better night is given up for one that's promised" {
-  var season = two_pairs([giselle(1, [:premiere]), giselle(2, [:matinee])])
-  season.pairings = [pairing("Ana", "Ben")]
-  season.ballets[0].roles[0].rest_days = 1
+  var season = one_pair([giselle(1, [:premiere]), giselle(2, [:matinee])], rest_days: 1)
   season.promises = [Promise { dancer: "Ana", appearances: 1, occasion: :matinee }]
   expect rescued(season, [0, none]) == [none, 0]
 }
