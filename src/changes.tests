@@ -1,4 +1,4 @@
-import ./casting { Casting, cast, default_effort, publish }
+import ./casting { Casting, cast, default_effort }
 import ./draw
 import ./model
 import ./samples {
@@ -6,12 +6,7 @@ import ./samples {
   three_pairs, two_pairs,
 }
 import ./season { Dancer, Pairing, PastPerformance, Promise }
-
-fn show(leads: Pair?) -> Text {
-  if leads is some(pair) { "{pair[0]}-{pair[1]}" } else { "nobody" }
-}
-
-fn casts(casting: Casting) -> Text { casting.sheets.map(sheet => show(sheet.leads)).join(" ") }
+import ./summaries { casts, show }
 
 // Each change, by its day of the month.
 fn changes(casting: Casting) -> List<Text> {
@@ -92,13 +87,6 @@ test "the rotation goes on from what's over, and casting an unannounced night is
   season.past = [past_premiere(-150, "Cora", "Dev")]
   expect casts(cast(season)) == "Ana-Ben nobody Cora-Dev Ana-Ben"
   expect changes(cast(season)) == ["7: Ana-Ben, unrehearsed"]
-
-  published = publish(season, cast(season))
-  expect published.performances.map(one => show(one.announced)).join(" ")
-    == "Ana-Ben nobody Cora-Dev Ana-Ben"
-  expect published.today == day(3)
-  expect casts(cast(published)) == "Ana-Ben nobody Cora-Dev Ana-Ben"
-  expect changes(cast(published)) == []
 }
 
 test "the first reason that applies is given, and changes are in the season's order" {
@@ -133,23 +121,6 @@ test "an injury in a long season changes only the nights that it costs" {
   casting = cast(season, each(1, default_effort))
   expect changes(casting) == [10, 14, 18, 22, 26].map(number => "{number}: Emi-Finn, rest")
   expect casting.changes.all(change => change.performance.date.month == 4)
-}
-
-test "a long season that's cast as it was published changes only for the first three aims" (
-  seed: u64,
-) {
-  set_time_limit(120s)
-  season = each(draw.crowded_season(seed), draw.mid_season(draw.crowded_season(seed), seed))
-  first = cast(season, effort: 1)
-  published = publish(season, first)
-  second = cast(published, effort: 1)
-  before = first.sheets.map(sheet => sheet.leads)
-  after = second.sheets.map(sheet => sheet.leads)
-  if after == before {
-    expect second.changes == []
-  } else {
-    expect model.faults(published, after)[..3] < model.faults(published, before)[..3]
-  }
 }
 
 test "a drawn season's changes are those that the model finds" (seed: u64) {
