@@ -126,6 +126,20 @@ test "a performance that's over has no understudies, whoever was announced" {
   expect covers_in(casting) == ["-, -", emi_and_finn]
 }
 
+test "calling on any understudy gives a casting that the model allows" (seed: u64) {
+  season = draw.small_season(seed)
+  sheets = cast(season, effort: 1).sheets
+  for at, sheet in sheets {
+    for role, understudy in sheet.understudies {
+      Understudy { dancer, partner } = understudy else continue
+      expect sheet.leads is some(pair) and not pair.has(dancer)
+      var leads = sheets.map(one => one.leads)
+      leads[at] = if role == 0 { [dancer, partner] } else { [partner, dancer] }
+      expect model.is_allowed(season, leads)
+    }
+  }
+}
+
 test "announcing understudies changes no leads, and they're chosen as in the model" (seed: u64) {
   set_time_limit(120s)
   drawn = draw.well_rehearsed_season(seed)
