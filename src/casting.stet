@@ -17,13 +17,13 @@ import ./rules { is_allowed, keeps_what_is_over }
 import ./search/board { Tally }
 import ./search/counting { losses_from }
 import ./search/exhaustive { search_all }
-import ./search/local { search_nearby, secure_guarantees }
+import ./search/local { search_nearby, draft_casting }
 import ./search/meaning {
   allowed_picks_keep_the_rules, announcements_agree, best_castings_agree, is_plan_of, losses_agree,
   nights_are_performances, shows, shows_night, trades_agree,
 }
 import ./search/plan { Plan }
-import ./search/rescue { rescue_nights }
+import ./search/trades { make_helpful_trades }
 import ./search/score { Picks, Score }
 import ./season { Season }
 import ./shares { Share, shares_of, shows_each_share }
@@ -83,10 +83,10 @@ pub fn cast(season: Season, effort: Effort = default_effort) -> Casting fails In
       and lists_each_new_cast(season, sheets, result.newly_cast)
   }
 
-  // Rotating and evening out never cost what was secured before they began.
+  // Rotating and evening out never cost what the draft had before they began.
   claim if succeeds {
     plan = Plan(season)
-    draft = sheets_for(season, plan, secure_guarantees(plan, effort).picks)
+    draft = sheets_for(season, plan, draft_casting(plan, effort).picks)
     losses_of(season, result.sheets).are_no_worse_than(losses_of(season, draft))
   }
 
@@ -96,22 +96,24 @@ pub fn cast(season: Season, effort: Effort = default_effort) -> Casting fails In
   plan = Plan(season)
   var best = search_nearby(plan, effort)
   is_best = search_all(plan, edit best, Int(effort) * exhaustive_steps_per_effort)
-  rescue_nights(plan, edit best)  // This comes last, since either search may have stopped short.
+
+  // This comes last, since either search may have stopped short.
+  make_helpful_trades(plan, edit best)
 
   sheets = with_understudies(season, sheets_for(season, plan, best.picks))
   proof allowed_picks_keep_the_rules(season, plan, best.picks, sheets)
   proof trades_agree(season, plan, best.picks, sheets)
   proof best_castings_agree(season, plan, best.picks, sheets)
   proof losses_agree(season, plan, best.picks, sheets)
-  spec secured = secure_guarantees(plan, effort).picks
-  prove losses_from(plan, best.picks).are_no_worse_than(losses_from(plan, secured))
+  spec drafted = draft_casting(plan, effort).picks
+  prove losses_from(plan, best.picks).are_no_worse_than(losses_from(plan, drafted))
   proof announcements_agree(season, plan, best.picks, sheets)
   prove every draft: List<CastSheet> {
-    if shows(season, plan, secured, draft) {
+    if shows(season, plan, drafted, draft) {
       losses_of(season, sheets).are_no_worse_than(losses_of(season, draft))
     }
   } by {
-    losses_agree(season, plan, secured, draft)
+    losses_agree(season, plan, drafted, draft)
   }
 
   shares = shares_of(season, sheets)

@@ -3,7 +3,7 @@ import ./counting {
   awarded, effect_of_award, gain, losses_from, losses_in, losses_with_nothing_cast,
 }
 import ./diary { Booking, Diary }
-import ./plan { Night, Plan, Totals, wishes }
+import ./plan { Night, Plan, Totals, announced_picks }
 import ./score { Picks, Rotation, Score, Solution, turn_weight }
 
 pub type Board {
@@ -81,10 +81,10 @@ pub fn Board.of(plan: Plan, picks: Picks) -> Board {
 // Gives each night to its announced pair, unless an earlier night is in the way.
 pub fn Board.as_announced(plan: Plan) -> Board {
   claim result.plan == plan
-  claim if plan.allows(wishes(plan)) { result.picks == wishes(plan) }
+  claim if plan.allows(announced_picks(plan)) { result.picks == announced_picks(plan) }
 
   var board = Board(plan)
-  spec picks = wishes(plan)
+  spec picks = announced_picks(plan)
   for night in 0..plan.nights.size {
     invariant every later in night..picks.size { board.picks[later] is none }
     invariant not plan.allows(picks) or every done in 0..night { board.picks[done] == picks[done] }

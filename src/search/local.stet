@@ -3,8 +3,8 @@
 import ./board { Board }
 import ./counting { losses_from, losses_in }
 import ./moves { Mover }
-import ./plan { Night, Plan, wishes }
-import ./rescue { rescue_nights }
+import ./plan { Night, Plan, announced_picks }
+import ./trades { make_helpful_trades }
 import ./score { Score, Solution, Stage }
 
 // These were chosen by trials on seasons like those in test/large.py.
@@ -16,10 +16,10 @@ const fairness_stages: List<Stage> = [:rotation(0), :rotation(1), :rotation(2), 
 
 // Keeps what promises it can, casts what nights it can, and keeps what announced roles it can, with
 // fairness only to break ties.
-pub fn secure_guarantees(plan: Plan, attempts: u32) -> Solution {
+pub fn draft_casting(plan: Plan, attempts: u32) -> Solution {
   claim plan.is_solved_by(result)
-  claim if plan.allows(wishes(plan)) {
-    losses_in(result.score).are_no_worse_than(losses_from(plan, wishes(plan)))
+  claim if plan.allows(announced_picks(plan)) {
+    losses_in(result.score).are_no_worse_than(losses_from(plan, announced_picks(plan)))
   }
 
   count = Int(attempts) * attempts_for_guarantees
@@ -36,9 +36,9 @@ pub fn secure_guarantees(plan: Plan, attempts: u32) -> Solution {
 
 // Returns the best casting that it comes across, in this many attempts for each stage.
 pub fn search_nearby(plan: Plan, attempts: u32) -> Solution {
-  claim plan.may_replace(secure_guarantees(plan, attempts), result)
+  claim plan.may_replace(draft_casting(plan, attempts), result)
 
-  var best = secure_guarantees(plan, attempts)
+  var best = draft_casting(plan, attempts)
   for stage in fairness_stages { run_stage(plan, stage, attempts, edit best) }
 
   best
@@ -56,7 +56,8 @@ fn run_stage(plan: Plan, stage: Stage, attempts: Int, edit best: Solution) {
     if mover.score() <= stage.view(start.score) { start = mover.board.solution() }
   }
 
-  rescue_nights(plan, edit best)  // The next stage then rotates the nights that will be danced.
+  // The next stage then rotates the nights that will be danced.
+  make_helpful_trades(plan, edit best)
 }
 
 // Returns false if the stage has nothing left to work on.

@@ -15,8 +15,8 @@ import ../season { Pairing, Performance, Promise, Season }
 import ../sheet { CastSheet }
 import ./counting { awarded, helps, is_uncast, losses_from, prestige_lost, roles_lost, shortfall }
 import ./exhaustive { is_unbeaten }
-import ./plan { Choice, Lead, Night, Plan, wishes }
-import ./rescue { no_trade_helps, traded }
+import ./plan { Choice, Lead, Night, Plan, announced_picks }
+import ./trades { no_trade_helps, traded }
 import ./score { Picks }
 
 pub spec fn is_plan_of(season: Season, plan: Plan) -> Bool {
@@ -421,8 +421,8 @@ pub proof fn best_castings_agree(season: Season, plan: Plan, picks: Picks, sheet
 
 pub proof fn announcements_agree(season: Season, plan: Plan, picks: Picks, sheets: [CastSheet]) {
   require is_consistent(season), is_plan_of(season, plan), shows(season, plan, picks, sheets)
-  require not plan.allows(wishes(plan))
-    or losses_from(plan, picks).are_no_worse_than(losses_from(plan, wishes(plan)))
+  require not plan.allows(announced_picks(plan))
+    or losses_from(plan, picks).are_no_worse_than(losses_from(plan, announced_picks(plan)))
   claim is_no_worse_than_announced(season, sheets)
 
   losses_agree(season, plan, picks, sheets)
@@ -431,15 +431,15 @@ pub proof fn announcements_agree(season: Season, plan: Plan, picks: Picks, sheet
       losses_of(season, sheets).are_no_worse_than(losses_of(season, rival))
     }
   } by {
-    allowed_sheets_can_be_picked(season, plan, rival, wishes(plan))
-    found = picks_for(season, plan, rival, wishes(plan))
+    allowed_sheets_can_be_picked(season, plan, rival, announced_picks(plan))
+    found = picks_for(season, plan, rival, announced_picks(plan))
     prove every at, night in plan.nights {
-      shows_night(season, night, wishes(plan)[at], rival)
+      shows_night(season, night, announced_picks(plan)[at], rival)
     } by {
       announced_choice_is_shown(season, night, rival)
     }
 
-    prove found == wishes(plan)
-    losses_agree(season, plan, wishes(plan), rival)
+    prove found == announced_picks(plan)
+    losses_agree(season, plan, announced_picks(plan), rival)
   }
 }

@@ -11,35 +11,36 @@ pub type Mover {
   pub readonly board: Board,
   stage: Stage,
   rng: Rng,
-  changed: List<Change> = [],             // The nights that the latest move touched.
+  undo_log: List<UndoEntry> = [],         // The nights that the latest move touched.
   open: List<Int> = [],                   // Those of them that it has yet to recast.
   pub readonly before: ProofOnly<Picks>,  // The picks before the latest move.
 }
   claim @board.plan.allows(@before)
-  claim @changed.all_distinct(change => change.night)
-  claim every change in @changed {
-    0 <= change.night < @before.size and change.previous == @before[change.night]
+  claim @undo_log.all_distinct(entry => entry.night)
+  claim every entry in @undo_log {
+    0 <= entry.night < @before.size and entry.previous == @before[entry.night]
   }
-  claim every night, pick in @board.picks { pick == @before[night] or touches(@changed, night) }
+  claim every night, pick in @board.picks { pick == @before[night] or touches(@undo_log, night) }
   claim @open.all_distinct(night => night)
-  claim every night in @open { touches(@changed, night) and @board.picks[night] is none }
+  claim every night in @open { touches(@undo_log, night) and @board.picks[night] is none }
 
-data Change { night: Int, previous: Int? }
+// A night, and its pick before the move.
+data UndoEntry { night: Int, previous: Int? }
 
-spec fn touches(changes: [Change], night: Int) -> Bool {
-  any change in changes { change.night == night }
+spec fn touches(undo_log: [UndoEntry], night: Int) -> Bool {
+  any entry in undo_log { entry.night == night }
 }
 
 // Whether this is a later point of the same move.
 spec fn Mover.continues(self, earlier: Mover) -> Bool {
   @board.plan == earlier.board.plan
     and @before == earlier.before
-    and every change in earlier.changed { touches(@changed, change.night) }
+    and every entry in earlier.undo_log { touches(@undo_log, entry.night) }
 }
 
 // Whether the latest move has cleared a night, and has taken it up to recast it.
 spec fn Mover.is_filling(self, night: Int) -> Bool {
-  touches(@changed, night) and @board.picks[night] is none and not @open.has(night)
+  touches(@undo_log, night) and @board.picks[night] is none and not @open.has(night)
 }
 
 pub fn Mover.new(take board: Board, stage: Stage, seed: u64) -> Mover {
@@ -55,7 +56,7 @@ pub fn Mover.shake(edit self, focus: [Int]) {
   proved require not focus.is_empty(), @board.plan.has_nights(focus)
   claim @board.plan == old @board.plan and @before == old @board.picks
 
-  @changed.clear()
+  @undo_log.clear()
   @open.clear()
   @before = proof_only(@board.picks)
   is_focused = @rng.below(2) == 0
@@ -68,25 +69,25 @@ pub fn Mover.undo(edit self) {
   claim @board.plan == old @board.plan and @board.picks == old @before
 
   @open.clear()
-  for at, change in @changed {
+  for at, entry in @undo_log {
     invariant every night, pick in @board.picks {
-      if touches(@changed[..at], night) { pick is none } else { pick == (old @board.picks)[night] }
+      if touches(@undo_log[..at], night) { pick is none } else { pick == (old @board.picks)[night] }
     }
 
-    @board.clear(change.night)
+    @board.clear(entry.night)
   }
 
-  for at, change in @changed {
+  for at, entry in @undo_log {
     invariant every night, pick in @board.picks {
-      if touches(@changed[at..], night) { pick is none } else { pick == @before[night] }
+      if touches(@undo_log[at..], night) { pick is none } else { pick == @before[night] }
     }
 
-    if change.previous is some(choice) { @board.award(change.night, choice) }
+    if entry.previous is some(choice) { @board.award(entry.night, choice) }
   }
 }
 
 // Recasts a stretch of nights from one end to the other. In a crowded run, the pairs' rests
-// interlock, so that no night can change unless its neighbors all do.
+// interlock, so that no night can entry unless its neighbors all do.
 fn Mover.repack(edit self, middle: Int) {
   proved require 0 <= middle < @board.picks.size, @open.is_empty()
   claim @continues(old self)
@@ -177,11 +178,11 @@ fn Mover.reopen(edit self, night: Int) {
 
 fn Mover.clear(edit self, night: Int) {
   proved require 0 <= night < @board.picks.size
-  claim @continues(old self) and touches(@changed, night) and @open == old @open
+  claim @continues(old self) and touches(@undo_log, night) and @open == old @open
   claim @board.picks == (old @board.picks).with_item_at(night, none)
 
-  if not @changed.any(change => change.night == night) {
-    @changed.push(Change { night, previous: @board.picks[night] })
+  if not @undo_log.any(entry => entry.night == night) {
+    @undo_log.push(UndoEntry { night, previous: @board.picks[night] })
   }
 
   @board.clear(night)

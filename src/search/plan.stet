@@ -163,7 +163,9 @@ pub fn Plan.new(season: Season) -> Plan {
 }
 
 // The announced pair for each night, where it's one of the choices. These picks may clash.
-pub spec fn wishes(plan: Plan) -> Picks { plan.nights.map(night => night.announced_choice()) }
+pub spec fn announced_picks(plan: Plan) -> Picks {
+  plan.nights.map(night => night.announced_choice())
+}
 
 pub fn Night.announced_choice(self) -> Int? {
   @choices.find_where(choice => choice.kept_roles == 2)

@@ -37,7 +37,7 @@ pub spec fn no_trade_helps(plan: Plan, picks: Picks, night: Int) -> Bool {
   }
 }
 
-pub fn rescue_nights(plan: Plan, edit best: Solution) {
+pub fn make_helpful_trades(plan: Plan, edit best: Solution) {
   proved require plan.is_solved_by(best)
   claim plan.may_replace(old best, best)
   claim every night in 0..plan.nights.size { no_trade_helps(plan, best.picks, night) }
