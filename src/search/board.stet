@@ -3,8 +3,8 @@ import ./counting {
   awarded, effect_of_award, gain, losses_from, losses_in, losses_with_nothing_cast,
 }
 import ./diary { Booking, Diary }
-import ./plan { Night, Plan, Totals, announced_picks }
-import ./score { Picks, Rotation, Score, Solution, turn_weight }
+import ./plan { Night, Plan, Queue, Totals, announced_picks }
+import ./score { Picks, Rotation, Score, Solution, rank_count, turn_weight }
 
 pub type Board {
   pub readonly plan: read Plan,
@@ -55,7 +55,7 @@ pub fn Board.new(plan: Plan) -> Board {
       uncast: plan.nights.size,
       uncast_prestige: plan.nights.sum(night => night.prestige),
       changed: plan.nights.sum(night => night.announced_roles),
-      rotations: [Rotation { left_out: plan.dancer_count }; 3],
+      rotations: [Rotation { left_out: plan.dancer_count }; rank_count],
     },
     diaries: List.filled(plan.dancer_count, Diary()),
     tally: Tally { awarded: List.filled(plan.wanted.size, 0), totals: plan.danced },
@@ -211,16 +211,16 @@ pub fn Tally.cost(self, plan: Plan, night: Int, choice: Int) -> Score {
   claim result.uncast == -1 and result.uncast_prestige == -plan.nights[night].prestige
   claim result.changed == -plan.nights[night].choices[choice].kept_roles
 
-  Night { prestige, occasions, queues, choices, .. } = plan.nights[night]
+  Night { prestige, queues, choices, .. } = plan.nights[night]
   kept = choices[choice].promises.count(id => @awarded[id] < plan.wanted[id])
   changed = -choices[choice].kept_roles
   var cost = Score { missing: -kept, uncast: -1, uncast_prestige: -prestige, changed }
   for lead in choices[choice].leads {
     totals = @totals[lead.dancer]
-    for at, rank in occasions {
+    for Queue { rank, places } in queues {
       if totals.turns[rank] == 0 { cost.rotations[rank].left_out -= 1 }
       cost.rotations[rank].repeats += totals.turns[rank]
-      cost.rotations[rank].queue_jumps += turn_weight(prestige) * queues[at][lead.dancer]
+      cost.rotations[rank].queue_jumps += turn_weight(prestige) * places[lead.dancer]
     }
 
     cost.unevenness += i128(prestige) * (2 * totals.prestige + prestige)
@@ -240,6 +240,6 @@ pub fn Tally.add(edit self, night: Night, choice: Int, change: Int) {
   for lead in night.choices[choice].leads {
     edit totals = @totals[lead.dancer]
     totals.prestige += change * night.prestige
-    for rank in night.occasions { totals.turns[rank] += change }
+    for queue in night.queues { totals.turns[queue.rank] += change }
   }
 }

@@ -231,7 +231,7 @@ data LastTurns {
 LastTurns is Ordered
 
 // For each dancer, how many have waited longer for a turn that's worth this much prestige.
-pub fn Company.queue_for(self, occasion: Occasion, prestige: Int) -> List<Int> {
+pub fn Company.places_for(self, occasion: Occasion, prestige: Int) -> List<Int> {
   claim result.size == @season.dancers.size
 
   var last_turns = List.filled(@season.dancers.size, LastTurns {})

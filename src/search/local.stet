@@ -95,7 +95,7 @@ fn nights_to_work_on(board: Board, stage: Stage) -> List<Int> {
       if uncast.is_empty() { all.filter(night => could_keep_promise(board, night)) } else { uncast }
     }
     :announcements => all.filter(night => is_unsettled(board, night))
-    :rotation(rank) => all.filter(night => nights[night].occasions.has(rank))
+    :rotation(rank) => all.filter(night => nights[night].queues.any(queue => queue.rank == rank))
     :evenness => all
   }
 }

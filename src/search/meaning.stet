@@ -55,7 +55,7 @@ pub spec fn is_night_of(season: Season, night: Night) -> Bool {
 }
 
 pub proof fn night_is_valid(season: Season, night: Night) {
-  require is_night_of(season, night), night.has_valid_turns(season.dancers.size)
+  require is_night_of(season, night), night.has_valid_queues(season.dancers.size)
   claim night.is_valid(season.dancers.size, season.promises.size)
 }
 

@@ -9,7 +9,7 @@ import ../shares { Share, shares_of }
 import ./company { Company }
 import ./counting { losses_from, losses_in }
 import ./meaning { chances_for, is_night_of, is_plan_of, night_is_valid, to_come }
-import ./score { Picks, Solution }
+import ./score { Picks, Rank, Solution, rank_count }
 
 pub type Plan {
   pub readonly nights: List<Night>,
@@ -27,11 +27,15 @@ pub data Night {
   performance: Int,  // Its position in the season.
   day: DayNumber,
   prestige: Int,
-  occasions: List<Int>,  // By rank, where 0 is the most prestigious occasion.
-  // For each of those, and each dancer, how many dancers have waited longer for a turn this good.
-  queues: List<List<Int>>,
+  queues: List<Queue>,   // One for each of its occasions.
   announced_roles: Int,  // Both of them, or none.
   choices: List<Choice>,
+}
+
+// The company's queue for one occasion of a night.
+pub data Queue {
+  rank: Rank,
+  places: List<Int>,  // For each dancer, how many have waited longer for a turn this good.
 }
 
 // A rehearsed pair that neither a rest period nor what they have already danced keeps from a night.
@@ -45,21 +49,19 @@ pub data Choice {
 pub data Lead { dancer: Int, rest_days: Int }
 
 // One dancer's prestige, and turns at each occasion by rank.
-pub data Totals { prestige: Int, turns: [Int; 3] }
+pub data Totals { prestige: Int, turns: [Int; rank_count] }
 
 pub spec fn Night.is_valid(self, dancer_count: Int, promise_count: Int) -> Bool {
   @prestige >= 0
-    and @has_valid_turns(dancer_count)
+    and @has_valid_queues(dancer_count)
     and 0 <= @announced_roles <= 2
     and every choice in @choices {
       choice.is_valid(dancer_count, promise_count) and 0 <= choice.kept_roles <= @announced_roles
     }
 }
 
-pub spec fn Night.has_valid_turns(self, dancer_count: Int) -> Bool {
-  @queues.size == @occasions.size
-    and every rank in @occasions { 0 <= rank < 3 }
-    and every queue in @queues { queue.size == dancer_count }
+pub spec fn Night.has_valid_queues(self, dancer_count: Int) -> Bool {
+  every queue in @queues { queue.places.size == dancer_count }
 }
 
 pub spec fn Choice.is_valid(self, dancer_count: Int, promise_count: Int) -> Bool {
@@ -130,18 +132,20 @@ pub fn Plan.new(season: Season) -> Plan {
   for index, performance in season.performances {
     invariant nights.map(night => night.performance) == to_come(season, index)
     invariant every night in nights {
-      is_night_of(season, night) and night.has_valid_turns(season.dancers.size)
+      is_night_of(season, night) and night.has_valid_queues(season.dancers.size)
     }
 
     if season.is_over(performance) { continue }
     prestige = season.prestige.of_performance(performance)
-    occasions = performance.occasions.filter_map(occasion => ranked.find(occasion))
+    queues = performance.occasions.filter_map(occasion => {
+      Queue { rank: try ranked.find(occasion), places: company.places_for(occasion, prestige) }
+    })
+
     nights.push(Night {
       performance: index,
       day: performance.date.day_number(),
       prestige,
-      occasions,
-      queues: occasions.map(rank => company.queue_for(ranked[rank], prestige)),
+      queues,
       announced_roles: if performance.announced is none { 0 } else { 2 },
       choices: company.choices_for(performance),
     })
@@ -172,7 +176,7 @@ pub fn Night.announced_choice(self) -> Int? {
 }
 
 fn totals_of(share: Share, ranked: [Occasion]) -> Totals {
-  proved require ranked.size == 3
+  proved require ranked.size == rank_count
 
   turns = ranked.map(occasion => match occasion {
     :premiere => share.premieres

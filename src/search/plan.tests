@@ -53,6 +53,6 @@ test "if the past turns are all worth the same, only their dates set the queue" 
       dates.map(date => dates.count(other => other < date))
     })
 
-    expect night.queues == expected
+    expect night.queues.map(queue => queue.places) == expected
   }
 }

@@ -5,10 +5,15 @@ pub data Score {
   uncast: Int = 0,  // Performances with no leads.
   uncast_prestige: Int = 0,  // The total prestige of those performances.
   changed: Int = 0,  // Announced roles that someone else, or nobody, dances.
-  rotations: [Rotation; 3] = [Rotation {}; 3],  // The most prestigious occasion comes first.
+  rotations: [Rotation; rank_count] = [Rotation {}; rank_count],  // By Rank.
   // The sum of the squares of the dancers' prestige, which is least when they all have the same.
   unevenness: i128 = 0,
 }
+
+// An occasion's place by prestige, where 0 is the most prestigious.
+pub type Rank = Int where 0 <= it < rank_count
+
+pub const rank_count = 3  // One for each Occasion.
 
 // How poorly one occasion is rotated.
 pub data Rotation {
@@ -64,9 +69,6 @@ pub data Solution { picks: Picks, score: Score }
 // The local search heeds more of the score in each stage. While the later parts are ignored, it can
 // move freely among castings that are equally good on the earlier ones.
 pub type Stage = guarantees | announcements | rotation(rank: Rank) | evenness
-
-// An occasion's place by prestige, where 0 is the most prestigious.
-type Rank = Int where 0 <= it < 3
 
 pub fn Stage.view(self, score: Score) -> Score {
   Score { missing, uncast, uncast_prestige, changed, .. } = score
