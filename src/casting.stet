@@ -52,6 +52,8 @@ pub type Effort = u32 where it >= 1
 
 pub const default_effort: Effort = 50
 
+// A step is one look at one night. In trials at the default effort, this was enough to finish 35 of
+// 36 seasons of a dozen performances, and cost half a second on one of 144, which it can't finish.
 const exhaustive_steps_per_effort = 40_000
 
 pub fn cast(season: Season, effort: Effort = default_effort) -> Casting fails InvalidSeason {
