@@ -72,11 +72,15 @@ fn cover(understudy: Understudy?) -> Text {
 
 // A table for each kind of change that the casting has.
 fn what_changed(season: Season, casting: Casting) -> List<Text> {
-  Casting { changes, newly_cast, understudy_changes, .. } = casting
-  var tables = List<Text>()
-  if not changes.is_empty() { tables.push(change_table(changes)) }
-  if not newly_cast.is_empty() { tables.push(new_cast_table(newly_cast)) }
-  if not understudy_changes.is_empty() { tables.push(understudy_table(understudy_changes)) }
+  changed_casts = casting.changes.map(changed_cast_row)
+  new_casts = casting.newly_cast.map(new_cast_row)
+  changed_understudies = casting.understudy_changes.map(changed_understudy_row)
+  tables = [
+    change_table("Changed cast", ["Announced", "Now", "Reason"], changed_casts),
+    change_table("Newly cast", ["Leads"], new_casts),
+    change_table("Changed understudy", ["Role", "Announced", "Now"], changed_understudies),
+  ].filter_map(one => one)
+
   if tables.is_empty() and season.has_announced_leads() {
     return ["Nothing changed in the announced casts.\n"]
   }
@@ -84,48 +88,36 @@ fn what_changed(season: Season, casting: Casting) -> List<Text> {
   tables
 }
 
-fn change_table(changes: [Change]) -> Text {
-  var rows: List<List<Text>> = [["Changed cast", "Ballet", "Announced", "Now", "Reason"]]
-  for change in changes.sorted_by(change => running_order(change.performance)) {
-    rows.push([
-      date_cell(change.performance),
-      change.performance.ballet,
-      couple(change.announced),
-      if change.leads is some(leads) { couple(leads) } else { "NOT CAST" },
-      change.reason.name,
-    ])
+// A line of a table of changes. Its cells follow the performance's date and ballet.
+data ChangeRow { performance: read Performance, cells: List<Text> }
+
+// Lists the rows by date, or returns none if there aren't any.
+fn change_table(take title: Text, take columns: List<Text>, take rows: List<ChangeRow>) -> Text? {
+  if rows.is_empty() { return none }
+  rows.sort_by(row => running_order(row.performance))
+  var lines: List<List<Text>> = [[title, "Ballet"] + columns]
+  for ChangeRow { performance, cells } in take rows {
+    Performance { date, ballet, occasions, .. } = performance
+    when: Text = if occasions.has(:matinee) { "{date} matinee" } else { "{date}" }
+    lines.push([when, ballet] + cells)
   }
 
-  format_table(rows, [])
+  format_table(lines, [])
 }
 
-fn new_cast_table(casts: [NewCast]) -> Text {
-  var rows: List<List<Text>> = [["Newly cast", "Ballet", "Leads"]]
-  for NewCast { performance, leads } in casts.sorted_by(one => running_order(one.performance)) {
-    rows.push([date_cell(performance), performance.ballet, couple(leads)])
-  }
-
-  format_table(rows, [])
+fn changed_cast_row(change: Change) -> ChangeRow {
+  Change { performance, announced, leads, reason } = change
+  now: Text = if leads is some(pair) { couple(pair) } else { "NOT CAST" }
+  ChangeRow { performance, cells: [couple(announced), now, reason.name] }
 }
 
-fn understudy_table(changes: [UnderstudyChange]) -> Text {
-  var rows: List<List<Text>> = [["Changed understudy", "Ballet", "Role", "Announced", "Now"]]
-  for change in changes.sorted_by(change => running_order(change.performance)) {
-    rows.push([
-      date_cell(change.performance),
-      change.performance.ballet,
-      change.role,
-      change.announced,
-      change.understudy else "no understudy",
-    ])
-  }
-
-  format_table(rows, [])
+fn new_cast_row(new_cast: NewCast) -> ChangeRow {
+  ChangeRow { performance: new_cast.performance, cells: [couple(new_cast.leads)] }
 }
 
-fn date_cell(performance: Performance) -> Text {
-  Performance { date, occasions, .. } = performance
-  if occasions.has(:matinee) { "{date} matinee" } else { "{date}" }
+fn changed_understudy_row(change: UnderstudyChange) -> ChangeRow {
+  UnderstudyChange { performance, role, announced, understudy } = change
+  ChangeRow { performance, cells: [role, announced, understudy else "no understudy"] }
 }
 
 fn couple(pair: Pair) -> Text { "{pair[0]} and {pair[1]}" }

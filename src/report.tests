@@ -1,5 +1,4 @@
 import random
-import time { Date }
 import zone
 import ./casting { cast }
 import ./draw
@@ -177,32 +176,44 @@ fn sheet_rows(season: Season, sheet: CastSheet) -> List<Text> {
   rows
 }
 
-fn performance_cells(performance: Performance) -> Text {
-  suffix = if performance.occasions.has(:matinee) { " matinee" } else { "" }
-  "{performance.date}{suffix}|{performance.ballet}"
+// Goes through a small season's days, with each matinee before the evening, and sorts nothing.
+fn in_running_order<T: Copy + Owned>(items: [T], performance_of: fn(T) -> Performance) -> List<T> {
+  var ordered = List<T>()
+  for date in day(1).through(day(9)) {
+    for is_matinee in [true, false] {
+      ordered += items.filter(item => {
+        night = performance_of(item)
+        night.date == date and night.occasions.has(:matinee) == is_matinee
+      })
+    }
+  }
+
+  ordered
 }
 
-fn change_row(change: Change) -> Text {
-  Change { performance, announced: before, leads, reason } = change
-  now: Text = if leads is some(pair) { pair.join(" and ") } else { "NOT CAST" }
-  "{performance_cells(performance)}|{before.join(" and ")}|{now}|{reason}"
+// Each entry is a performance, and the cells that follow its date and ballet.
+fn table_rows(take header: Text, entries: [(Performance, Text)]) -> List<Text> {
+  if entries.is_empty() { return [] }
+  [header] + in_running_order(entries, entry => entry.0).map(((night, cells)) => {
+    suffix = if night.occasions.has(:matinee) { " matinee" } else { "" }
+    "{night.date}{suffix}|{night.ballet}|{cells}"
+  })
 }
 
-fn new_cast_row(one: NewCast) -> Text {
-  "{performance_cells(one.performance)}|{one.leads.join(" and ")}"
-}
+fn change_rows(casting: Casting) -> List<Text> {
+  changed_casts = casting.changes.map(one => {
+    now: Text = if one.leads is some(pair) { pair.join(" and ") } else { "NOT CAST" }
+    (one.performance, "{one.announced.join(" and ")}|{now}|{one.reason}")
+  })
 
-fn understudy_row(change: UnderstudyChange) -> Text {
-  UnderstudyChange { performance, role, announced: before, understudy } = change
-  "{performance_cells(performance)}|{role}|{before}|{understudy else "no understudy"}"
-}
+  new_casts = casting.newly_cast.map(one => (one.performance, one.leads.join(" and ")))
+  changed_understudies = casting.understudy_changes.map(one => {
+    (one.performance, "{one.role}|{one.announced}|{one.understudy else "no understudy"}")
+  })
 
-fn is_at(performance: Performance, date: Date, is_matinee: Bool) -> Bool {
-  performance.date == date and performance.occasions.has(:matinee) == is_matinee
-}
-
-fn with_header(take header: Text, rows: [Text]) -> List<Text> {
-  if rows.is_empty() { [] } else { [header] + rows }
+  table_rows("Changed cast|Ballet|Announced|Now|Reason", changed_casts)
+    + table_rows("Newly cast|Ballet|Leads", new_casts)
+    + table_rows("Changed understudy|Ballet|Role|Announced|Now", changed_understudies)
 }
 
 fn share_rows(shares: [Share]) -> List<Text> {
@@ -237,30 +248,11 @@ test "a drawn season's report says all that its casting does, and no more" (seed
   leads = casting.sheets.map(sheet => sheet.leads)
 
   var expected: List<Text> = [season.name]
-  var changed = List<Text>(), gained = List<Text>(), uncovered = List<Text>()
-  for date in day(1).through(day(9)) {
-    for is_matinee in [true, false] {
-      for sheet in casting.sheets {
-        if is_at(sheet.performance, date, is_matinee) { expected += sheet_rows(season, sheet) }
-      }
-
-      for change in casting.changes {
-        if is_at(change.performance, date, is_matinee) { changed.push(change_row(change)) }
-      }
-
-      for one in casting.newly_cast {
-        if is_at(one.performance, date, is_matinee) { gained.push(new_cast_row(one)) }
-      }
-
-      for change in casting.understudy_changes {
-        if is_at(change.performance, date, is_matinee) { uncovered.push(understudy_row(change)) }
-      }
-    }
+  for sheet in in_running_order(casting.sheets, sheet => sheet.performance) {
+    expected += sheet_rows(season, sheet)
   }
 
-  tables = with_header("Changed cast|Ballet|Announced|Now|Reason", changed)
-    + with_header("Newly cast|Ballet|Leads", gained)
-    + with_header("Changed understudy|Ballet|Role|Announced|Now", uncovered)
+  tables = change_rows(casting)
   expected += tables
   if tables.is_empty() and season.performances.any(night => night.announced is not none) {
     expected.push("Nothing changed in the announced casts.")
