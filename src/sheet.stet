@@ -19,6 +19,8 @@ pub fn CastSheet.is_danced_by(self, name: Str) -> Bool {
   @leads is some(leads) and (leads[0] == name or leads[1] == name)
 }
 
+// Whether this sheet names the dancer as an understudy. It's always false once the performance is
+// over, though that still counts in the shares, so use `Share.understudies` to count nights.
 pub fn CastSheet.is_understudied_by(self, name: Str) -> Bool {
   @understudies.any(understudy => understudy is some(named) and named.dancer == name)
 }
