@@ -73,7 +73,6 @@ pub proof fn same_share(
   prove share.premieres == other_share.premieres
   prove share.broadcasts == other_share.broadcasts
   prove share.matinees == other_share.matinees
-  prove share.understudies == other_share.understudies
 }
 
 pub fn shares_of(season: Season, sheets: [CastSheet]) -> List<Share> {

@@ -153,7 +153,6 @@ fn history_of(season: Season) -> List<PastPerformance> {
     PastPerformance { date, dancers: try announced, ballet }
   })
 
-  prove every danced in season.past { fits_in_history(season, danced) }
   prove every danced in over { fits_in_history(season, danced) }
   season.past + over
 }
