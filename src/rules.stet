@@ -238,6 +238,8 @@ fn needs_rest_after_earlier_seasons(season: Season, name: Str, date: Date) -> Bo
   claim result == rests_after_earlier_seasons(season, name, date)
 
   season.past.any(past => {
+    // Nearly all of a long past is other dancers', and it's quicker to skip that here.
+    if past.dancers[0] != name and past.dancers[1] != name { return false }
     days = time.days_between(past.date, date)
     needs_rest_after_leading(season, name, past.dancers, past.ballet, days)
   })
