@@ -299,7 +299,8 @@ the understudies, shares, outcomes or changes.
   needlessly uncast nights. test/recast.py recasts a season of 144 whose fewest changes are known.
   slow/recast_huge.py, which has to be run by hand, recasts one of 1,020.
 - Only tests show that announcing understudies never changes who leads. Random seasons are checked
-  to give the search the very same input with and without them, and large ones to get the same leads.
+  to give the search the very same input with and without them, and large ones to get the same
+  leads.
 - The list of mistakes in a refused season is only tested.
 - Use from another project is only tested. test/readme.py runs this page's two examples as shown.
 - Reading and writing JSON, including a published season, is only tested. So are the command, and

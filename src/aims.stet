@@ -79,7 +79,7 @@ pub spec fn no_trade_is_better(season: Season, sheets: [CastSheet]) -> Bool {
   }
 }
 
-// The harms that this rules out, in the words of NOTES.md.
+// The harms that this rules out: a dancer left short, or a performance left uncast, for nothing.
 pub proof fn nothing_is_needlessly_lost(
   season: Season,
   sheets: [CastSheet],
